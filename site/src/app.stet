@@ -1,0 +1,5 @@
+view Page() {
+  <main class="flow">
+    <h1>"Where the Balloon Comes Down"</h1>
+  </main>
+}

@@ -1,0 +1,111 @@
+// One flight: the winds, the pilot's plan, and where they take the balloon.
+import ./ground { Vector }
+import ./layers { Layer }
+
+// A balloon stays this many meters inside the map's edge, so that all of it can be drawn.
+pub const edge_margin = 700
+
+pub type Minutes = Int where 1 <= it <= 10
+
+// A stretch of the flight at one height. Climbs and descents between legs take no time.
+pub data Leg { layer: Layer, minutes: Minutes }
+
+// How many meters each layer's air moves in a minute.
+pub data Winds { puffs: Vector, rolls: Vector, scales: Vector, wisps: Vector }
+
+pub fn Winds.at(self, layer: Layer) -> Vector {
+  match layer {
+    :puffs => @puffs
+    :rolls => @rolls
+    :scales => @scales
+    :wisps => @wisps
+  }
+}
+
+pub fn minutes_in(legs: [Leg], layer: Layer) -> Int {
+  legs.sum(leg => if leg.layer == layer { leg.minutes } else { 0 })
+}
+
+// The brief's rule, along each axis: the sum of each layer's wind times its whole minutes.
+spec fn drift_east(winds: Winds, legs: [Leg]) -> Int {
+  winds.puffs.x * minutes_in(legs, :puffs)
+    + winds.rolls.x * minutes_in(legs, :rolls)
+    + winds.scales.x * minutes_in(legs, :scales)
+    + winds.wisps.x * minutes_in(legs, :wisps)
+}
+
+spec fn drift_south(winds: Winds, legs: [Leg]) -> Int {
+  winds.puffs.y * minutes_in(legs, :puffs)
+    + winds.rolls.y * minutes_in(legs, :rolls)
+    + winds.scales.y * minutes_in(legs, :scales)
+    + winds.wisps.y * minutes_in(legs, :wisps)
+}
+
+// Where a balloon is after it has flown these legs, one after another.
+pub fn fly(launch: Vector, winds: Winds, legs: [Leg]) -> Vector {
+  claim result.x == launch.x + drift_east(winds, legs)
+  claim result.y == launch.y + drift_south(winds, legs)
+
+  var place = launch
+  for done, leg in legs {
+    invariant place.x == launch.x + drift_east(winds, legs[..done])
+    invariant place.y == launch.y + drift_south(winds, legs[..done])
+
+    place = place.plus(winds.at(leg.layer).times(leg.minutes))
+  }
+
+  place
+}
+
+fn stays_on_map(launch: Vector, winds: Winds, legs: [Leg]) -> Bool {
+  claim result == every done in 0..=legs.size {
+    fly(launch, winds, legs[..done]).is_on_map(margin: edge_margin)
+  }
+
+  for done in 0..=legs.size {
+    if not fly(launch, winds, legs[..done]).is_on_map(margin: edge_margin) { return false }
+  }
+
+  true
+}
+
+pub type Flight {
+  pub readonly launch: Vector,
+  pub readonly winds: Winds,
+  pub readonly legs: List<Leg>,
+}
+  claim @legs.size > 0 and stays_on_map(@launch, @winds, @legs)
+
+// This is none if there are no legs, or if the balloon would come too near the map's edge.
+pub fn Flight.of(launch: Vector, winds: Winds, legs: [Leg]) -> Flight? {
+  claim (result is not none) == (legs.size > 0 and stays_on_map(launch, winds, legs))
+  claim if result is some(flight) {
+    flight.launch == launch and flight.winds == winds and flight.legs == legs
+  }
+
+  if legs.is_empty() or not stays_on_map(launch, winds, legs) { return none }
+  Flight { launch, winds, legs }
+}
+
+// Where the balloon is once it has flown this many legs.
+pub fn Flight.waypoint(self, legs_done: Int) -> Vector {
+  require 0 <= legs_done <= @legs.size
+  claim result.is_on_map(margin: edge_margin)
+
+  fly(@launch, @winds, @legs[..legs_done])
+}
+
+pub fn Flight.landing(self) -> Vector {
+  claim result.x == @launch.x + drift_east(@winds, @legs)
+  claim result.y == @launch.y + drift_south(@winds, @legs)
+  claim 0 <= result.x <= ground.map_width and 0 <= result.y <= ground.map_height
+
+  @waypoint(@legs.size)
+}
+
+// How far one layer carries the balloon, over all the legs that are flown in it.
+pub fn Flight.drift(self, layer: Layer) -> Vector {
+  @winds.at(layer).times(minutes_in(@legs, layer))
+}
+
+pub fn Flight.minutes(self) -> Int { @legs.sum(leg => leg.minutes) }
