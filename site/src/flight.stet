@@ -5,15 +5,19 @@ import ./layers { Layer }
 // A balloon stays this many meters inside the map's edge, so that all of it can be drawn.
 pub const edge_margin = 700
 
+const most_legs = 8
+
 pub type Minutes = Int where 1 <= it <= 10
 
 // A stretch of the flight at one height. Climbs and descents between legs take no time.
 pub data Leg { layer: Layer, minutes: Minutes }
 
-// How many meters each layer's air moves in a minute.
-pub data Winds { puffs: Vector, rolls: Vector, scales: Vector, wisps: Vector }
+// How many meters the air moves in a minute. Balloons stay on the ground in anything stronger.
+pub type Wind = Vector where -500 <= it.x <= 500 and -500 <= it.y <= 500
 
-pub fn Winds.at(self, layer: Layer) -> Vector {
+pub data Winds { puffs: Wind, rolls: Wind, scales: Wind, wisps: Wind }
+
+pub fn Winds.at(self, layer: Layer) -> Wind {
   match layer {
     :puffs => @puffs
     :rolls => @rolls
@@ -23,6 +27,8 @@ pub fn Winds.at(self, layer: Layer) -> Vector {
 }
 
 pub fn minutes_in(legs: [Leg], layer: Layer) -> Int {
+  claim 0 <= result <= 10 * legs.size
+
   legs.sum(leg => if leg.layer == layer { leg.minutes } else { 0 })
 }
 
@@ -74,16 +80,20 @@ pub type Flight {
   pub readonly winds: Winds,
   pub readonly legs: List<Leg>,
 }
-  claim @legs.size > 0 and stays_on_map(@launch, @winds, @legs)
+  claim 1 <= @legs.size <= most_legs and stays_on_map(@launch, @winds, @legs)
 
-// This is none if there are no legs, or if the balloon would come too near the map's edge.
+// This is none if there are no legs or too many, or if the balloon would come too near the map's
+// edge.
 pub fn Flight.of(launch: Vector, winds: Winds, legs: [Leg]) -> Flight? {
-  claim (result is not none) == (legs.size > 0 and stays_on_map(launch, winds, legs))
+  claim (result is not none) == (1 <= legs.size <= most_legs and stays_on_map(launch, winds, legs))
   claim if result is some(flight) {
     flight.launch == launch and flight.winds == winds and flight.legs == legs
   }
 
-  if legs.is_empty() or not stays_on_map(launch, winds, legs) { return none }
+  if legs.is_empty() or legs.size > most_legs or not stays_on_map(launch, winds, legs) {
+    return none
+  }
+
   Flight { launch, winds, legs }
 }
 
@@ -105,6 +115,9 @@ pub fn Flight.landing(self) -> Vector {
 
 // How far one layer carries the balloon, over all the legs that are flown in it.
 pub fn Flight.drift(self, layer: Layer) -> Vector {
+  claim never panics
+  claim result.x.abs() <= 40_000 and result.y.abs() <= 40_000
+
   @winds.at(layer).times(minutes_in(@legs, layer))
 }
 
