@@ -1,3 +1,4 @@
+import ./dealer
 import ./separation
 
 view Page() {

@@ -1,0 +1,28 @@
+fn degrees_between(a: Vector, b: Vector) -> F64 {
+  cross = F64(a.x * b.y - a.y * b.x)
+  cross.abs().atan2(F64(a.dot(b))).to_degrees()
+}
+
+test "every flight that's dealt can be played" (level: Level, seed: Seed) {
+  for flight in deal(level, seed).flights {
+    expect flight.legs.size == level.leg_count and flight.minutes() <= 26
+    expect flight.landing().minus(flight.launch).length() >= 1500
+    for i in 1..flight.legs.size { expect flight.legs[i - 1].layer != flight.legs[i].layer }
+    for a in level.layers() {
+      expect 139 <= flight.winds.at(a).length() <= 301
+      for b in level.layers() {
+        // Rounding a wind to whole meters can turn it by a third of a degree.
+        expect a == b or degrees_between(flight.winds.at(a), flight.winds.at(b)) > 49.0
+      }
+    }
+  }
+}
+
+test "a seed always deals the same round, and another seed deals another" {
+  expect deal(:pilot, 7) == deal(:pilot, 7)
+  expect deal(:pilot, 7) != deal(:pilot, 8)
+}
+
+test "dealing gets past a plan that's too short for any wind to carry far enough" {
+  expect deal(:student, 306_655).flights.size == 6
+}
