@@ -1,5 +1,6 @@
 import ./dealer
 import ./separation
+import ./weights
 
 view Page() {
   <main class="flow">
