@@ -1,4 +1,5 @@
 import ./dealer
+import ./game
 import ./separation
 import ./weights
 

@@ -12,7 +12,7 @@ pub fn Vector.times(self, factor: Int) -> Vector { Vector { x: @x * factor, y: @
 pub fn Vector.dot(self, other: Vector) -> Int { @x * other.x + @y * other.y }
 
 // The length, to the nearest meter.
-pub fn Vector.length(self) -> Int { F64(@x).hypot(F64(@y)).round().to_int_clamped() }
+pub fn Vector.length(self) -> Int { F64(@x).hypot(F64(@y)).round().to_int_clamped(low: 0) }
 
 // Whether this place is on the map, and at least `margin` meters from every edge.
 pub fn Vector.is_on_map(self, margin: Int = 0) -> Bool {

@@ -1,0 +1,32 @@
+// Points for a flag, and for a round.
+import ./flight { Flight }
+import ./ground { Vector }
+
+pub const most_points = 100
+
+// A flag this near the balloon gets full marks, since no finger is more exact than that.
+pub const bullseye_meters = 100
+pub const meters_per_point = 25
+
+pub fn points_for(miss_meters: Int) -> Int {
+  require miss_meters >= 0
+  claim 0 <= result <= 100
+  claim (result == 100) == (miss_meters <= 100)
+
+  lost = max(miss_meters - bullseye_meters, 0).ceil_div(meters_per_point)
+  max(most_points - lost, 0)
+}
+
+pub proof fn nearer_is_never_worse(near: Size, far: Size) {
+  claim if near <= far { points_for(near) >= points_for(far) }
+}
+
+// A flight that has landed, and the flag that was planted for it.
+pub data Outcome { key number: Int, flight: Flight, flag: Vector }
+
+// From the balloon to the flag.
+pub fn Outcome.miss(self) -> Vector { @flag.minus(@flight.landing()) }
+pub fn Outcome.points(self) -> Int { points_for(@miss().length()) }
+
+expect [100, 101, 125, 126, 1100, 2575, 2576, 9000].map(points_for)
+  == [100, 99, 99, 98, 60, 1, 0, 0]
