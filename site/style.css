@@ -1,8 +1,61 @@
 @import "stet/look";
 
-@palette { color: #f2603f; gray: cool }
+@palette { color: #d9432b; gray: cool }
 
 :root {
   --font-heading: "Iowan Old Style", "Palatino Linotype", Palatino, Georgia, serif;
+  --font-size: 15px;
   --radius: 10px;
+  --night: #0d1428;
+
+  /* The map's signs are drawn larger when the map itself is small. */
+  --map-zoom: 1;
+}
+
+body { background: var(--night); }
+
+.page {
+  --panel-width: 26rem;
+  --gutter: 1.5rem;
+  --map-width: max(30rem, (100dvh - 6.25rem) * 4 / 3);
+  --muted-foreground: #b3bdd6;
+  min-height: 100dvh;
+  padding: 0 max(var(--gutter), (100% - var(--map-width) - var(--panel-width) - var(--gutter)) / 2) var(--gutter);
+  background: radial-gradient(120% 70% at 50% 115%, #4a2f47, transparent), var(--night);
+}
+
+.masthead { display: flex; align-items: center; gap: 0.5rem 1.25rem; min-height: 4.5rem; }
+.masthead h1 { margin: 0; font-size: 1.5rem; }
+
+.board {
+  display: grid;
+  grid-template-columns: minmax(0, 1fr) var(--panel-width);
+  gap: var(--gutter);
+  align-items: start;
+}
+
+h2 { font-family: var(--font-heading); }
+
+.map-label {
+  fill: white;
+  font-size: calc(14px * var(--map-zoom));
+  font-weight: 700;
+  text-anchor: middle;
+  paint-order: stroke;
+  stroke: var(--night);
+  stroke-width: 3.5;
+  stroke-linejoin: round;
+}
+
+.eyebrow { font-size: 0.75rem; font-weight: 600; letter-spacing: 0.1em; text-transform: uppercase; }
+
+@media (max-width: 56rem) and (orientation: portrait), (max-width: 40rem) {
+  .page { --gutter: 0.75rem; padding-inline: var(--gutter); }
+  .board { grid-template-columns: minmax(0, 1fr); }
+}
+
+@media (max-width: 40rem) {
+  :root { --map-zoom: 1.5; }
+  .masthead { min-height: 3rem; }
+  .masthead h1 { font-size: 1.1rem; }
 }

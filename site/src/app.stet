@@ -1,13 +1,15 @@
-import ./countryside { Countryside }
-import ./dealer
-import ./game
-import ./scenery { Scenery }
+// A game in which the player adds up the winds, and says where a balloon will land.
+import ./map { MapView }
+import ./panel { Panel }
 import ./separation
 import ./weights
 
 view Page() {
-  <main class="dark flow">
-    <h1>"Where the Balloon Comes Down"</h1>
-    <Scenery land={Countryside(1)}/>
-  </main>
+  <div class="page dark">
+    <header class="masthead"><h1>"Where the Balloon Comes Down"</h1></header>
+    <main class="board">
+      <MapView/>
+      <Panel/>
+    </main>
+  </div>
 }

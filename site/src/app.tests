@@ -1,5 +1,46 @@
-import test_tabs { open_tab }
+import test_tabs { css, wait }
+import ./dealer { deal }
+import ./drawing { Point, point }
+import ./layers { Layer }
+import ./player { is_near, numbers_in, open_game, place_of, watch_layer }
 
-test "the page has its title" with test_tabs {
-  expect open_tab("/").is_visible("Where the Balloon Comes Down")
+with test_tabs
+
+test "in one second, each layer's clouds move one minute of its wind" {
+  tab = open_game()
+  flight = deal(:student, 1).flights[0]
+  expect tab.count(css(".clouds")) == 3
+  for layer in Layer.all[..3] {
+    expect is_near(watch_layer(tab, layer.name), point(flight.winds.at(layer)))
+  }
+}
+
+test "each layer's clouds have the shape and the color of its sign on the strip" {
+  tab = open_game()
+  for layer in Layer.all[..3] {
+    sign = css(".lane[aria-label={layer.title}] path")
+    cloud = css(".clouds.{layer.name} .cloud:first-child .vapor")
+    expect tab.attribute(cloud, "d") == layer.outline and tab.attribute(sign, "d") == layer.outline
+    expect tab.attribute(sign, "fill") == "{layer.color}"
+  }
+}
+
+test "picking a layer fades the others, until it's picked again" {
+  tab = open_game()
+  tab.click("Rolls")
+  expect tab.count(css(".clouds.faint")) == 2 and tab.count(css(".rolls.faint")) == 0
+  tab.click("Rolls")
+  expect tab.count(css(".clouds.faint")) == 0
+}
+
+test "clouds that are held still trail a dot for each minute of their drift" {
+  tab = open_game()
+  wind = watch_layer(tab, "rolls")
+  expect tab.count(css(".trail")) == 0
+  tab.click("Hold the clouds still")
+  expect watch_layer(tab, "rolls") == Point.zero()
+  third_dot = css(".rolls .cloud:first-child circle:nth-of-type(3)")
+  [x, y] = ["cx", "cy"].map(name => numbers_in(tab.attribute(third_dot, name) else "")[0])
+    else panic("no dot")
+  expect is_near(Point { x, y }, wind * -3.0)
 }

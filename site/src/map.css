@@ -1,0 +1,21 @@
+.map {
+  position: relative;
+  aspect-ratio: 4 / 3;
+  border-radius: 14px;
+  box-shadow: 0 0 0 1px rgb(255 255 255 / 14%), 0 18px 50px rgb(0 0 0 / 45%);
+  user-select: none;
+}
+
+.map > :global(svg) {
+  position: absolute;
+  inset: 0;
+  width: 100%;
+  height: 100%;
+  border-radius: inherit;
+}
+
+/* The sky is painted by itself, and the land under it is left alone. */
+#sky { will-change: transform; }
+
+.scale { pointer-events: none; }
+.scale path { fill: none; stroke: white; stroke-width: 2; }
