@@ -7,6 +7,8 @@
   --font-size: 15px;
   --radius: 10px;
   --night: #0d1428;
+  --balloon: #ef4b30;
+  --flag: #b9ff66;
 
   /* The map's signs are drawn larger when the map itself is small. */
   --map-zoom: 1;

@@ -1,4 +1,5 @@
 // A game in which the player adds up the winds, and says where a balloon will land.
+import widgets/toasts
 import ./map { MapView }
 import ./panel { Panel }
 import ./separation
@@ -11,5 +12,6 @@ view Page() {
       <MapView/>
       <Panel/>
     </main>
+    <toasts.ToastList/>
   </div>
 }

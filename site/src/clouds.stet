@@ -46,7 +46,7 @@ pub view CloudLayer(layer: Layer, wind: Vector, minutes: F64, is_faint: Bool, ha
 // A higher cloud throws its shadow further.
 view CloudShape(layer: Layer, cloud: Cloud) {
   live pose = "rotate({cloud.tilt}) scale({cloud.size})"
-  live shadow = Point { x: 3.0, y: 4.0 } * F64(Int(layer) + 1)
+  live shadow = Point { x: 3.0, y: 4.0 } * layer.height()
 
   <path class="shadow" d={layer.outline} transform="{translate(@shadow)} {@pose}"/>
   <path class="vapor" d={layer.outline} transform={@pose}/>

@@ -13,6 +13,9 @@ pub table Layer | title: Str | meters_up: Int | color: Literal | outline: Str {
   wisps         | "Wisps"    | 3000           | "#8fdcff"      | curled_tail
 }
 
+// Heights are counted in layers, from 0 on the ground.
+pub fn Layer.height(self) -> F64 { F64(Int(self) + 1) }
+
 // Someone who can't tell the colors apart can go by the shapes alone.
 claim every a: Layer {
   every b: Layer { a == b or (a.outline != b.outline and a.color != b.color) }

@@ -17,5 +17,9 @@
 /* The sky is painted by itself, and the land under it is left alone. */
 #sky { will-change: transform; }
 
-.scale { pointer-events: none; }
+.aiming { cursor: crosshair; touch-action: none; }
+
+/* What's drawn comes and goes, so the pointer always deals with the map itself. */
+#sky :global(g) { pointer-events: none; }
+
 .scale path { fill: none; stroke: white; stroke-width: 2; }

@@ -1,8 +1,10 @@
 // The map, with the sky over it.
+import ./aiming
 import ./clouds { CloudLayer }
 import ./countryside { Countryside }
-import ./drawing { height, width }
+import ./drawing { height, point, width }
 import ./layers { Layer }
+import ./markers { Balloon, Flag, LaunchField }
 import ./round { flight_count }
 import ./scenery { Scenery }
 import ./session
@@ -17,11 +19,21 @@ pub view MapView() {
     <svg
       id="sky"
       viewBox="0 0 {width} {height}"
-      role="img"
+      class.aiming={session.game.stage == :planning}
+      role="application"
+      tabindex="0"
       aria-label="Map"
       aria-describedby="winds"
+      on.pointerdown={aiming.press(event)}
+      on.pointermove={aiming.drag(event)}
+      on.pointerup={aiming.release(event)}
+      on.pointercancel={aiming.release(event)}
+      on.keydown={aiming.nudge(event)}
     >
       for layer in session.game.round.level.layers() { <Clouds layer={layer}/> }
+      <LaunchField at={point(session.flight.launch)}/>
+      <Balloon at={point(session.flight.launch)}/>
+      if session.game.flag() is some(flag) { <Flag at={point(flag)}/> }
       <ScaleBar/>
     </svg>
     <WindReport/>

@@ -3,3 +3,4 @@
 .prompt p { margin: 0; color: var(--muted-foreground); }
 .prompt strong { color: var(--foreground); font-weight: 600; }
 .still { font-size: 0.875rem; font-weight: 400; color: var(--muted-foreground); }
+.next { min-height: 3rem; font-size: 1.05rem; }

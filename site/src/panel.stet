@@ -2,14 +2,21 @@
 import ./round { flight_count }
 import ./session
 import ./strip { Strip }
+import ./words
 
 pub view Panel() {
   <section class="panel">
     <div class="prompt" role="status">
       <p class="eyebrow">"Flight {session.game.number()} of {flight_count}"</p>
-      <Watching/>
+      match session.game.stage {
+        :watching => <Watching/>
+        else => <Planning/>
+      }
     </div>
     <Strip/>
+    if session.game.stage == :watching {
+      <button class="primary next" on.click={session.show_plan()}>"See the pilot's plan"</button>
+    }
     <StillSwitch/>
   </section>
 }
@@ -17,10 +24,22 @@ pub view Panel() {
 view Watching() {
   <h2>"Watch the clouds"</h2>
   <p>
-    "A balloon goes where its layer of wind goes. "
+    "A balloon steers only by choosing a layer of wind to ride. Learn each layer's way and speed. "
     <Pace/>
-    " Pick a layer below to see it alone."
   </p>
+}
+
+view Planning() {
+  <h2>"Where will it come down?"</h2>
+  <p>
+    "Add up the drifts in your head, and plant your flag with a click, a tap or the arrow keys. "
+    <Pace/>
+  </p>
+  if session.game.draft is some(flag) {
+    <p class="sr-only">
+      "Your flag is {words.offset(flag.minus(session.flight.launch))} of the launch."
+    </p>
+  }
 }
 
 view Pace() {

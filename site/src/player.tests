@@ -36,3 +36,14 @@ pub fn watch_layer(tab: BrowserTab, name: Str) -> Point {
 }
 
 pub fn is_near(a: Point, b: Point, within: F64 = 0.1) -> Bool { (a - b).length() <= within }
+
+// The layer and the minutes of each leg on the strip.
+pub fn read_plan(tab: BrowserTab) -> List<(Text, F64)> {
+  tab.texts(css(".leg")).map(text => (text.cut_last(' ').1 else "", numbers_in(text)[0]))
+}
+
+pub fn plant(tab: BrowserTab, at: Point) {
+  tab.point_at("Map", at.x, at.y)
+  tab.pointer_down()
+  tab.pointer_up()
+}

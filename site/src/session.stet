@@ -1,6 +1,7 @@
 // What the page knows while it's open: the game, and the clock that the sky runs on.
 import ./dealer { Seed, deal }
 import ./game { Game }
+import ./ground { Vector }
 import ./layers { Layer }
 
 pub var seed: Seed = 1
@@ -14,6 +15,14 @@ pub var is_still = Window.matches_media("(prefers-reduced-motion: reduce)")
 pub var spotlight: Layer? = none
 
 pub live flight = @game.flight()
+
+pub fn show_plan() {
+  @game.play(:show_plan)
+  @spotlight = none
+  Window.focus("sky")
+}
+
+pub fn plant(place: Vector) { @game.play(:plant(place)) }
 
 pub fn toggle_still() { @is_still = not @is_still }
 

@@ -29,7 +29,7 @@
 
 .track {
   position: relative;
-  margin-right: 0.6rem;
+  margin: 0 0.9rem 0 0.4rem;
   background: linear-gradient(rgb(255 255 255 / 13%) 1px, transparent 0) 0 calc(var(--lane) / 2) / 100% var(--lane);
 }
 
@@ -44,4 +44,32 @@
   font: italic 0.9rem var(--font-heading);
   color: #c9d2ea;
   white-space: nowrap;
+}
+
+.caption {
+  grid-column: 1 / -1;
+  margin: 0;
+  padding: 0.3rem 0.7rem;
+  border-top: 2px solid #6f9460;
+  border-radius: 0 0 var(--radius) var(--radius);
+  background: #233f33;
+  font-size: 0.8rem;
+  color: #d5e4cd;
+}
+
+.profile { position: absolute; inset: 0; width: 100%; height: 100%; overflow: visible; }
+.profile path { fill: rgb(255 255 255 / 6%); stroke: #aab6d8; stroke-width: 1.5; vector-effect: non-scaling-stroke; }
+
+ol { margin: 0; padding: 0; list-style: none; }
+
+.leg {
+  position: absolute;
+  margin: 0;
+  translate: 0 50%;
+  border-radius: 5px;
+  color: var(--night);
+  font-size: 1rem;
+  font-weight: 700;
+  line-height: 1.6rem;
+  text-align: center;
 }

@@ -1,5 +1,7 @@
 // The strip, which has a lane for each layer, with the highest on top.
 import ./clouds { Glyph }
+import ./dealer { longest_flight_minutes }
+import ./flight { Leg }
 import ./layers { Layer }
 import ./session
 import ./words
@@ -10,8 +12,19 @@ pub view Strip() {
       for layer in session.game.round.level.layers().reversed() { <Lane layer={layer}/> }
     </div>
     <div class="track">
-      <p class="sealed">"The pilot is still planning."</p>
+      if session.game.stage == :watching {
+        <p class="sealed">"The plan will appear here."</p>
+      } else {
+        <Plan legs={session.flight.legs}/>
+      }
     </div>
+    <p class="caption">
+      if session.game.stage == :watching {
+        "Pick a layer to see it alone."
+      } else {
+        "Minutes in each layer, from left to right: {session.flight.minutes()} in all."
+      }
+    </p>
   </div>
 }
 
@@ -25,4 +38,42 @@ view Lane(layer: Layer) {
     <Glyph layer={layer}/>
     <span>{layer.title} <small>{words.distance(layer.meters_up)}</small></span>
   </button>
+}
+
+// Every flight's strip has the same scale, so a minute is always the same width.
+fn percent_along(minutes: F64) -> F64 { 100.0 * minutes / F64(longest_flight_minutes) }
+
+// How far above the bottom of the strip a lane's middle is. The ground is at 0, and the puffs at 1.
+fn percent_up(height: F64) -> F64 {
+  100.0 * max(height - 0.5, 0.0) / F64(session.game.round.level.height_count)
+}
+
+view Plan(legs: [Leg]) {
+  <svg class="profile" viewBox="0 0 100 100" preserveAspectRatio="none" aria-hidden="true">
+    <path d={profile(legs)}/>
+  </svg>
+  <ol aria-label="The pilot's plan">
+    for i, leg in legs key i {
+      <li
+        class="leg"
+        style.left="{percent_along(F64(legs[..i].sum(earlier => earlier.minutes)))}%"
+        style.width="{percent_along(F64(leg.minutes))}%"
+        style.bottom="{percent_up(leg.layer.height())}%"
+        style.background-color={leg.layer.color}
+      >
+        "{leg.minutes}"
+        <span class="sr-only">" minutes in the {leg.layer.name}"</span>
+      </li>
+    }
+  </ol>
+}
+
+// The line of the climbs and descents, from the ground and back to it.
+fn profile(legs: [Leg]) -> Text {
+  var path = "M 0 100"
+  for leg in legs {
+    path.add(" V {100.0 - percent_up(leg.layer.height())} h {percent_along(F64(leg.minutes))}")
+  }
+
+  path + " V 100"
 }

@@ -1,0 +1,46 @@
+// The things that stand on the map. Each is drawn with its foot at the place that it marks.
+import ./drawing { Point, translate }
+
+pub view Balloon(at: Point) {
+  <g class="balloon" transform={translate(at)}>
+    <g class="sign">
+      <ellipse class="shadow" rx="11" ry="4.5"/>
+      <BalloonShape/>
+    </g>
+  </g>
+}
+
+pub view BalloonShape() {
+  <path class="ropes" d="M -3 -6 L -6 -15 M 3 -6 L 6 -15"/>
+  <rect class="basket" x="-4" y="-7" width="8" height="7" rx="1.5"/>
+  <path
+    class="envelope"
+    d="M -6 -14 C -10 -22 -20 -28 -20 -39 A 20 19 0 0 1 20 -39 C 20 -28 10 -22 6 -14 Z"
+  />
+  <path class="pale-gore" d="M -3.6 -14 C -7 -24 -21 -52 0 -58 C 21 -52 7 -24 3.6 -14 Z"/>
+  <path class="middle-gore" d="M -1.2 -14 C -3 -26 -8.5 -52 0 -58 C 8.5 -52 3 -26 1.2 -14 Z"/>
+  <path
+    class="shade"
+    d="M 6 -14 C 10 -22 20 -28 20 -39 A 20 19 0 0 0 7 -56.8 C 19 -44 10 -28 2 -14 Z"
+  />
+}
+
+pub view LaunchField(at: Point) {
+  <g class="launch" transform={translate(at)}>
+    <g class="sign">
+      <circle r="13"/>
+      <circle class="peg" r="3"/>
+    </g>
+  </g>
+}
+
+pub view Flag(at: Point) {
+  <g class="flag" transform={translate(at)}>
+    <g class="sign">
+      <circle class="foot" r="4"/>
+      <path class="pole-edge" d="M 0 0 V -36"/>
+      <path class="pole" d="M 0 0 V -36"/>
+      <path class="cloth" d="M 1.5 -36 Q 14 -35 28 -27 Q 14 -22 1.5 -17 Z"/>
+    </g>
+  </g>
+}
