@@ -6,7 +6,11 @@ import ./separation
 import ./weights
 
 view Page() {
-  <div class="page dark">
+  // A held Enter would otherwise launch the balloon, and then skip its flight and its debrief.
+  <div
+    class="page dark"
+    on.keydown={if event.repeat and event.key == "Enter" { event.prevent_default() }}
+  >
     <header class="masthead"><h1>"Where the Balloon Comes Down"</h1></header>
     <main class="board">
       <MapView/>

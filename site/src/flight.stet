@@ -122,3 +122,7 @@ pub fn Flight.drift(self, layer: Layer) -> Vector {
 }
 
 pub fn Flight.minutes(self) -> Int { @legs.sum(leg => leg.minutes) }
+
+pub fn Flight.minutes_before(self, leg_index: Int) -> Int {
+  @legs[..leg_index].sum(leg => leg.minutes)
+}

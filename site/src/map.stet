@@ -6,6 +6,7 @@ import ./drawing { height, point, width }
 import ./layers { Layer }
 import ./markers { Balloon, Flag, LaunchField }
 import ./round { flight_count }
+import ./route { Route }
 import ./scenery { Scenery }
 import ./session
 import ./words
@@ -29,10 +30,12 @@ pub view MapView() {
       on.pointerup={aiming.release(event)}
       on.pointercancel={aiming.release(event)}
       on.keydown={aiming.nudge(event)}
+      on.keydown.enter.prevent={session.launch()}
     >
       for layer in session.game.round.level.layers() { <Clouds layer={layer}/> }
       <LaunchField at={point(session.flight.launch)}/>
-      <Balloon at={point(session.flight.launch)}/>
+      <Route flight={session.flight} minute={session.pose.minute}/>
+      <Balloon at={session.pose.place} height={session.pose.height}/>
       if session.game.flag() is some(flag) { <Flag at={point(flag)}/> }
       <ScaleBar/>
     </svg>
@@ -40,12 +43,18 @@ pub view MapView() {
   </div>
 }
 
+// Once the balloon is up, only the layer that it's riding is drawn in full.
+fn is_faint(layer: Layer) -> Bool {
+  if session.spotlight is some(chosen) { return layer != chosen }
+  session.game.stage is :flying | :landed and layer != session.pose.layer
+}
+
 view Clouds(layer: Layer) {
   <CloudLayer
     layer={layer}
     wind={session.flight.winds.at(layer)}
     minutes={session.sky_minutes}
-    is_faint={session.spotlight is some(chosen) and chosen != layer}
+    is_faint={is_faint(layer)}
     has_trails={session.is_still}
   />
 }

@@ -1,11 +1,12 @@
 // The things that stand on the map. Each is drawn with its foot at the place that it marks.
 import ./drawing { Point, translate }
 
-pub view Balloon(at: Point) {
+// A balloon that's higher is drawn larger, and further above its shadow.
+pub view Balloon(at: Point, height: F64) {
   <g class="balloon" transform={translate(at)}>
     <g class="sign">
       <ellipse class="shadow" rx="11" ry="4.5"/>
-      <BalloonShape/>
+      <g transform="translate(0 {-2.5 * height}) scale({0.8 + 0.06 * height})"><BalloonShape/></g>
     </g>
   </g>
 }

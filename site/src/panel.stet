@@ -10,13 +10,13 @@ pub view Panel() {
       <p class="eyebrow">"Flight {session.game.number()} of {flight_count}"</p>
       match session.game.stage {
         :watching => <Watching/>
-        else => <Planning/>
+        :planning => <Planning/>
+        :flying => <Flying/>
+        else => <Landed/>
       }
     </div>
     <Strip/>
-    if session.game.stage == :watching {
-      <button class="primary next" on.click={session.show_plan()}>"See the pilot's plan"</button>
-    }
+    <MainButton/>
     <StillSwitch/>
   </section>
 }
@@ -40,6 +40,47 @@ view Planning() {
       "Your flag is {words.offset(flag.minus(session.flight.launch))} of the launch."
     </p>
   }
+}
+
+view Flying() {
+  <h2>
+    if session.pose.layer is some(layer) { "Riding the {layer.name}" } else { "Coming down" }
+  </h2>
+  <p>
+    "The balloon keeps pace with the clouds at its own height. Each dot on its track is one minute."
+  </p>
+}
+
+view Landed() {
+  outcome = session.game.outcomes().last() else return
+
+  <h2>"Missed by {words.distance(outcome.miss().length())}"</h2>
+  <p><strong>{outcome.points().with_noun("point", "points")}</strong></p>
+}
+
+view MainButton() {
+  live game = session.game
+  live needs_flag = @game.stage == :planning and @game.draft is none
+
+  // Each stage's button is in the same place, so a double click would skip a stage.
+  <button
+    id="advance"
+    class="next"
+    class.primary={@game.stage != :flying}
+    disabled={@needs_flag}
+    on.click={if event.click_count <= 1 { session.advance() }}
+  >
+    match @game.stage {
+      :watching => "See the pilot's plan"
+      :planning => if @needs_flag { "Plant your flag on the map" } else { "Launch" }
+      :flying => "Skip to the landing"
+      :landed | :finished => if @game.number() < flight_count {
+        "Next flight"
+      } else {
+        "See the debrief"
+      }
+    }
+  </button>
 }
 
 view Pace() {

@@ -47,3 +47,31 @@ pub fn plant(tab: BrowserTab, at: Point) {
   tab.pointer_down()
   tab.pointer_up()
 }
+
+// Where the balloon has to land, going only by the clouds and the strip. `weights` has the weight
+// to give any layers that shouldn't count in full. This shows the plan.
+pub fn reckon(tab: BrowserTab, weights: [(Str, F64)] = []) -> Point {
+  names = tab.texts(css(".lane")).map(lane => lane.cut(' ').0.lower_ascii())
+  winds = Map.of(names, name => (name, watch_layer(tab, name)))
+  tab.click("See the pilot's plan")
+  var place = place_of(tab, ".launch")
+  for (name, minutes) in read_plan(tab) {
+    weight = weights.first_where(entry => entry.0 == name)?.1 else 1.0
+    place += (winds.get(name) else panic("no such lane")) * minutes * weight
+  }
+
+  place
+}
+
+// Walks the flag to within 71 m of a place, by the arrow keys.
+pub fn walk_flag(tab: BrowserTab, to: Point) {
+  steps = (to - place_of(tab, ".launch")) / 10.0
+  press_steps(tab, steps.x.round().to_int_clamped(), "left", "right")
+  press_steps(tab, steps.y.round().to_int_clamped(), "up", "down")
+}
+
+fn press_steps(tab: BrowserTab, steps: Int, backward: Str, forward: Str) {
+  key = if steps < 0 { backward } else { forward }
+  for _ in 0..steps.abs() / 5 { tab.press("shift+{key}") }
+  for _ in 0..steps.abs() % 5 { tab.press(key) }
+}

@@ -3,6 +3,7 @@ import ./dealer { Seed, deal }
 import ./game { Game }
 import ./ground { Vector }
 import ./layers { Layer }
+import ./timeline
 
 pub var seed: Seed = 1
 pub var game = Game(deal(:student, 1))
@@ -14,12 +15,48 @@ pub var is_still = Window.matches_media("(prefers-reduced-motion: reduce)")
 // The layer that the player has picked to look at alone.
 pub var spotlight: Layer? = none
 
+// How long the balloon has been in the air, in real seconds.
+var airborne_seconds = 0.0
+
 pub live flight = @game.flight()
 
-pub fn show_plan() {
+pub live pose = match @game.stage {
+  :watching | :planning => timeline.at_launch(@flight)
+  :flying => timeline.pose_after(@flight, @airborne_seconds)
+  :landed | :finished => timeline.at_landing(@flight)
+}
+
+// Does what the main button says.
+pub fn advance() {
+  match @game.stage {
+    :watching => show_plan()
+    :planning => launch()
+    :flying => land()
+    :landed | :finished => go_on()
+  }
+}
+
+fn show_plan() {
   @game.play(:show_plan)
   @spotlight = none
   Window.focus("sky")
+}
+
+pub fn launch() {
+  if @game.draft is none { return }
+  @game.play(:launch)
+  @spotlight = none
+  @airborne_seconds = 0.0
+  Window.focus("advance")
+  Window.scroll_into_view("sky")
+}
+
+fn land() { @game.play(:land) }
+
+fn go_on() {
+  @game.play(:go_on)
+  @spotlight = none
+  Window.scroll_into_view("sky")
 }
 
 pub fn plant(place: Vector) { @game.play(:plant(place)) }
@@ -31,9 +68,21 @@ pub fn toggle_spotlight(layer: Layer) {
 }
 
 task drift {
-  run while not @is_still
+  run while not @is_still and @game.stage is :watching | :planning | :landed
 
   await each_frame(seconds => @sky_minutes += seconds)
+}
+
+// The sky keeps the flight's clock, so the balloon is seen to travel with the clouds of its layer.
+task fly {
+  run while @game.stage == :flying
+
+  await each_frame(seconds => {
+    minute_before = @pose.minute
+    @airborne_seconds += seconds
+    if not @is_still { @sky_minutes += @pose.minute - minute_before }
+    if @airborne_seconds >= timeline.duration(@flight) { land() }
+  })
 }
 
 // Calls `step` at every frame, with the seconds since the last one.

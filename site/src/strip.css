@@ -73,3 +73,5 @@ ol { margin: 0; padding: 0; list-style: none; }
   line-height: 1.6rem;
   text-align: center;
 }
+
+.progress { position: absolute; width: 1.5rem; translate: -50% -0.55rem; }

@@ -1,8 +1,9 @@
 // The strip, which has a lane for each layer, with the highest on top.
 import ./clouds { Glyph }
 import ./dealer { longest_flight_minutes }
-import ./flight { Leg }
+import ./flight { Flight, Leg }
 import ./layers { Layer }
+import ./markers { BalloonShape }
 import ./session
 import ./words
 
@@ -15,7 +16,8 @@ pub view Strip() {
       if session.game.stage == :watching {
         <p class="sealed">"The plan will appear here."</p>
       } else {
-        <Plan legs={session.flight.legs}/>
+        <Plan flight={session.flight}/>
+        if session.game.stage == :flying { <Progress/> }
       }
     </div>
     <p class="caption">
@@ -48,15 +50,15 @@ fn percent_up(height: F64) -> F64 {
   100.0 * max(height - 0.5, 0.0) / F64(session.game.round.level.height_count)
 }
 
-view Plan(legs: [Leg]) {
+view Plan(flight: Flight) {
   <svg class="profile" viewBox="0 0 100 100" preserveAspectRatio="none" aria-hidden="true">
-    <path d={profile(legs)}/>
+    <path d={profile(flight.legs)}/>
   </svg>
   <ol aria-label="The pilot's plan">
-    for i, leg in legs key i {
+    for i, leg in flight.legs key i {
       <li
         class="leg"
-        style.left="{percent_along(F64(legs[..i].sum(earlier => earlier.minutes)))}%"
+        style.left="{percent_along(F64(flight.minutes_before(i)))}%"
         style.width="{percent_along(F64(leg.minutes))}%"
         style.bottom="{percent_up(leg.layer.height())}%"
         style.background-color={leg.layer.color}
@@ -76,4 +78,16 @@ fn profile(legs: [Leg]) -> Text {
   }
 
   path + " V 100"
+}
+
+view Progress() {
+  <svg
+    class="progress"
+    viewBox="-22 -60 44 62"
+    aria-hidden="true"
+    style.left="{percent_along(session.pose.minute)}%"
+    style.bottom="{percent_up(session.pose.height)}%"
+  >
+    <BalloonShape/>
+  </svg>
 }

@@ -1,0 +1,6 @@
+.casing, .line { fill: none; stroke-linecap: round; }
+.casing { stroke: var(--night); stroke-width: 7; stroke-opacity: 0.75; }
+.line { stroke: currentColor; stroke-width: 3.5; }
+.minute { fill: currentColor; stroke: var(--night); stroke-width: 1.2; }
+.badge circle { fill: var(--night); stroke: currentColor; stroke-width: 1.5; }
+.badge path { fill: currentColor; }
