@@ -49,6 +49,8 @@ h2 { font-family: var(--font-heading); }
   stroke-linejoin: round;
 }
 
+@keyframes appear { from { opacity: 0; } }
+
 .eyebrow { font-size: 0.75rem; font-weight: 600; letter-spacing: 0.1em; text-transform: uppercase; }
 
 @media (max-width: 56rem) and (orientation: portrait), (max-width: 40rem) {

@@ -3,7 +3,7 @@ import widgets/toasts
 import ./map { MapView }
 import ./panel { Panel }
 import ./separation
-import ./weights
+import ./tally { Tally }
 
 view Page() {
   // A held Enter would otherwise launch the balloon, and then skip its flight and its debrief.
@@ -11,7 +11,10 @@ view Page() {
     class="page dark"
     on.keydown={if event.repeat and event.key == "Enter" { event.prevent_default() }}
   >
-    <header class="masthead"><h1>"Where the Balloon Comes Down"</h1></header>
+    <header class="masthead">
+      <h1>"Where the Balloon Comes Down"</h1>
+      <Tally/>
+    </header>
     <main class="board">
       <MapView/>
       <Panel/>

@@ -15,7 +15,8 @@
 }
 
 /* The sky is painted by itself, and the land under it is left alone. */
-#sky { will-change: transform; }
+#sky { will-change: transform; transition: background-color 600ms; }
+.landed #sky { background-color: rgb(13 20 40 / 35%); }
 
 .aiming { cursor: crosshair; touch-action: none; }
 

@@ -4,9 +4,9 @@ import ./clouds { CloudLayer }
 import ./countryside { Countryside }
 import ./drawing { height, point, width }
 import ./layers { Layer }
-import ./markers { Balloon, Flag, LaunchField }
+import ./markers { Balloon, Flag, LaunchField, Target }
 import ./round { flight_count }
-import ./route { Route }
+import ./route { ImaginedRoute, Route }
 import ./scenery { Scenery }
 import ./session
 import ./words
@@ -15,7 +15,7 @@ pub view MapView() {
   live land_seed = session.seed * flight_count + session.game.number()
   live land = Countryside(@land_seed)
 
-  <div class="map">
+  <div class="map" class.landed={session.game.stage == :landed}>
     <Scenery land={@land}/>
     <svg
       id="sky"
@@ -33,6 +33,10 @@ pub view MapView() {
       on.keydown.enter.prevent={session.launch()}
     >
       for layer in session.game.round.level.layers() { <Clouds layer={layer}/> }
+      if session.hunch is some(readings) {
+        <Target at={point(session.flight.landing())}/>
+        <ImaginedRoute flight={session.flight} readings={readings}/>
+      }
       <LaunchField at={point(session.flight.launch)}/>
       <Route flight={session.flight} minute={session.pose.minute}/>
       <Balloon at={session.pose.place} height={session.pose.height}/>

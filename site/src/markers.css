@@ -15,3 +15,7 @@
 .pole-edge { stroke: var(--night); stroke-width: 5; stroke-linecap: round; }
 .pole { stroke: white; stroke-width: 2.2; stroke-linecap: round; }
 .cloth { fill: var(--flag); stroke: var(--night); stroke-width: 1.5; stroke-linejoin: round; }
+
+.target { animation: appear 600ms; }
+.target circle { fill: rgb(255 255 255 / 7%); stroke: rgb(255 255 255 / 50%); stroke-width: 1; }
+.target text { font-size: calc(11px * var(--map-zoom)); font-weight: 400; stroke-opacity: 0.6; }

@@ -1,5 +1,6 @@
 // The things that stand on the map. Each is drawn with its foot at the place that it marks.
 import ./drawing { Point, translate }
+import ./score
 
 // A balloon that's higher is drawn larger, and further above its shadow.
 pub view Balloon(at: Point, height: F64) {
@@ -32,6 +33,20 @@ pub view LaunchField(at: Point) {
       <circle r="13"/>
       <circle class="peg" r="3"/>
     </g>
+  </g>
+}
+
+// Rings round the landing, at the distances that score 100, 75 and 50 points.
+pub view Target(at: Point) {
+  <g class="target" transform={translate(at)}>
+    for points_lost in [0, 25, 50] {
+      meters = score.bullseye_meters + points_lost * score.meters_per_point
+      radius = F64(meters) / drawing.meters_per_unit
+      <circle r={radius}/>
+      if points_lost > 0 {
+        <text class="map-label" y={4.0 - radius}>"{score.points_for(meters)} points"</text>
+      }
+    }
   </g>
 }
 

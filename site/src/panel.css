@@ -4,3 +4,13 @@
 .prompt strong { color: var(--foreground); font-weight: 600; }
 .still { font-size: 0.875rem; font-weight: 400; color: var(--muted-foreground); }
 .next { min-height: 3rem; font-size: 1.05rem; }
+
+/* The prompt keeps its height, so that the strip doesn't jump from one stage to the next. */
+.prompt { min-height: 7.6rem; }
+.prompt:has(.headline) { min-height: 0; }
+.headline { display: flex; align-items: baseline; justify-content: space-between; gap: 1rem; }
+.prompt .points { font: 700 1.4rem var(--font-heading); color: var(--flag); white-space: nowrap; }
+
+.hunch { display: grid; gap: 0.6rem; animation: appear 600ms; }
+.hunch h3 { margin: 0; font-size: 0.95rem; }
+.hunch p { margin: 0; font-size: 0.8rem; color: var(--muted-foreground); }

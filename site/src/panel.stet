@@ -1,7 +1,10 @@
 // The panel beside the map, which says what to do next.
+import ./gauges { Gauges }
 import ./round { flight_count }
+import ./score
 import ./session
 import ./strip { Strip }
+import ./weights { Reading }
 import ./words
 
 pub view Panel() {
@@ -16,6 +19,7 @@ pub view Panel() {
       }
     </div>
     <Strip/>
+    if session.hunch is some(readings) { <Hunch readings={readings}/> }
     <MainButton/>
     <StillSwitch/>
   </section>
@@ -54,8 +58,25 @@ view Flying() {
 view Landed() {
   outcome = session.game.outcomes().last() else return
 
-  <h2>"Missed by {words.distance(outcome.miss().length())}"</h2>
-  <p><strong>{outcome.points().with_noun("point", "points")}</strong></p>
+  <div class="headline">
+    <h2>{score.praise(outcome.points())}</h2>
+    <p class="points">{outcome.points().with_noun("point", "points")}</p>
+  </div>
+  <p>
+    "Your flag was "
+    <strong class="miss">{words.distance(outcome.miss().length())}</strong>
+    " from the balloon."
+  </p>
+}
+
+view Hunch(readings: [Reading]) {
+  <div class="hunch">
+    <h3>"The weight that you gave each layer"</h3>
+    <Gauges readings={readings}/>
+    <p>
+      "These weights give the dashed route to your flag. Others would too, so this is a hunch until all six flags are in."
+    </p>
+  </div>
 }
 
 view MainButton() {

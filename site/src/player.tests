@@ -75,3 +75,19 @@ fn press_steps(tab: BrowserTab, steps: Int, backward: Str, forward: Str) {
   for _ in 0..steps.abs() / 5 { tab.press("shift+{key}") }
   for _ in 0..steps.abs() % 5 { tab.press(key) }
 }
+
+pub fn number_at(tab: BrowserTab, selector: Str) -> F64 {
+  numbers_in(tab.texts(css(selector))[0])[0]
+}
+
+// The percent on each gauge, by the name of its layer.
+pub fn read_gauges(tab: BrowserTab) -> Map<Text, F64> {
+  names = tab.texts(css(".gauges .name"))
+  figures = tab.texts(css(".gauges .figure strong"))
+  var gauges = Map<Text, F64>()
+  for i, name in names {
+    gauges[name.lower_ascii()] = numbers_in(figures[i].replace("%", ""))[0]
+  }
+
+  gauges
+}

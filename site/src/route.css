@@ -4,3 +4,7 @@
 .minute { fill: currentColor; stroke: var(--night); stroke-width: 1.2; }
 .badge circle { fill: var(--night); stroke: currentColor; stroke-width: 1.5; }
 .badge path { fill: currentColor; }
+
+.imagined { fill: none; stroke-linejoin: round; animation: appear 600ms; }
+.imagined .casing { stroke-width: 5; stroke-opacity: 0.45; }
+.dashes { stroke: var(--flag); stroke-width: 2.2; stroke-dasharray: 7 6; }

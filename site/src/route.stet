@@ -1,6 +1,7 @@
 // The track that a balloon leaves on the map, with a dot for each minute.
 import ./drawing { Point, line_through, point, translate }
 import ./flight { Flight, Leg }
+import ./weights { Reading }
 
 // Draws as much of the route as has been flown by this minute.
 pub view Route(flight: Flight, minute: F64) {
@@ -36,4 +37,26 @@ view Track(leg: Leg, start: Point, wind: Point, flown: F64) {
       </g>
     }
   </g>
+}
+
+// The route as it would be if each layer had the weight that's been read for it.
+pub view ImaginedRoute(flight: Flight, readings: [Reading]) {
+  live line = line_through(imagined_waypoints(flight, readings))
+
+  <g class="imagined">
+    <path class="casing" d={@line}/>
+    <path class="dashes" d={@line}/>
+  </g>
+}
+
+fn imagined_waypoints(flight: Flight, readings: [Reading]) -> List<Point> {
+  var waypoints: List<Point> = [point(flight.launch)]
+  for i, leg in flight.legs {
+    reading = readings.first_where(it => it.layer == leg.layer) else panic("a layer has no reading")
+    waypoints.push(
+      waypoints[i] + point(flight.winds.at(leg.layer)) * F64(leg.minutes) * reading.weight
+    )
+  }
+
+  waypoints
 }

@@ -28,5 +28,13 @@ pub data Outcome { key number: Int, flight: Flight, flag: Vector }
 pub fn Outcome.miss(self) -> Vector { @flag.minus(@flight.landing()) }
 pub fn Outcome.points(self) -> Int { points_for(@miss().length()) }
 
+pub table praise(points: Int) -> Str {
+  100     => "Right on the flag!"
+  85..=99 => "Within a stroll"
+  65..=84 => "A few fields away"
+  35..=64 => "A long walk"
+  else    => "Send the truck"
+}
+
 expect [100, 101, 125, 126, 1100, 2575, 2576, 9000].map(points_for)
   == [100, 99, 99, 98, 60, 1, 0, 0]

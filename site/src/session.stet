@@ -4,6 +4,7 @@ import ./game { Game }
 import ./ground { Vector }
 import ./layers { Layer }
 import ./timeline
+import ./weights
 
 pub var seed: Seed = 1
 pub var game = Game(deal(:student, 1))
@@ -24,6 +25,13 @@ pub live pose = match @game.stage {
   :watching | :planning => timeline.at_launch(@flight)
   :flying => timeline.pose_after(@flight, @airborne_seconds)
   :landed | :finished => timeline.at_landing(@flight)
+}
+
+// What the flag suggests about the player's weights, once the balloon has landed.
+pub live hunch = if @game.stage == :landed and @game.flag() is some(flag) {
+  some(weights.from_one_flag(@flight, @game.round.level.layers(), flag))
+} else {
+  none
 }
 
 // Does what the main button says.

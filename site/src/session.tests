@@ -9,10 +9,10 @@ test "the balloon lands where the clouds and the strip say that it will" {
   landing = reckon(tab)
   walk_flag(tab, landing)
   tab.click("Launch")
-  expect not tab.is_visible("100 points")
+  expect tab.texts(css(".total")) == ["Total 0"]
   expect becomes_true(20s, () => tab.is_visible("Next flight"))
   expect is_near(place_of(tab, ".balloon"), landing)
-  expect tab.is_visible("100 points")
+  expect tab.texts(css(".points, .total")) == ["Total 100", "100 points"]
 }
 
 test "the flight unfolds a leg at a time, and the balloon keeps pace with its clouds" {

@@ -17,8 +17,9 @@ const t_for_90_percent = 1.86
 // Each sweep of `solve` at least halves its error, so this many use up an F64's precision.
 const sweeps = 55
 
-// The player's own weight is probably within `margin` of `weight`.
-pub data Reading { key layer: Layer, weight: F64, margin: F64 = 0.0 }
+// The player's own weight is probably within `margin` of `weight`. A reading from one flag has no
+// margin, since there's no telling how far off it is.
+pub data Reading { key layer: Layer, weight: F64, margin: F64? = none }
 
 pub table Verdict  | words: Str {
   too_little       | "too little"
@@ -29,23 +30,25 @@ pub table Verdict  | words: Str {
 }
 
 pub fn Reading.percent(self) -> Int { to_percent(@weight) }
-pub fn Reading.margin_percent(self) -> Int { to_percent(@margin) }
+pub fn Reading.margin_percent(self) -> Int? { @margin.map(to_percent) }
 pub fn Reading.verdict(self) -> Verdict { judge(@percent(), @margin_percent()) }
 
 fn to_percent(weight: F64) -> Int { (weight * 100.0).round().to_int_clamped(-99_999, 99_999) }
 
 // This goes by the rounded figures that are shown, so that the words never disagree with them.
-fn judge(percent: Int, margin: Int) -> Verdict {
+fn judge(percent: Int, margin: Int?) -> Verdict {
   claim (result == :about_right) == (90 <= percent <= 110)
   claim if result is :too_much | :maybe_too_much { percent > 100 }
   claim if result is :too_little | :maybe_too_little { percent < 100 }
 
   // Nobody is told flatly that she has a bias which her scatter could explain.
-  claim if result is :too_much | :too_little { not (percent - margin <= 100 <= percent + margin) }
+  claim if result is :too_much | :too_little {
+    margin is some(most) and not (percent - most <= 100 <= percent + most)
+  }
 
   error = percent - 100
   if error.abs() <= tolerance { return :about_right }
-  if error.abs() > margin {
+  if margin is some(most) and error.abs() > most {
     if error > 0 { :too_much } else { :too_little }
   } else {
     if error > 0 { :maybe_too_much } else { :maybe_too_little }

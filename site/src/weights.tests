@@ -51,7 +51,9 @@ test "the margin holds a shaky player's true weight about nine times in ten" {
     }))
 
     for i, reading in from_round(round, flags) {
-      if (reading.weight - F64(habit.percents()[i]) / 100.0).abs() <= reading.margin { held += 1 }
+      if (reading.weight - F64(habit.percents()[i]) / 100.0).abs() <= (reading.margin else 0.0) {
+        held += 1
+      }
     }
   }
 
@@ -79,3 +81,4 @@ test "the weights from one flag lead back to that flag" (level: Level, seed: See
 
 expect judge(111, 10) == :too_much and judge(111, 11) == :maybe_too_much
 expect judge(89, 10) == :too_little and judge(89, 11) == :maybe_too_little
+expect judge(300, none) == :maybe_too_much and judge(110, none) == :about_right

@@ -1,0 +1,23 @@
+.gauges {
+  display: grid;
+  grid-template-columns: auto minmax(3rem, 1fr) auto auto;
+  gap: var(--gauge-gap, 0.45rem) 0.7rem;
+  margin: 0;
+  padding: 0;
+  list-style: none;
+}
+
+li { display: grid; grid-column: 1 / -1; grid-template-columns: subgrid; align-items: center; margin: 0; }
+.name { display: flex; align-items: center; gap: 0.4rem; font-weight: 600; }
+.figure { font-variant-numeric: tabular-nums; text-align: right; white-space: nowrap; }
+.figure small { color: var(--muted-foreground); }
+.verdict { font-size: 0.85rem; line-height: 1.1; color: var(--muted-foreground); }
+.about_right { color: var(--flag); }
+.too_much, .too_little { font-weight: 700; color: #ffb199; }
+
+.gauge { position: relative; height: var(--gauge-height, 1.1rem); border-radius: 4px; background: rgb(255 255 255 / 7%); }
+.gauge > * { position: absolute; top: 50%; translate: 0 -50%; }
+.fair { height: 100%; background: linear-gradient(white 0 0) center / 1px 100% no-repeat, rgb(255 255 255 / 14%); }
+.lean { height: 55%; background: currentColor; opacity: 0.55; }
+.whisker { height: 45%; border-inline: 2px solid; background: linear-gradient(currentColor 0 0) center / 100% 2px no-repeat; }
+.needle { width: 0.8rem; height: 0.8rem; translate: -50% -50%; border: 2px solid var(--night); border-radius: 50%; background: currentColor; }

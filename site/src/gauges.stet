@@ -1,0 +1,40 @@
+// A gauge for each layer, which leans left for too little weight and right for too much.
+import ./clouds { Glyph }
+import ./weights { Reading }
+
+// The highest layer goes on top, as it does on the strip.
+pub view Gauges(readings: [Reading]) {
+  <ul class="gauges" aria-label="The weight that you gave each layer">
+    for reading in readings.reversed() {
+      <li>
+        <span class="name"><Glyph layer={reading.layer}/> {reading.layer.title}</span>
+        <Gauge reading={reading}/>
+        <span class="figure">
+          <strong>"{reading.percent()}%"</strong>
+          if reading.margin_percent() is some(margin) { <small>" ± {margin}"</small> }
+        </span>
+        <span class="verdict {reading.verdict().name}">{reading.verdict().words}</span>
+      </li>
+    }
+  </ul>
+}
+
+// A gauge runs from 0% to 200%, and a weight beyond either end is drawn at that end.
+fn across(percent: Int) -> F64 { F64(percent.clamp(0, 200)) / 2.0 }
+
+view Gauge(reading: Reading) {
+  live percent = reading.percent()
+
+  <span class="gauge" aria-hidden="true" style.color={reading.layer.color}>
+    <Stretch class="fair" from={100 - weights.tolerance} to={100 + weights.tolerance}/>
+    <Stretch class="lean" from={min(@percent, 100)} to={max(@percent, 100)}/>
+    if reading.margin_percent() is some(margin) {
+      <Stretch class="whisker" from={@percent - margin} to={@percent + margin}/>
+    }
+    <span class="needle" style.left="{across(@percent)}%"></span>
+  </span>
+}
+
+view Stretch(from: Int, to: Int, ...span) {
+  <span style.left="{across(from)}%" style.width="{across(to) - across(from)}%" ...></span>
+}

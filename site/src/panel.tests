@@ -1,0 +1,47 @@
+import test_tabs { BrowserTab, css }
+import ./drawing { Point }
+import ./player {
+  is_near, number_at, numbers_in, open_game, place_of, read_gauges, reckon, walk_flag,
+}
+
+with test_tabs
+
+fn land_with_flag_off_by(error: Point) -> BrowserTab {
+  tab = open_game()
+  walk_flag(tab, reckon(tab) + error)
+  tab.click("Launch")
+  expect tab.count(css(".gauges, .target, .imagined")) == 0
+  tab.click("Skip to the landing")
+  tab
+}
+
+test "the miss and the points agree with where the flag and the balloon are drawn" {
+  tab = land_with_flag_off_by(Point { x: -60.0, y: 80.0 })
+  miss = ((place_of(tab, ".flag") - place_of(tab, ".balloon")).length() * 10.0).round()
+  expect miss.is_near(1000.0, 71.0) and number_at(tab, ".miss") == miss
+  points = (100.0 - (miss - 100.0) / 25.0).floor()
+  expect number_at(tab, ".points") == points and number_at(tab, ".total") == points
+  expect tab.texts(css(".tally li")) == ["{points.to_fixed(0)}", "–", "–", "–", "–", "–"]
+  expect place_of(tab, ".target") == place_of(tab, ".balloon")
+  expect tab.attribute(css(".target circle:last-of-type"), "r") == "135"
+}
+
+test "the weights that are shown for one flight lead to the flag, as the dashed route does" {
+  tab = land_with_flag_off_by(Point { x: -60.0, y: 80.0 })
+  flag = place_of(tab, ".flag")
+  dashes = numbers_in(tab.attribute(css(".dashes"), "d") else "")
+  expect is_near(Point { x: dashes[dashes.size - 2], y: dashes[dashes.size - 1] }, flag)
+
+  // Each figure is rounded to a whole percent.
+  shown = read_gauges(tab)
+  names = shown.keys()
+  weights = names.map(name => (name[..], (shown.get(name) else 0.0) / 100.0))
+  expect is_near(reckon(open_game(), weights), flag, within: 3.0)
+  expect tab.texts(css(".verdict"))
+    .all(words => words.starts_with("maybe") or words == "about right")
+}
+
+test "a flag on the landing gives every layer about the right weight" {
+  tab = land_with_flag_off_by(Point.zero())
+  expect tab.texts(css(".verdict")) == ["about right", "about right", "about right"]
+}
