@@ -9,10 +9,13 @@ import ./variety
 pub const longest_flight_minutes = 26
 
 // A flag that's left on the launch field should never be a good guess.
-const shortest_trip_meters = 1500
+const shortest_trip_meters = 1800
 
 // Any two layers' headings differ by at least this, so that the eye can tell them apart.
 const least_degrees_apart = 50
+
+// A leg that doubled back any more sharply would be drawn on top of the one before it.
+const sharpest_turn_degrees = 145.0
 
 pub const most_seeds = 999_999
 pub type Seed = Int where 1 <= it <= most_seeds
@@ -49,6 +52,7 @@ fn any_flight(edit rng: Rng, level: Level) -> Flight {
     legs = any_plan(edit rng, level)
     winds = any_winds(edit rng)
     if fly(Vector {}, winds, legs).length() < shortest_trip_meters { continue }
+    if has_hairpin(winds, legs) { continue }
     launch = Vector {
       x: rng.between(edge_margin, map_width - edge_margin),
       y: rng.between(edge_margin, map_height - edge_margin),
@@ -56,6 +60,16 @@ fn any_flight(edit rng: Rng, level: Level) -> Flight {
 
     if Flight.of(launch, winds, legs) is some(flight) { return flight }
   }
+}
+
+fn has_hairpin(winds: Winds, legs: [Leg]) -> Bool {
+  for i in 1..legs.size {
+    (before, after) = (winds.at(legs[i - 1].layer), winds.at(legs[i].layer))
+    cosine = F64(before.dot(after)) / F64(before.length() * after.length())
+    if cosine < sharpest_turn_degrees.to_radians().cos() { return true }
+  }
+
+  false
 }
 
 // A plan visits every layer of the level, and changes height between one leg and the next.
@@ -88,7 +102,7 @@ fn any_winds(edit rng: Rng) -> Winds {
     }
   }
 
-  winds = headings.map(heading => wind_toward(heading, rng.between(140, 300)))
+  winds = headings.map(heading => wind_toward(heading, rng.between(170, 360)))
   Winds { puffs: winds[0], rolls: winds[1], scales: winds[2], wisps: winds[3] }
 }
 

@@ -6,10 +6,15 @@ fn degrees_between(a: Vector, b: Vector) -> F64 {
 test "every flight that's dealt can be played" (level: Level, seed: Seed) {
   for flight in deal(level, seed).flights {
     expect flight.legs.size == level.leg_count and flight.minutes() <= 26
-    expect flight.landing().minus(flight.launch).length() >= 1500
-    for i in 1..flight.legs.size { expect flight.legs[i - 1].layer != flight.legs[i].layer }
+    expect flight.landing().minus(flight.launch).length() >= 1800
+    for i in 1..flight.legs.size {
+      (before, after) = (flight.legs[i - 1].layer, flight.legs[i].layer)
+      expect before != after
+      expect degrees_between(flight.winds.at(before), flight.winds.at(after)) < 146.0
+    }
+
     for a in level.layers() {
-      expect 139 <= flight.winds.at(a).length() <= 301
+      expect 169 <= flight.winds.at(a).length() <= 361
       for b in level.layers() {
         // Rounding a wind to whole meters can turn it by a third of a degree.
         expect a == b or degrees_between(flight.winds.at(a), flight.winds.at(b)) > 49.0
@@ -25,4 +30,5 @@ test "a seed always deals the same round, and another seed deals another" {
 
 test "dealing gets past a plan that's too short for any wind to carry far enough" {
   expect deal(:student, 306_655).flights.size == 6
+  for seed in 1..=300 { expect deal(:student, seed).flights.size == 6 }
 }
