@@ -2,7 +2,10 @@
 import widgets/toasts
 import ./map { MapView }
 import ./panel { Panel }
+import ./report { Report }
+import ./scenery { Furrows }
 import ./separation
+import ./session
 import ./tally { Tally }
 
 view Page() {
@@ -15,10 +18,15 @@ view Page() {
       <h1>"Where the Balloon Comes Down"</h1>
       <Tally/>
     </header>
-    <main class="board">
-      <MapView/>
-      <Panel/>
-    </main>
+    if session.game.stage == :finished {
+      <Report/>
+    } else {
+      <main class="board">
+        <MapView/>
+        <Panel/>
+      </main>
+    }
+    <Furrows/>
     <toasts.ToastList/>
   </div>
 }

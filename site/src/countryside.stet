@@ -23,8 +23,8 @@ pub data Countryside {
   villages: List<Village>,
 }
 
-pub fn Countryside.new(seed: Int) -> Countryside {
-  var rng = random.new(seed)
+pub fn Countryside.new(seed: Int, flight_number: Int) -> Countryside {
+  var rng = random.stream(seed, flight_number)
   villages = found_villages(edit rng)
   var land = Countryside {
     crops: List.filled(crop_count, Text()),

@@ -5,21 +5,21 @@ import ./countryside { Countryside }
 import ./drawing { height, point, width }
 import ./layers { Layer }
 import ./markers { Balloon, Flag, LaunchField, Target }
-import ./round { flight_count }
 import ./route { ImaginedRoute, Route }
 import ./scenery { Scenery }
 import ./session
 import ./words
 
 pub view MapView() {
-  live land_seed = session.seed * flight_count + session.game.number()
-  live land = Countryside(@land_seed)
+  live number = session.game.number()
+  live land = Countryside(session.seed, @number)
+  live frame = "0 0 {width} {height}"
 
   <div class="map" class.landed={session.game.stage == :landed}>
-    <Scenery land={@land}/>
+    <Scenery land={@land} frame={@frame}/>
     <svg
       id="sky"
-      viewBox="0 0 {width} {height}"
+      viewBox={@frame}
       class.aiming={session.game.stage == :planning}
       role="application"
       tabindex="0"

@@ -91,3 +91,11 @@ pub fn read_gauges(tab: BrowserTab) -> Map<Text, F64> {
 
   gauges
 }
+
+// Plays a flight with these weights, and goes on to what comes after it.
+pub fn play_flight(tab: BrowserTab, weights: [(Str, F64)] = []) {
+  walk_flag(tab, reckon(tab, weights))
+  tab.click("Launch")
+  tab.click("Skip to the landing")
+  tab.click(css("#advance"))
+}

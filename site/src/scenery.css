@@ -25,3 +25,5 @@
   stroke-width: 3;
   stroke-linejoin: round;
 }
+
+.patterns { position: absolute; width: 0; height: 0; }

@@ -21,12 +21,12 @@ const sweeps = 55
 // margin, since there's no telling how far off it is.
 pub data Reading { key layer: Layer, weight: F64, margin: F64? = none }
 
-pub table Verdict  | words: Str {
-  too_little       | "too little"
-  maybe_too_little | "maybe too little"
-  about_right      | "about right"
-  maybe_too_much   | "maybe too much"
-  too_much         | "too much"
+pub table Verdict  | words: Str         | is_sure: Bool {
+  too_little       | "too little"       | true
+  maybe_too_little | "maybe too little" | false
+  about_right      | "about right"      | false
+  maybe_too_much   | "maybe too much"   | false
+  too_much         | "too much"         | true
 }
 
 pub fn Reading.percent(self) -> Int { to_percent(@weight) }
@@ -53,6 +53,13 @@ fn judge(percent: Int, margin: Int?) -> Verdict {
   } else {
     if error > 0 { :maybe_too_much } else { :maybe_too_little }
   }
+}
+
+// The reading that's most worth a remark: the furthest from the truth, but a sure one if there is
+// one. It's none if they're all about right.
+pub fn clearest_habit(readings: [Reading]) -> Reading? {
+  habits = readings.filter(reading => reading.verdict() != :about_right)
+  habits.max_by(reading => (reading.verdict().is_sure, (reading.percent() - 100).abs()))
 }
 
 // One flag is two numbers, which can't settle three or four weights. Of all the weights that lead

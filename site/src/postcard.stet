@@ -1,0 +1,47 @@
+// A small picture of a flight that's over, cropped to its route and its flag.
+import ./countryside { Countryside }
+import ./drawing { Point, line_through, pair, point }
+import ./markers { Balloon, Flag, LaunchField }
+import ./route { Route }
+import ./scenery { Scenery }
+import ./score { Outcome }
+import ./session
+import ./words
+
+const padding = 55.0
+
+pub view Postcard(outcome: Outcome) {
+  live flight = outcome.flight
+  live frame = frame_round(outcome)
+
+  <li class="postcard">
+    <div class="picture">
+      <Scenery land={Countryside(session.seed, outcome.number)} frame={@frame}/>
+      <svg class="marks" viewBox={@frame} aria-hidden="true">
+        <LaunchField at={point(@flight.launch)}/>
+        <Route flight={@flight} minute={F64(@flight.minutes())}/>
+        <path class="gap" d={line_through([point(@flight.landing()), point(outcome.flag)])}/>
+        <Balloon at={point(@flight.landing())} height={0.0}/>
+        <Flag at={point(outcome.flag)}/>
+      </svg>
+    </div>
+    <p>
+      <span>
+        "Flight {outcome.number} " <small>"{words.distance(outcome.miss().length())} off"</small>
+      </span>
+      <strong>"{outcome.points()}" <span class="sr-only">" points"</span></strong>
+    </p>
+  </li>
+}
+
+// A square viewBox that holds the route and the flag.
+fn frame_round(outcome: Outcome) -> Text {
+  var least = point(outcome.flag), most = point(outcome.flag)
+  for done in 0..=outcome.flight.legs.size {
+    least = least.min(point(outcome.flight.waypoint(done)))
+    most = most.max(point(outcome.flight.waypoint(done)))
+  }
+
+  side = (most - least).max_abs_component() + 2.0 * padding
+  "{pair(least.mix(most, 0.5) - side / 2.0)} {pair(Point { x: side, y: side })}"
+}

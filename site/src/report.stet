@@ -1,0 +1,50 @@
+// The debrief of a whole round.
+import ./gauges { Gauges }
+import ./postcard { Postcard }
+import ./round { flight_count }
+import ./score
+import ./session
+import ./weights { Reading }
+
+pub view Report() {
+  live game = session.game
+  live readings = weights.from_round(@game.round, @game.flags)
+
+  <main class="board report">
+    <section class="findings">
+      <div>
+        <p class="eyebrow">"Debrief · {@game.round.level.title}"</p>
+        <h2 tabindex="-1" autofocus>
+          <span class="points">"{@game.points()}"</span>
+          " of {flight_count * score.most_points} points"
+        </h2>
+        <p class="advice">{advice(@readings)}</p>
+      </div>
+      <h3>"The weight that you gave each layer"</h3>
+      <Gauges readings={@readings}/>
+      <p class="key">
+        "100% is the layer's true drift. These weights fit your six flags best, and each whisker shows how far off that fit could be, nine times in ten."
+      </p>
+    </section>
+    <ol class="postcards" aria-label="Your flights">
+      for outcome in @game.outcomes() { <Postcard outcome={outcome}/> }
+    </ol>
+  </main>
+}
+
+fn advice(readings: [Reading]) -> Text {
+  habit = weights.clearest_habit(readings)
+    else return "On the whole, you gave every layer about the right weight."
+  opening = if habit.verdict().is_sure { "You gave" } else { "You may have given" }
+  amount = if habit.percent() > 100 { "too much" } else { "too little" }
+  minutes = (habit.weight * 10.0).round().to_int_clamped()
+  effect = if minutes > 0 {
+    "as if ten minutes in them were {minutes}"
+  } else if minutes == 0 {
+    "as if they stood still"
+  } else {
+    "as if they blew the other way"
+  }
+
+  "{opening} the {habit.layer.name} {amount} weight, {effect}."
+}

@@ -1,0 +1,58 @@
+import math
+import test_tabs { css }
+import ./player { number_at, numbers_in, open_game, place_of, play_flight, read_gauges }
+
+with test_tabs
+
+test "the debrief finds the habits of a player who goes only by what the page shows" {
+  tab = open_game()
+  for _ in 0..6 { play_flight(tab, [("puffs", 1.3), ("scales", 0.6)]) }
+  gauges = read_gauges(tab)
+  expect gauges.keys() == ["scales", "rolls", "puffs"]
+
+  // The arrow keys move the flag in steps of 100 m, which blurs the weights a little.
+  for i, percent in [60.0, 100.0, 130.0] { expect gauges.values()[i].is_near(percent, 2.0) }
+  expect tab.texts(css(".verdict")) == ["too little", "about right", "too much"]
+  expect tab.texts(css(".advice"))
+    == ["You gave the scales too little weight, as if ten minutes in them were 6."]
+
+  points = tab.texts(css(".postcard strong")).map(text => numbers_in(text)[0])
+  expect points == tab.texts(css(".tally li")).map(text => numbers_in(text)[0])
+  expect points.size == 6 and number_at(tab, ".points") == math.sum(points)
+  for number in 1..=6 {
+    card = ".postcard:nth-child({number})"
+    gap = place_of(tab, "{card} .flag") - place_of(tab, "{card} .balloon")
+    expect number_at(tab, "{card} small") == (gap.length() * 10.0).round()
+  }
+}
+
+test "each gauge's needle and whisker stand at its figures" {
+  set_time_limit(2m)
+  tab = open_game()
+  for number in 0..6 {
+    play_flight(tab, [("puffs", if number % 2 == 0 { 1.0 } else { 1.6 })])
+  }
+
+  for row in 1..=3 {
+    gauge = ".gauges li:nth-child({row})"
+    figures = numbers_in(tab.texts(css("{gauge} .figure"))[0].replace("%", " "))
+    [scale, needle, whisker] = [".gauge", ".needle", ".whisker"].map(
+      part => tab.bounding_box(css("{gauge} {part}"))
+    ) else panic("a part is missing")
+    percent = scale.width / 200.0
+    expect (needle.x + needle.width / 2.0).is_near(scale.x + figures[0] * percent, 1.0)
+    expect whisker.x.is_near(scale.x + (figures[0] - figures[1]) * percent, 1.0)
+    expect whisker.width.is_near(2.0 * figures[1] * percent, 1.0)
+  }
+}
+
+test "the advice is about a sure habit before a larger one that may be chance" {
+  fair = Reading { layer: :puffs, weight: 1.05, margin: 0.01 }
+  sure = Reading { layer: :rolls, weight: 1.2, margin: 0.1 }
+  unsure = Reading { layer: :wisps, weight: -0.4, margin: 2.0 }
+  expect advice([fair]) == "On the whole, you gave every layer about the right weight."
+  expect advice([fair, sure, unsure])
+    == "You gave the rolls too much weight, as if ten minutes in them were 12."
+  expect advice([fair, unsure])
+    == "You may have given the wisps too little weight, as if they blew the other way."
+}
