@@ -28,6 +28,7 @@ body { background: var(--night); }
 
 .masthead { display: flex; align-items: center; gap: 0.5rem 1.25rem; min-height: 4.5rem; }
 .masthead h1 { margin: 0; font-size: 1.5rem; }
+.masthead nav { display: flex; margin-left: auto; }
 
 .board {
   display: grid;

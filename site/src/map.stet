@@ -12,7 +12,7 @@ import ./words
 
 pub view MapView() {
   live number = session.game.number()
-  live land = Countryside(session.seed, @number)
+  live land = Countryside(session.challenge.seed, @number)
   live frame = "0 0 {width} {height}"
 
   <div class="map" class.landed={session.game.stage == :landed}>
@@ -32,7 +32,9 @@ pub view MapView() {
       on.keydown={aiming.nudge(event)}
       on.keydown.enter.prevent={session.launch()}
     >
-      for layer in session.game.round.level.layers() { <Clouds layer={layer}/> }
+      if not session.is_sky_hidden {
+        for layer in session.game.round.level.layers() { <Clouds layer={layer}/> }
+      }
       if session.hunch is some(readings) {
         <Target at={point(session.flight.landing())}/>
         <ImaginedRoute flight={session.flight} readings={readings}/>
@@ -75,7 +77,7 @@ view ScaleBar() {
 // What the clouds show, for someone who can't see them.
 view WindReport() {
   <ul id="winds" class="sr-only">
-    for layer in session.game.round.level.layers() {
+    for layer in session.game.round.level.layers() if not session.is_sky_hidden {
       <li>"{layer.title} drift {words.offset(session.flight.winds.at(layer))} a minute."</li>
     }
   </ul>

@@ -10,7 +10,10 @@ import ./words
 pub view Panel() {
   <section class="panel">
     <div class="prompt" role="status">
-      <p class="eyebrow">"Flight {session.game.number()} of {flight_count}"</p>
+      <p class="eyebrow">
+        <span>"Flight {session.game.number()} of {flight_count}"</span>
+        " · {session.game.round.level.title}"
+      </p>
       match session.game.stage {
         :watching => <Watching/>
         :planning => <Planning/>
@@ -28,7 +31,11 @@ pub view Panel() {
 view Watching() {
   <h2>"Watch the clouds"</h2>
   <p>
-    "A balloon steers only by choosing a layer of wind to ride. Learn each layer's way and speed. "
+    if session.game.round.level.is_from_memory {
+      "Learn each layer's way and speed by heart, since the clouds vanish when you see the plan. "
+    } else {
+      "A balloon steers only by choosing a layer of wind to ride. Learn each layer's way and speed. "
+    }
     <Pace/>
   </p>
 }
@@ -105,7 +112,9 @@ view MainButton() {
 }
 
 view Pace() {
-  if session.is_still {
+  if session.is_sky_hidden {
+    <strong>"The sky has cleared, so go by memory."</strong>
+  } else if session.is_still {
     <strong>"Each dot behind a cloud is one minute of its drift."</strong>
   } else {
     <strong>"One second of drift is one minute of flight."</strong>

@@ -3,7 +3,7 @@ import test_tabs { BrowserTab, css, open_tab, wait }
 import ./drawing { Point }
 
 // Frames are slow to simulate, and these tests need few.
-pub fn open_game(address: Str = "/") -> BrowserTab {
+pub fn open_game(address: Str = "/?level=student&sky=1") -> BrowserTab {
   tab = open_tab(address)
   tab.set_frame_rate(4)
   wait(1s)

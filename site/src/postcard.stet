@@ -16,7 +16,7 @@ pub view Postcard(outcome: Outcome) {
 
   <li class="postcard">
     <div class="picture">
-      <Scenery land={Countryside(session.seed, outcome.number)} frame={@frame}/>
+      <Scenery land={Countryside(session.challenge.seed, outcome.number)} frame={@frame}/>
       <svg class="marks" viewBox={@frame} aria-hidden="true">
         <LaunchField at={point(@flight.launch)}/>
         <Route flight={@flight} minute={F64(@flight.minutes())}/>

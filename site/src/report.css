@@ -8,6 +8,8 @@
 .points { font-size: 3.5rem; line-height: 1.1; color: var(--flag); }
 .findings .advice { margin-top: 0.5rem; font: italic 1.35rem / 1.3 var(--font-heading); }
 .key { font-size: 0.8rem; }
+.actions { display: flex; flex-wrap: wrap; gap: 0.6rem; }
+.actions > :global(button) { flex: 1; min-height: 3rem; }
 
 .postcards { display: grid; grid-template-columns: repeat(3, 1fr); gap: 0.75rem; margin: 0; padding: 0; list-style: none; }
 

@@ -4,9 +4,10 @@ import ./postcard { Postcard }
 import ./round { flight_count }
 import ./score
 import ./session
+import ./share { ShareButton }
 import ./weights { Reading }
 
-pub view Report() {
+pub view Report(on.again) {
   live game = session.game
   live readings = weights.from_round(@game.round, @game.flags)
 
@@ -25,6 +26,10 @@ pub view Report() {
       <p class="key">
         "100% is the layer's true drift. These weights fit your six flags best, and each whisker shows how far off that fit could be, nine times in ten."
       </p>
+      <div class="actions">
+        <button class="primary" on.click={on.again()}>"Fly another round"</button>
+        <ShareButton/>
+      </div>
     </section>
     <ol class="postcards" aria-label="Your flights">
       for outcome in @game.outcomes() { <Postcard outcome={outcome}/> }

@@ -24,6 +24,12 @@ test "the debrief finds the habits of a player who goes only by what the page sh
     gap = place_of(tab, "{card} .flag") - place_of(tab, "{card} .balloon")
     expect number_at(tab, "{card} small") == (gap.length() * 10.0).round()
   }
+
+  tab.click("Challenge a friend")
+  expect (tab.copied() else "").ends_with("/?level=student&sky=1")
+  tab.click("Fly another round")
+  tab.click("Pilot")
+  expect tab.is_visible("Flight 1 of 6") and number_at(tab, ".total") == 0.0
 }
 
 test "each gauge's needle and whisker stand at its figures" {

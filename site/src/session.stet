@@ -1,13 +1,16 @@
 // What the page knows while it's open: the game, and the clock that the sky runs on.
-import ./dealer { Seed, deal }
+import router
+import ./challenge { Challenge }
+import ./dealer { most_seeds }
 import ./game { Game }
 import ./ground { Vector }
 import ./layers { Layer }
+import ./round { Level }
 import ./timeline
 import ./weights
 
-pub var seed: Seed = 1
-pub var game = Game(deal(:student, 1))
+pub var challenge = linked_challenge() else fresh_challenge(:student)
+pub var game = Game(@challenge.round())
 
 // How many minutes the clouds have drifted. While the player watches, each takes one second.
 pub var sky_minutes = 0.0
@@ -32,6 +35,28 @@ pub live hunch = if @game.stage == :landed and @game.flag() is some(flag) {
   some(weights.from_one_flag(@flight, @game.round.level.layers(), flag))
 } else {
   none
+}
+
+// At the hardest level, the clouds are gone while the flag is being planted.
+pub live is_sky_hidden = @game.round.level.is_from_memory and @game.stage == :planning
+
+fn linked_challenge() -> Challenge? {
+  Challenge.parse(try router.query("level"), try router.query("sky"))
+}
+
+fn fresh_challenge(level: Level) -> Challenge {
+  Challenge { level, seed: 1 + Random.below(most_seeds) }
+}
+
+pub fn start(level: Level) {
+  @challenge = fresh_challenge(level)
+  @game = Game(@challenge.round())
+  @spotlight = none
+
+  // A friend's link would otherwise bring its round back at the next reload.
+  router.replace("/")
+  Window.focus("advance")
+  Window.scroll_into_view("sky")
 }
 
 // Does what the main button says.

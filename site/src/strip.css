@@ -24,7 +24,8 @@
 }
 
 .lane small { display: block; font-size: 0.7rem; font-weight: 400; color: #b9c4e0; }
-.lane:hover { background: rgb(255 255 255 / 8%); }
+.lane:disabled { opacity: 1; }
+.lane:hover:enabled { background: rgb(255 255 255 / 8%); }
 .lane[aria-pressed="true"] { background: rgb(255 255 255 / 16%); box-shadow: inset 0 0 0 1.5px white; }
 
 .track {

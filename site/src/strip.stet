@@ -34,6 +34,7 @@ view Lane(layer: Layer) {
   <button
     class="lane plain"
     aria-label={layer.title}
+    disabled={session.is_sky_hidden}
     aria-pressed={session.spotlight == layer}
     on.click={session.toggle_spotlight(layer)}
   >

@@ -1,0 +1,41 @@
+// The dialog that starts a new round.
+import widgets/dialog
+import ./clouds { Glyph }
+import ./round { Level }
+import ./session
+
+table blurb(level: Level) -> Str {
+  :student => "Three heights and three legs."
+  :pilot   => "Four heights, and five legs that come back to one of them."
+  :ace     => "Four heights and six legs, and the clouds vanish when you see the plan."
+}
+
+pub view LevelDialog(on.close) {
+  <dialog.Dialog aria-label="New round" on.close={on.close()}>
+    <h2>"New round"</h2>
+    if session.game.stage != :finished and not session.game.flags.is_empty() {
+      <p class="alert warning">"This gives up the round that you're playing."</p>
+    }
+    <div class="levels">
+      for level in Level.all {
+        <button
+          class="level"
+          aria-label={level.title}
+          aria-describedby="about-{level.name}"
+          autofocus={level == session.game.round.level}
+          on.click={
+            session.start(level)
+            on.close()
+          }
+        >
+          <strong>{level.title}</strong>
+          <span class="glyphs">
+            for layer in level.layers() { <Glyph layer={layer}/> }
+          </span>
+          <small id="about-{level.name}">{blurb(level)}</small>
+        </button>
+      }
+    </div>
+    <footer><button on.click={on.close()}>"Cancel"</button></footer>
+  </dialog.Dialog>
+}

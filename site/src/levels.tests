@@ -1,0 +1,56 @@
+import test_tabs { css, wait }
+import ./player { is_near, open_game, place_of, play_flight, read_plan, reckon, walk_flag }
+
+with test_tabs
+
+const warning = "This gives up the round that you're playing."
+
+test "a pilot has four heights and five legs, and still lands where the sums say" {
+  tab = open_game()
+  tab.click("New round")
+  expect not tab.is_visible(warning)
+  tab.click("Pilot")
+  expect tab.address() == "/" and tab.count(css(".clouds")) == 4
+  landing = reckon(tab)
+  expect read_plan(tab).size == 5
+  walk_flag(tab, landing)
+  tab.click("Launch")
+  tab.click("Skip to the landing")
+  expect is_near(place_of(tab, ".balloon"), landing)
+}
+
+test "an ace's clouds are gone while she plants her flag, and come back for the flight" {
+  tab = open_game("/?level=ace&sky=5")
+  expect tab.count(css(".clouds")) == 4 and tab.count(css("#winds li")) == 4
+  tab.click("See the pilot's plan")
+  expect tab.count(css(".clouds, #winds li")) == 0 and read_plan(tab).size == 6
+  tab.press("up")
+  tab.click("Launch")
+  expect tab.count(css(".clouds")) == 4
+}
+
+test "a round that's begun is given up only after a warning, which can be canceled" {
+  tab = open_game()
+  play_flight(tab)
+  tab.click("New round")
+  expect tab.is_visible(warning)
+  tab.click("Cancel")
+  expect tab.is_visible("Flight 2 of 6")
+}
+
+test "a new round that's started in the middle of a flight leaves nothing of it behind" {
+  tab = open_game()
+  walk_flag(tab, reckon(tab))
+  tab.click("Launch")
+  wait(2s)
+  tab.click("New round")
+  tab.click("Student")
+  wait(20s)
+  expect tab.is_visible("Watch the clouds") and tab.count(css(".flag, .route .track")) == 0
+  expect place_of(tab, ".balloon") == place_of(tab, ".launch")
+}
+
+test "a link that's been garbled starts an ordinary round" {
+  tab = open_game("/?level=ace&sky=99999999999999999999")
+  expect tab.has_text(css(".eyebrow"), "Student")
+}
