@@ -1,8 +1,10 @@
 // What picks out a round, so that a link can give a friend the same six flights.
+import json { Json }
 import ./dealer { Seed }
 import ./round { Level, Round }
 
 pub data Challenge { level: Level, seed: Seed }
+pub Challenge is Json
 
 pub fn Challenge.round(self) -> Round { dealer.deal(@level, @seed) }
 pub fn Challenge.query(self) -> Text { "?level={@level.name}&sky={@seed}" }

@@ -7,6 +7,8 @@ import ./score { Outcome }
 // A flight goes through the first four of these, and the round ends with the last.
 pub type Stage = watching | planning | flying | landed | finished
 
+pub type Flags = List<Vector> where it.size <= flight_count and it.all(flag => flag.is_on_map())
+
 // `flags` has one for each flight that's been launched, and `draft` is the one still being placed.
 pub type Game {
   pub readonly round: Round,
@@ -25,10 +27,9 @@ pub type Game {
 pub fn Game.new(round: Round) -> Game { Game { round, stage: :watching, flags: [] } }
 
 // Picks up a round after the flights that these flags were planted for.
-pub fn Game.resume(round: Round, flags: [Vector]) -> Game? {
-  claim if result is some(game) { game.flags == flags }
+pub fn Game.resume(round: Round, flags: Flags) -> Game {
+  claim result.round == round and result.flags == flags
 
-  if flags.size > flight_count or not flags.all(flag => flag.is_on_map()) { return none }
   Game { round, stage: if flags.size == flight_count { :finished } else { :watching }, flags }
 }
 

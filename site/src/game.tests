@@ -39,7 +39,7 @@ test "six flights finish a round" {
 }
 
 test "a round can't be resumed from impossible flags" {
-  expect Game.resume(square_round(), List.filled(7, middle)) is none
-  expect Game.resume(square_round(), [Vector { x: -1 }]) is none
-  expect Game.resume(square_round(), [middle, middle])?.number() == 3
+  expect Flags.of(List.filled(7, middle)) is none
+  expect Flags.of([Vector { x: -1 }]) is none
+  expect Game.resume(square_round(), [middle, middle]).number() == 3
 }

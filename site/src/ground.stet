@@ -1,10 +1,12 @@
 // Places and distances on the map. They're whole meters, so that no sum is ever rounded.
+import json { Json }
 
 pub const map_width = 8000
 pub const map_height = 6000
 
 // A place or a movement, with x pointing east and y pointing south.
 pub data Vector { x: Int = 0, y: Int = 0 }
+pub Vector is Json
 
 pub fn Vector.plus(self, other: Vector) -> Vector { Vector { x: @x + other.x, y: @y + other.y } }
 pub fn Vector.minus(self, other: Vector) -> Vector { Vector { x: @x - other.x, y: @y - other.y } }

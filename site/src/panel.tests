@@ -36,7 +36,7 @@ test "the weights that are shown for one flight lead to the flag, as the dashed 
   shown = read_gauges(tab)
   names = shown.keys()
   weights = names.map(name => (name[..], (shown.get(name) else 0.0) / 100.0))
-  expect is_near(reckon(open_game(), weights), flag, within: 3.0)
+  expect is_near(reckon(open_game(browser: "another"), weights), flag, within: 3.0)
   expect tab.texts(css(".verdict"))
     .all(words => words.starts_with("maybe") or words == "about right")
 }

@@ -1,10 +1,14 @@
 // Helpers that read the page as a player would, with no help from the game's own sums.
-import test_tabs { BrowserTab, css, open_tab, wait }
+import json
+import test_tabs { BrowserTab, css, open_blank_tab, open_tab, wait }
+import ./challenge { Challenge }
 import ./drawing { Point }
+import ./ground { Vector }
+import ./progress { Progress }
 
 // Frames are slow to simulate, and these tests need few.
-pub fn open_game(address: Str = "/?level=student&sky=1") -> BrowserTab {
-  tab = open_tab(address)
+pub fn open_game(address: Str = "/?level=student&sky=1", browser: Str = "tab") -> BrowserTab {
+  tab = open_tab(address, browser: browser)
   tab.set_frame_rate(4)
   wait(1s)
   tab
@@ -98,4 +102,14 @@ pub fn play_flight(tab: BrowserTab, weights: [(Str, F64)] = []) {
   tab.click("Launch")
   tab.click("Skip to the landing")
   tab.click(css("#advance"))
+}
+
+// Opens the debrief of a round whose flags were planted this far from each landing.
+pub fn open_debrief(challenge: Challenge, errors: [Vector]) -> BrowserTab {
+  flights = challenge.round().flights
+  flags = List.filled_by(flights.size, i => flights[i].landing().plus(errors[i]))
+  tab = open_blank_tab()
+  tab.store(:local, "balloon.round", json.encode(Progress { challenge, flags }))
+  tab.visit("/")
+  tab
 }

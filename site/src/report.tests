@@ -1,6 +1,10 @@
 import math
 import test_tabs { css }
-import ./player { number_at, numbers_in, open_game, place_of, play_flight, read_gauges }
+import ./challenge { Challenge }
+import ./ground { Vector }
+import ./player {
+  number_at, numbers_in, open_debrief, open_game, place_of, play_flight, read_gauges,
+}
 
 with test_tabs
 
@@ -33,13 +37,9 @@ test "the debrief finds the habits of a player who goes only by what the page sh
 }
 
 test "each gauge's needle and whisker stand at its figures" {
-  set_time_limit(2m)
-  tab = open_game()
-  for number in 0..6 {
-    play_flight(tab, [("puffs", if number % 2 == 0 { 1.0 } else { 1.6 })])
-  }
-
-  for row in 1..=3 {
+  errors = List.filled_by(6, i => Vector { x: 100 * i - 300, y: 400 - 150 * i })
+  tab = open_debrief(Challenge { level: :pilot, seed: 2 }, errors)
+  for row in 1..=4 {
     gauge = ".gauges li:nth-child({row})"
     figures = numbers_in(tab.texts(css("{gauge} .figure"))[0].replace("%", " "))
     [scale, needle, whisker] = [".gauge", ".needle", ".whisker"].map(

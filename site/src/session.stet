@@ -1,16 +1,20 @@
 // What the page knows while it's open: the game, and the clock that the sky runs on.
 import router
+import storage
 import ./challenge { Challenge }
 import ./dealer { most_seeds }
 import ./game { Game }
 import ./ground { Vector }
 import ./layers { Layer }
+import ./progress { Progress }
 import ./round { Level }
 import ./timeline
 import ./weights
 
-pub var challenge = linked_challenge() else fresh_challenge(:student)
-pub var game = Game(@challenge.round())
+live saved = storage.slot("balloon.round", Progress {})
+
+pub var challenge = linked_challenge() else @saved.value.challenge else fresh_challenge(:student)
+pub var game = @saved.value.game_for(@challenge)
 
 // How many minutes the clouds have drifted. While the player watches, each takes one second.
 pub var sky_minutes = 0.0
@@ -52,11 +56,17 @@ pub fn start(level: Level) {
   @challenge = fresh_challenge(level)
   @game = Game(@challenge.round())
   @spotlight = none
+  save()
 
   // A friend's link would otherwise bring its round back at the next reload.
   router.replace("/")
   Window.focus("advance")
   Window.scroll_into_view("sky")
+}
+
+fn save() {
+  (playing, flags) = (@challenge, @game.flags)
+  @saved.change(it => it.note(playing, flags))
 }
 
 // Does what the main button says.
@@ -77,7 +87,10 @@ fn show_plan() {
 
 pub fn launch() {
   if @game.draft is none { return }
+
+  // The flag is saved before the flight is seen, so a reload can't take it back.
   @game.play(:launch)
+  save()
   @spotlight = none
   @airborne_seconds = 0.0
   Window.focus("advance")
