@@ -1,6 +1,8 @@
 // A game in which the player adds up the winds, and says where a balloon will land.
 import icons { Icon }
 import widgets/toasts
+import ./help { HelpDialog }
+import ./history { LogbookDialog }
 import ./levels { LevelDialog }
 import ./map { MapView }
 import ./panel { Panel }
@@ -10,7 +12,7 @@ import ./separation
 import ./session
 import ./tally { Tally }
 
-type Sheet = levels
+type Sheet = help | logbook | levels
 
 var sheet: Sheet? = none
 
@@ -24,9 +26,9 @@ view Page() {
       <h1>"Where the Balloon Comes Down"</h1>
       <Tally/>
       <nav>
-        <button class="ghost" on.click={@sheet = :levels}>
-          <Icon name={icons.wind}/><span>"New round"</span>
-        </button>
+        <Opener opens={:help} label="How to play"><Icon name={icons.circle_question_mark}/></Opener>
+        <Opener opens={:logbook} label="Logbook"><Icon name={icons.notebook_text}/></Opener>
+        <Opener opens={:levels} label="New round"><Icon name={icons.wind}/></Opener>
       </nav>
     </header>
     if session.game.stage == :finished {
@@ -37,8 +39,21 @@ view Page() {
         <Panel/>
       </main>
     }
-    if @sheet == :levels { <LevelDialog on.close={@sheet = none}/> }
+    match @sheet {
+      some(:help) => <HelpDialog on.close={@sheet = none}/>
+      some(:logbook) => <LogbookDialog on.close={@sheet = none}/>
+      some(:levels) => <LevelDialog on.close={@sheet = none}/>
+      none => {}
+    }
     <Furrows/>
     <toasts.ToastList/>
   </div>
+}
+
+// On a narrow screen, only the icon shows.
+view Opener(opens: Sheet, label: Str, children: view()) {
+  <button class="ghost" aria-label={label} on.click={@sheet = opens}>
+    children()
+    <span class="opener-label">{label}</span>
+  </button>
 }

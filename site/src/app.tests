@@ -44,3 +44,17 @@ test "clouds that are held still trail a dot for each minute of their drift" {
     else panic("no dot")
   expect is_near(Point { x, y }, wind * -3.0)
 }
+
+test "the help opens and closes, and leaves the game as it was" {
+  tab = open_game()
+  tab.click("How to play")
+  expect tab.is_visible("A flag within 100 m scores 100 points, and each further 25 m costs one.")
+  tab.press("escape")
+  expect tab.count(css("dialog")) == 0 and tab.is_visible("Watch the clouds")
+}
+
+test "random clicks, keys and reloads never break the page" {
+  set_time_limit(3m)
+  tab = open_game()
+  tab.run_random_steps(80)
+}

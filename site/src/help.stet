@@ -1,0 +1,61 @@
+// How to play, with a worked example.
+import widgets/dialog
+import ./drawing { point }
+import ./flight { Flight, Leg, Winds }
+import ./ground { Vector }
+import ./markers { Balloon, LaunchField }
+import ./route { Route }
+import ./score { bullseye_meters, meters_per_point, most_points }
+
+const example = Flight.of(
+  Vector { x: 1000, y: 1800 },
+  Winds {
+    puffs: Vector { x: 300 },
+    rolls: Vector { x: 150, y: -200 },
+    scales: Vector { x: 320, y: 130 },
+    wisps: Vector {},
+  },
+  [
+    Leg { layer: :puffs, minutes: 5 },
+    Leg { layer: :rolls, minutes: 3 },
+    Leg { layer: :scales, minutes: 5 },
+  ],
+) else panic("the example leaves the map")
+
+pub view HelpDialog(on.close) {
+  <dialog.Dialog aria-label="How to play" on.close={on.close()}>
+    <h2>"How to play"</h2>
+    <figure>
+      <svg viewBox="70 100 420 105" aria-hidden="true">
+        <LaunchField at={point(example.launch)}/>
+        <Route flight={example} minute={F64(example.minutes())}/>
+        <Balloon at={point(example.landing())} height={0.0}/>
+      </svg>
+      <figcaption>
+        "Five minutes in the puffs, three in the rolls and five in the scales."
+      </figcaption>
+    </figure>
+    <ol>
+      <li>
+        <strong>"Watch. "</strong>
+        "Each shape of cloud rides its own wind. It drifts as far in a second as the balloon would in a minute."
+      </li>
+      <li>
+        <strong>"Add. "</strong>
+        "The strip shows the minutes that the pilot will spend in each layer. Climbs and descents take no time."
+      </li>
+      <li>
+        <strong>"Plant. "</strong>
+        "Click or drag on the map. Or use the arrow keys, with Shift for long steps, and Enter to launch."
+      </li>
+      <li>
+        <strong>"Learn. "</strong>
+        "After six flights, the debrief shows which layers you give too much or too little weight."
+      </li>
+    </ol>
+    <p class="muted">
+      "A flag within {bullseye_meters} m scores {most_points} points, and each further {meters_per_point} m costs one."
+    </p>
+    <footer><button class="primary" autofocus on.click={on.close()}>"Got it"</button></footer>
+  </dialog.Dialog>
+}

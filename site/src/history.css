@@ -1,0 +1,1 @@
+.logbook { width: min(48rem, 100vw - 1.5rem); max-width: none; }

@@ -1,0 +1,85 @@
+// Writes each finished round in the logbook, and shows that as a table.
+import fields
+import locale
+import storage
+import extra/data_table
+import widgets/dialog
+import ./layers { Layer }
+import ./logbook { Entry, Logbook }
+import ./round { flight_count }
+import ./session
+import ./weights
+
+live saved = storage.slot("balloon.logbook", Logbook {})
+live is_round_over = session.game.outcomes().size == flight_count
+
+task log_round {
+  run while @is_round_over
+
+  game = session.game
+  entry = Entry {
+    challenge: session.challenge,
+    finished: Clock.now(),
+    points: game.points(),
+    percents: weights.from_round(game.round, game.flags).map(reading => reading.percent()),
+  }
+
+  @saved.change(it => it.add(entry))
+}
+
+data Row {
+  id: Text,
+  finished: Moment,
+  level: Text,
+  points: Int,
+  puffs: Int?,
+  rolls: Int?,
+  scales: Int?,
+  wisps: Int?,
+}
+
+Row is fields.Fields
+
+fn row_for(entry: Entry) -> Row {
+  Row {
+    id: entry.challenge.query(),
+    finished: entry.finished,
+    level: entry.challenge.level.title,
+    points: entry.points,
+    puffs: entry.percents.get(0),
+    rolls: entry.percents.get(1),
+    scales: entry.percents.get(2),
+    wisps: entry.percents.get(3),
+  }
+}
+
+pub view LogbookDialog(on.close) {
+  live columns = [
+    data_table.column("finished", "Date"),
+    data_table.column("level", "Level"),
+    data_table.column("points", "Points", numeric: true),
+  ] + Layer.all.map(layer => data_table.column(layer.name, "{layer.title} %", numeric: true))
+  live rows = @saved.value.entries.map(row_for)
+  live table = data_table.table(@rows, row => row.id, @columns, default_sort: "-finished")
+
+  <dialog.Dialog class="logbook" aria-label="Logbook" on.close={on.close()}>
+    <h2>"Logbook"</h2>
+    <p class="muted">"Your first try at each round, with the weight that you gave each layer."</p>
+    <data_table.Table
+      table={@table}
+      label="Finished rounds"
+      cards={false}
+      empty="Finish six flights, and they'll be logged here."
+    >
+      view cell(row, field) {
+        if field == "finished" {
+          {locale.moment_date(row.finished)}
+        } else {
+          {@table.cell_text(row, field)}
+        }
+      }
+    </data_table.Table>
+    if @table.page_count > 1 { <data_table.Footer table={@table}/> }
+    <footer><button autofocus on.click={on.close()}>"Close"</button></footer>
+  </dialog.Dialog>
+}

@@ -1,0 +1,39 @@
+import test_tabs { css, wait }
+import ./challenge { Challenge }
+import ./ground { Vector }
+import ./player { open_debrief, open_game, play_flight, read_gauges, reckon, walk_flag }
+
+with test_tabs
+
+const nothing_yet = "Finish six flights, and they'll be logged here."
+
+test "a round is logged when its last balloon lands, and not before" {
+  tab = open_game()
+  for _ in 0..5 { play_flight(tab) }
+  walk_flag(tab, reckon(tab))
+  tab.click("Launch")
+  tab.click("Logbook")
+  expect tab.has_text(css("dialog"), nothing_yet)
+  wait(20s)
+  expect tab.texts(css("tbody td"))[..3] == ["Mar 1, 2027", "Student", "600"]
+}
+
+test "the logbook has the debrief's figures, once, and a second try doesn't replace them" {
+  // Each flag is 500 m off, which scores 84.
+  challenge = Challenge { level: :pilot, seed: 3 }
+  tab = open_debrief(challenge, List.filled(6, Vector { x: 300, y: -400 }))
+  percents = read_gauges(tab).values().reversed().map(percent => percent.to_fixed(0))
+  tab.reload()
+  again = open_debrief(challenge, List.filled(6, Vector {}))
+  again.click("Logbook")
+  expect again.texts(css("tbody td"))[1..3] == ["Pilot", "504"]
+  expect again.texts(css("tbody td"))[3..] == percents
+}
+
+test "the latest round comes first" {
+  _ = open_debrief(Challenge { level: :ace, seed: 3 }, List.filled(6, Vector {}))
+  wait(1m)
+  tab = open_debrief(Challenge { level: :student, seed: 3 }, List.filled(6, Vector {}))
+  tab.click("Logbook")
+  expect tab.texts(css("tbody td:nth-child(2)")) == ["Student", "Ace"]
+}
