@@ -21,6 +21,13 @@ body { background: var(--night); }
   --gutter: 1.5rem;
   --map-width: max(30rem, (100dvh - 6.25rem) * 4 / 3);
   --muted-foreground: #b3bdd6;
+  --background: var(--night);
+  --card: #17203c;
+  --popover: #17203c;
+  --muted: #222d4f;
+  --secondary: #263254;
+  --accent: #303e66;
+  --border: #2f3b5e;
   min-height: 100dvh;
   padding: 0 max(var(--gutter), (100% - var(--map-width) - var(--panel-width) - var(--gutter)) / 2) var(--gutter);
   background: radial-gradient(120% 70% at 50% 115%, #4a2f47, transparent), var(--night);
@@ -54,6 +61,16 @@ h2 { font-family: var(--font-heading); }
 
 .eyebrow { font-size: 0.75rem; font-weight: 600; letter-spacing: 0.1em; text-transform: uppercase; }
 
+@media (max-width: 76rem) {
+  .opener-label { display: none; }
+}
+
+@media (max-width: 52rem) {
+  .masthead { display: grid; grid-template-columns: 1fr auto; gap: 0; padding: 0.25rem 0 0.6rem; }
+  .masthead nav { grid-area: 1 / 2; }
+  .masthead .tally { grid-column: 1 / -1; }
+}
+
 @media (max-width: 56rem) and (orientation: portrait), (max-width: 40rem) {
   .page { --gutter: 0.75rem; padding-inline: var(--gutter); }
   .board { grid-template-columns: minmax(0, 1fr); }
@@ -62,5 +79,6 @@ h2 { font-family: var(--font-heading); }
 @media (max-width: 40rem) {
   :root { --map-zoom: 1.5; }
   .masthead { min-height: 3rem; }
-  .masthead h1 { font-size: 1.1rem; }
+  .masthead h1 { font-size: 1.05rem; }
+  .masthead nav button { padding-inline: 0.5rem; }
 }

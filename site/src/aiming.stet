@@ -10,6 +10,13 @@ const large_step_meters = 500
 // The pointer that's dragging the flag. A second finger on the map is ignored.
 var holder: Int? = none
 
+// If the map is taken away in the middle of a drag, the pointer's release is never heard.
+task let_go {
+  run while session.game.stage != :planning
+
+  @holder = none
+}
+
 pub fn press(event: PointerEvent) {
   if event.button != 0 or @holder is not none { return }
   if session.game.stage == :watching {

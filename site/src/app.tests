@@ -58,3 +58,20 @@ test "random clicks, keys and reloads never break the page" {
   tab = open_game()
   tab.run_random_steps(80)
 }
+
+test "on a phone, the map, the plan and the button are all in sight" {
+  tab = open_game("/?level=pilot&sky=12")
+  tab.resize(375, 700)
+  tab.click("See the pilot's plan")
+  expect not tab.overflows_horizontally(css("html"))
+  [map, strip, button] = [".map", ".strip", "#advance"].map(part => tab.bounding_box(css(part)))
+    else panic("a part is missing")
+  expect map.y >= 0.0 and strip.y + strip.height <= button.y and button.y + button.height <= 700.0
+}
+
+test "the clouds start still for someone who has asked for less motion" {
+  tab = open_game()
+  tab.set_reduced_motion(true)
+  tab.reload()
+  expect tab.is_checked("Hold the clouds still") and watch_layer(tab, "puffs") == Point.zero()
+}

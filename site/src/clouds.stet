@@ -22,7 +22,7 @@ fn form_clouds(layer: Layer) -> List<Cloud> {
     cell = Point { x: F64(i % columns) + 0.7 * rng.float(), y: F64(i / columns) + rng.float() }
 
     home = Point { x: cell.x * sky_size.x / F64(columns), y: cell.y * sky_size.y / F64(rows) }
-    Cloud { home, size: 0.7 + 0.35 * rng.float(), tilt: 30.0 * (rng.float() - 0.5) }
+    Cloud { home, size: 0.7 + 0.35 * rng.float(), tilt: 16.0 * (rng.float() - 0.5) }
   })
 }
 
@@ -37,15 +37,17 @@ pub view CloudLayer(layer: Layer, wind: Vector, minutes: F64, is_faint: Bool, ha
     for i, cloud in @clouds key i {
       <g class="cloud" transform={translate(wrapped(cloud.home + point(wind) * minutes))}>
         if has_trails { <Trail wind={wind}/> }
-        <CloudShape layer={layer} cloud={cloud}/>
+        <CloudShape layer={layer} cloud={cloud} wind={wind}/>
       </g>
     }
   </g>
 }
 
-// A higher cloud throws its shadow further.
-view CloudShape(layer: Layer, cloud: Cloud) {
-  live pose = "rotate({cloud.tilt}) scale({cloud.size})"
+// Each cloud lies along its wind, since a shape that pointed any other way would mislead. A higher
+// one throws its shadow further.
+view CloudShape(layer: Layer, cloud: Cloud, wind: Vector) {
+  live heading = F64(wind.y).atan2(F64(wind.x)).to_degrees()
+  live pose = "rotate({@heading + cloud.tilt}) scale({cloud.size})"
   live shadow = Point { x: 3.0, y: 4.0 } * layer.height()
 
   <path class="shadow" d={layer.outline} transform="{translate(@shadow)} {@pose}"/>

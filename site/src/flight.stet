@@ -2,7 +2,7 @@
 import ./ground { Vector }
 import ./layers { Layer }
 
-// A balloon stays this many meters inside the map's edge, so that all of it can be drawn.
+// A balloon stays this many meters inside the map's edge, which leaves room to draw it.
 pub const edge_margin = 700
 
 const most_legs = 8

@@ -18,6 +18,6 @@ li { display: grid; grid-column: 1 / -1; grid-template-columns: subgrid; align-i
 .gauge { position: relative; height: var(--gauge-height, 1.1rem); border-radius: 4px; background: rgb(255 255 255 / 7%); }
 .gauge > * { position: absolute; top: 50%; translate: 0 -50%; }
 .fair { height: 100%; background: linear-gradient(white 0 0) center / 1px 100% no-repeat, rgb(255 255 255 / 14%); }
-.lean { height: 55%; background: currentColor; opacity: 0.55; }
-.whisker { height: 45%; border-inline: 2px solid; background: linear-gradient(currentColor 0 0) center / 100% 2px no-repeat; }
-.needle { width: 0.8rem; height: 0.8rem; translate: -50% -50%; border: 2px solid var(--night); border-radius: 50%; background: currentColor; }
+.lean { height: 55%; background: currentColor; opacity: 0.4; }
+.whisker { height: 40%; border-inline: 1.5px solid white; background: linear-gradient(white 0 0) center / 100% 1.5px no-repeat; }
+.needle { width: 4px; height: 115%; translate: -50% -50%; border-radius: 2px; background: currentColor; }

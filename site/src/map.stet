@@ -36,7 +36,9 @@ pub view MapView() {
         for layer in session.game.round.level.layers() { <Clouds layer={layer}/> }
       }
       if session.hunch is some(readings) {
-        <Target at={point(session.flight.landing())}/>
+        landing = session.flight.landing()
+        last_turn = session.flight.waypoint(session.flight.legs.size - 1)
+        <Target at={point(landing)} ahead={point(landing.minus(last_turn))}/>
         <ImaginedRoute flight={session.flight} readings={readings}/>
       }
       <LaunchField at={point(session.flight.launch)}/>

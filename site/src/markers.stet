@@ -36,15 +36,19 @@ pub view LaunchField(at: Point) {
   </g>
 }
 
-// Rings round the landing, at the distances that score 100, 75 and 50 points.
-pub view Target(at: Point) {
+// Rings round the landing, at the distances that score 100, 75 and 50 points. Their labels go on
+// the side that's `ahead`, where the route is least likely to cover them.
+pub view Target(at: Point, ahead: Point) {
   <g class="target" transform={translate(at)}>
     for points_lost in [0, 25, 50] {
       meters = score.bullseye_meters + points_lost * score.meters_per_point
       radius = F64(meters) / drawing.meters_per_unit
       <circle r={radius}/>
-      if points_lost > 0 {
-        <text class="map-label" y={4.0 - radius}>"{score.points_for(meters)} points"</text>
+      label = ahead.normalize_or_zero() * radius
+      if points_lost > 0 and drawing.meters(at + label).is_on_map(margin: 400) {
+        <text class="map-label" x={label.x} y={label.y + 4.0}>
+          "{score.points_for(meters)} points"
+        </text>
       }
     }
   </g>

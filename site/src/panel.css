@@ -1,4 +1,4 @@
-.panel { display: flex; flex-direction: column; gap: 1rem; min-width: 0; }
+.panel { position: relative; display: flex; flex-direction: column; gap: 1rem; min-width: 0; }
 .prompt h2 { margin: 0.1rem 0 0.4rem; font-size: 1.75rem; line-height: 1.15; }
 .prompt p { margin: 0; color: var(--muted-foreground); }
 .prompt strong { color: var(--foreground); font-weight: 600; }
@@ -14,3 +14,12 @@
 .hunch { display: grid; gap: 0.6rem; animation: appear 600ms; }
 .hunch h3 { margin: 0; font-size: 0.95rem; }
 .hunch p { margin: 0; font-size: 0.8rem; color: var(--muted-foreground); }
+
+/* On a phone, the map, the strip and the button all have to be in sight at once. */
+@media (max-width: 40rem) {
+  .panel { gap: 0.6rem; }
+  .prompt { min-height: 6.4rem; font-size: 0.875rem; line-height: 1.35; }
+  .prompt h2 { margin: 0 0 0.2rem; font-size: 1.35rem; }
+  .prompt, .hunch { order: -1; }
+  .next { position: sticky; bottom: 0.5rem; }
+}

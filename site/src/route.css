@@ -2,8 +2,8 @@
 .casing { stroke: var(--night); stroke-width: 7; stroke-opacity: 0.75; }
 .line { stroke: currentColor; stroke-width: 3.5; }
 .minute { fill: currentColor; stroke: var(--night); stroke-width: 1.2; }
-.badge circle { fill: var(--night); stroke: currentColor; stroke-width: 1.5; }
-.badge path { fill: currentColor; }
+.emblem circle { fill: var(--night); stroke: currentColor; stroke-width: 1.5; }
+.emblem path { fill: currentColor; }
 
 .imagined { fill: none; stroke-linejoin: round; animation: appear 600ms; }
 .imagined .casing { stroke-width: 5; stroke-opacity: 0.45; }

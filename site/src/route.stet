@@ -31,9 +31,9 @@ view Track(leg: Leg, start: Point, wind: Point, flown: F64) {
     }
     if flown == F64(leg.minutes) {
       // The sign has the layer's shape, so that the legs aren't told apart by color alone.
-      <g class="badge" transform={translate(start + wind * flown / 2.0)}>
-        <circle r="13"/>
-        <path d={leg.layer.outline} transform="scale(0.26)"/>
+      <g class="emblem" transform={translate(start + wind * flown / 2.0)}>
+        <circle r="12"/>
+        <path d={leg.layer.outline} transform="scale(0.25)"/>
       </g>
     }
   </g>

@@ -17,7 +17,7 @@
 .houses { fill: #c0876a; stroke: #3a352c; stroke-width: 0.7; }
 
 .village {
-  font: italic 14px var(--font-heading);
+  font: italic calc(14px * var(--map-zoom)) var(--font-heading);
   fill: #e4e6c9;
   text-anchor: middle;
   paint-order: stroke;

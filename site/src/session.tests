@@ -21,7 +21,7 @@ test "the flight unfolds a leg at a time, and the balloon keeps pace with its cl
   tab.press("enter")
   for i, (name, _) in read_plan(tab) {
     expect becomes_true(10s, () => tab.is_visible("Riding the {name}"))
-    expect tab.count(css(".route .badge")) == i and tab.count(css(".{name}.faint")) == 0
+    expect tab.count(css(".route .emblem")) == i and tab.count(css(".{name}.faint")) == 0
     cloud = ".{name} .cloud:nth-child(8)"
     (was_at, cloud_was_at) = (place_of(tab, ".balloon"), place_of(tab, cloud))
     wait(1.25s)

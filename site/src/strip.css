@@ -1,5 +1,5 @@
 .strip {
-  --lane: 2.75rem;
+  --lane: clamp(2.3rem, 6.2dvh, 3.6rem);
   display: grid;
   grid-template-columns: auto 1fr;
   border-radius: var(--radius);
@@ -76,3 +76,7 @@ ol { margin: 0; padding: 0; list-style: none; }
 }
 
 .progress { position: absolute; width: 1.5rem; translate: -50% -0.55rem; }
+
+@media (max-width: 40rem) {
+  .strip { --lane: 2.2rem; }
+}
