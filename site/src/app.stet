@@ -8,7 +8,7 @@ import ./map { MapView }
 import ./panel { Panel }
 import ./report { Report }
 import ./scenery { Furrows }
-import ./separation
+import ./separation  // Nothing calls this proof, so it's imported to have it checked.
 import ./session
 import ./tally { Tally }
 

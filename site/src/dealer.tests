@@ -32,3 +32,11 @@ test "dealing gets past a plan that's too short for any wind to carry far enough
   expect deal(:student, 306_655).flights.size == 6
   for seed in 1..=300 { expect deal(:student, seed).flights.size == 6 }
 }
+
+// Saved rounds and links hold only a seed. If this fails, they now lead to other flights, so give
+// the saved round a new key, or old flags will be scored against new landings.
+test "a seed deals the flights that it always has" {
+  expect deal(:student, 1).flights[5].landing() == Vector { x: 6751, y: 4099 }
+  expect deal(:pilot, 1).flights[5].landing() == Vector { x: 1184, y: 4024 }
+  expect deal(:ace, 1).flights[5].landing() == Vector { x: 5854, y: 3352 }
+}

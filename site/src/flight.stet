@@ -108,6 +108,10 @@ pub fn Flight.waypoint(self, legs_done: Int) -> Vector {
 pub fn Flight.landing(self) -> Vector {
   claim result.x == @launch.x + drift_east(@winds, @legs)
   claim result.y == @launch.y + drift_south(@winds, @legs)
+  claim result.x - @launch.x
+    == @drift(:puffs).x + @drift(:rolls).x + @drift(:scales).x + @drift(:wisps).x
+  claim result.y - @launch.y
+    == @drift(:puffs).y + @drift(:rolls).y + @drift(:scales).y + @drift(:wisps).y
   claim 0 <= result.x <= ground.map_width and 0 <= result.y <= ground.map_height
 
   @waypoint(@legs.size)
@@ -115,6 +119,10 @@ pub fn Flight.landing(self) -> Vector {
 
 // How far one layer carries the balloon, over all the legs that are flown in it.
 pub fn Flight.drift(self, layer: Layer) -> Vector {
+  claim result.x == @winds.at(layer).x * minutes_in(@legs, layer)
+  claim result.y == @winds.at(layer).y * minutes_in(@legs, layer)
+
+  // The proof in separation.stet needs to know that this can't overflow.
   claim never panics
   claim result.x.abs() <= 40_000 and result.y.abs() <= 40_000
 
