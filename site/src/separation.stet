@@ -110,9 +110,12 @@ proof fn overlaps_cancel(flights: [Flight], gap: PerLayer, layer: Layer) {
     overlaps_cancel(rest, gap, layer)
     drift = first.drift(layer)
     partial = plus_times(overlaps(rest, layer), drift.x, east(first))
+
+    // The first flight adds a multiple of its eastward drifts, which cancel.
     still_cancels(gap, overlaps(rest, layer), drift.x, east(first))
+
+    // It adds a multiple of its southward ones too, and so do they.
     still_cancels(gap, partial, drift.y, south(first))
-    prove overlaps(flights, layer) == plus_times(partial, drift.y, south(first))
   }
 }
 
@@ -128,8 +131,6 @@ spec fn plus_times(a: PerLayer, factor: Int, b: PerLayer) -> PerLayer {
 proof fn still_cancels(gap: PerLayer, a: PerLayer, factor: Int, b: PerLayer) {
   require gap.dot(a) == 0 and gap.dot(b) == 0
   claim gap.dot(plus_times(a, factor, b)) == 0
-
-  prove gap.dot(plus_times(a, factor, b)) == gap.dot(a) + factor * gap.dot(b)
 }
 
 // But they can't for the layer with the widest gap, whose own signal outweighs all the rest.
