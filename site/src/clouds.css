@@ -1,5 +1,13 @@
 .clouds { fill: currentColor; }
-.vapor { fill-opacity: 0.92; stroke: currentColor; stroke-opacity: 0.22; stroke-width: 8; stroke-linejoin: round; }
+
+.vapor {
+  fill-opacity: 0.92;
+  stroke: currentColor;
+  stroke-opacity: 0.22;
+  stroke-width: 8;
+  stroke-linejoin: round;
+}
+
 .shadow { fill: #0b1c1a; fill-opacity: 0.24; }
 .trail { stroke: currentColor; stroke-width: 1; stroke-opacity: 0.6; }
 .clouds { transition: opacity 400ms; }

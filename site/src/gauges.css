@@ -7,7 +7,14 @@
   list-style: none;
 }
 
-li { display: grid; grid-column: 1 / -1; grid-template-columns: subgrid; align-items: center; margin: 0; }
+li {
+  display: grid;
+  grid-column: 1 / -1;
+  grid-template-columns: subgrid;
+  align-items: center;
+  margin: 0;
+}
+
 .name { display: flex; align-items: center; gap: 0.4rem; font-weight: 600; }
 .figure { font-variant-numeric: tabular-nums; text-align: right; white-space: nowrap; }
 .figure small { color: var(--muted-foreground); }
@@ -15,9 +22,32 @@ li { display: grid; grid-column: 1 / -1; grid-template-columns: subgrid; align-i
 .about_right { color: var(--flag); }
 .too_much, .too_little { font-weight: 700; color: #ffb199; }
 
-.gauge { position: relative; height: var(--gauge-height, 1.1rem); border-radius: 4px; background: rgb(255 255 255 / 7%); }
+.gauge {
+  position: relative;
+  height: var(--gauge-height, 1.1rem);
+  border-radius: 4px;
+  background: rgb(255 255 255 / 7%);
+}
+
 .gauge > * { position: absolute; top: 50%; translate: 0 -50%; }
-.fair { height: 100%; background: linear-gradient(white 0 0) center / 1px 100% no-repeat, rgb(255 255 255 / 14%); }
+
+.fair {
+  height: 100%;
+  background: linear-gradient(white 0 0) center / 1px 100% no-repeat, rgb(255 255 255 / 14%);
+}
+
 .lean { height: 55%; background: currentColor; opacity: 0.4; }
-.whisker { height: 40%; border-inline: 1.5px solid white; background: linear-gradient(white 0 0) center / 100% 1.5px no-repeat; }
-.needle { width: 4px; height: 115%; translate: -50% -50%; border-radius: 2px; background: currentColor; }
+
+.whisker {
+  height: 40%;
+  border-inline: 1.5px solid white;
+  background: linear-gradient(white 0 0) center / 100% 1.5px no-repeat;
+}
+
+.needle {
+  width: 4px;
+  height: 115%;
+  translate: -50% -50%;
+  border-radius: 2px;
+  background: currentColor;
+}

@@ -11,7 +11,14 @@
 .actions { display: flex; flex-wrap: wrap; gap: 0.6rem; }
 .actions > :global(button) { flex: 1; min-height: 3rem; }
 
-.postcards { display: grid; grid-template-columns: repeat(3, 1fr); gap: 0.75rem; margin: 0; padding: 0; list-style: none; }
+.postcards {
+  display: grid;
+  grid-template-columns: repeat(3, 1fr);
+  gap: 0.75rem;
+  margin: 0;
+  padding: 0;
+  list-style: none;
+}
 
 .board.report { grid-template-columns: 30rem minmax(0, 1fr); gap: 2rem; }
 

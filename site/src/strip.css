@@ -26,7 +26,11 @@
 .lane small { display: block; font-size: 0.7rem; font-weight: 400; color: #b9c4e0; }
 .lane:disabled { opacity: 1; }
 .lane:hover:enabled { background: rgb(255 255 255 / 8%); }
-.lane[aria-pressed="true"] { background: rgb(255 255 255 / 16%); box-shadow: inset 0 0 0 1.5px white; }
+
+.lane[aria-pressed="true"] {
+  background: rgb(255 255 255 / 16%);
+  box-shadow: inset 0 0 0 1.5px white;
+}
 
 .track {
   position: relative;
@@ -59,7 +63,13 @@
 }
 
 .profile { position: absolute; inset: 0; width: 100%; height: 100%; overflow: visible; }
-.profile path { fill: rgb(255 255 255 / 6%); stroke: #aab6d8; stroke-width: 1.5; vector-effect: non-scaling-stroke; }
+
+.profile path {
+  fill: rgb(255 255 255 / 6%);
+  stroke: #aab6d8;
+  stroke-width: 1.5;
+  vector-effect: non-scaling-stroke;
+}
 
 ol { margin: 0; padding: 0; list-style: none; }
 
