@@ -75,3 +75,14 @@ test "the clouds start still for someone who has asked for less motion" {
   tab.reload()
   expect tab.is_checked("Hold the clouds still") and watch_layer(tab, "puffs") == Point.zero()
 }
+
+test "the winds that are read aloud are the ones that the clouds show" {
+  tab = open_game()
+  for i, line in tab.texts(css("#winds li")) {
+    meters = numbers_in(line)
+    east = if line.contains("east") { meters[0] } else { -meters[0] }
+    south = if line.contains("south") { meters[1] } else { -meters[1] }
+    expect line.starts_with(Layer.all[i].title)
+    expect is_near(watch_layer(tab, Layer.all[i].name), Point { x: east, y: south } / 10.0)
+  }
+}

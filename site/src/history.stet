@@ -64,7 +64,9 @@ pub view LogbookDialog(on.close) {
 
   <dialog.Dialog class="logbook" aria-label="Logbook" on.close={on.close()}>
     <h2>"Logbook"</h2>
-    <p class="muted">"Your first try at each round, with the weight that you gave each layer."</p>
+    <p class="muted">
+      "Your first finish of each round, with the weight that you gave each layer."
+    </p>
     <data_table.Table
       table={@table}
       label="Finished rounds"

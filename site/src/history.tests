@@ -21,8 +21,9 @@ test "a round is logged when its last balloon lands, and not before" {
 test "the logbook has the debrief's figures, once, and a second try doesn't replace them" {
   // Each flag is 500 m off, which scores 84.
   challenge = Challenge { level: :pilot, seed: 3 }
-  tab = open_debrief(challenge, List.filled(6, Vector { x: 300, y: -400 }))
+  tab = open_debrief(challenge, List.filled(6, Vector { x: 400, y: 300 }))
   percents = read_gauges(tab).values().reversed().map(percent => percent.to_fixed(0))
+  expect Set.of(percents).size == 4
   tab.reload()
   again = open_debrief(challenge, List.filled(6, Vector {}))
   again.click("Logbook")

@@ -9,7 +9,8 @@ pub Entry is Json
 pub data Logbook { entries: List<Entry> = [] }
 pub Logbook is Json
 
-// Only the first try at a round counts, since after that the player has seen where they all land.
+// Only the first finish of a round counts, since after that the player has seen where they all
+// land.
 pub fn Logbook.add(edit self, entry: Entry) {
   claim if old @entries.any(it => it.challenge == entry.challenge) {
     @entries == old @entries

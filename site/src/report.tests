@@ -36,7 +36,7 @@ test "the debrief finds the habits of a player who goes only by what the page sh
   expect tab.is_visible("Flight 1 of 6") and number_at(tab, ".total") == 0.0
 }
 
-test "each gauge's needle and whisker stand at its figures" {
+test "each gauge's needle, bar and whisker stand at its figures" {
   errors = List.filled_by(6, i => Vector { x: 100 * i - 300, y: 400 - 150 * i })
   tab = open_debrief(Challenge { level: :pilot, seed: 2 }, errors)
   for row in 1..=4 {
@@ -47,6 +47,9 @@ test "each gauge's needle and whisker stand at its figures" {
     ) else panic("a part is missing")
     percent = scale.width / 200.0
     expect (needle.x + needle.width / 2.0).is_near(scale.x + figures[0] * percent, 1.0)
+    lean = tab.bounding_box(css("{gauge} .lean"))
+    expect lean.x.is_near(scale.x + min(figures[0], 100.0) * percent, 1.0)
+    expect lean.width.is_near((figures[0] - 100.0).abs() * percent, 1.0)
     expect whisker.x.is_near(scale.x + (figures[0] - figures[1]) * percent, 1.0)
     expect whisker.width.is_near(2.0 * figures[1] * percent, 1.0)
   }

@@ -36,11 +36,13 @@ test "the track runs from the launch to the balloon, with a dot for each minute"
   tab.click("Launch")
   tab.click("Skip to the landing")
   var place = place_of(tab, ".launch")
-  for i, (_, minutes) in read_plan(tab) {
+  for i, (name, minutes) in read_plan(tab) {
     track = ".route .track:nth-child({i + 1})"
     ends = numbers_in(tab.attribute(css("{track} .line"), "d") else "")
     expect is_near(Point { x: ends[0], y: ends[1] }, place)
     expect F64(tab.count(css("{track} .minute"))) == minutes
+    expect tab.attribute(css("{track} .emblem path"), "d")
+      == tab.attribute(css(".{name} .cloud:first-child .vapor"), "d")
     place = Point { x: ends[2], y: ends[3] }
   }
 
@@ -71,4 +73,16 @@ test "neither a double click nor a held Enter skips a stage" {
   expect tab.is_visible("Flight 1 of 6")
   tab.click("Next flight")
   expect tab.is_visible("Flight 2 of 6") and tab.count(css(".flag, .route .track, .leg")) == 0
+}
+
+test "the second flight starts from its launch field, however long the first one took" {
+  tab = open_game()
+  for _ in 0..2 {
+    walk_flag(tab, reckon(tab))
+    tab.click("Launch")
+    wait(500ms)
+    expect place_of(tab, ".balloon") == place_of(tab, ".launch")
+    expect becomes_true(20s, () => tab.is_visible("Next flight"))
+    tab.click("Next flight")
+  }
 }

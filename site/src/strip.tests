@@ -1,4 +1,4 @@
-import test_tabs { css }
+import test_tabs { becomes_true, css }
 import ./dealer
 import ./player { open_game, read_plan }
 
@@ -26,4 +26,14 @@ test "each leg lies in its layer's lane, end to end with the last, and as wide a
       and box.width.is_near(track.width * F64(leg.minutes) / 26.0, 1.0)
     left += box.width
   }
+}
+
+test "the little balloon on the strip reaches the end of a leg as the real one does" {
+  tab = open_game()
+  tab.click("See the pilot's plan")
+  tab.press("up")
+  tab.click("Launch")
+  expect becomes_true(10s, () => tab.count(css(".route .emblem")) == 1)
+  (leg, balloon) = (tab.bounding_boxes(css(".leg"))[0], tab.bounding_box(css(".progress")))
+  expect (balloon.x + balloon.width / 2.0).is_near(leg.x + leg.width, 1.0)
 }
