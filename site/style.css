@@ -17,7 +17,7 @@
 body { background: var(--night); }
 
 .page {
-  --panel-width: 26rem;
+  --panel-width: clamp(22.5rem, 34vw, 26rem);
   --gutter: 1.5rem;
   --map-width: max(30rem, (100dvh - 6.25rem) * 4 / 3);
   --muted-foreground: #b3bdd6;
