@@ -37,7 +37,9 @@ test "the debrief finds the habits of a player who goes only by what the page sh
 }
 
 test "each gauge's needle, bar and whisker stand at its figures" {
-  errors = List.filled_by(6, i => Vector { x: 100 * i - 300, y: 400 - 150 * i })
+  // Missing the opposite way makes every gauge lean to its other side.
+  sign = each(1, -1)
+  errors = List.filled_by(6, i => Vector { x: 100 * i - 300, y: 400 - 150 * i }.times(sign))
   tab = open_debrief(Challenge { level: :pilot, seed: 2 }, errors)
   for row in 1..=4 {
     gauge = ".gauges li:nth-child({row})"
