@@ -99,6 +99,17 @@ pub fn read_gauges(tab: BrowserTab) -> Map<Text, F64> {
 // Plays a flight with these weights, and goes on to what comes after it.
 pub fn play_flight(tab: BrowserTab, weights: [(Str, F64)] = []) {
   walk_flag(tab, reckon(tab, weights))
+  finish_flight(tab)
+}
+
+// The same, with the flag as near to this place as the arrow keys can put it.
+pub fn fly_with_flag(tab: BrowserTab, at: Point) {
+  tab.click("See the pilot's plan")
+  walk_flag(tab, at)
+  finish_flight(tab)
+}
+
+fn finish_flight(tab: BrowserTab) {
   tab.click("Launch")
   tab.click("Skip to the landing")
   tab.click(css("#advance"))
@@ -108,8 +119,10 @@ pub fn play_flight(tab: BrowserTab, weights: [(Str, F64)] = []) {
 pub fn open_debrief(challenge: Challenge, errors: [Vector]) -> BrowserTab {
   flights = challenge.round().flights
   flags = List.filled_by(flights.size, i => flights[i].landing().plus(errors[i]))
+  var progress = Progress()
+  progress.note(challenge, flags)
   tab = open_blank_tab()
-  tab.store(:local, "balloon.round", json.encode(Progress { challenge, flags }))
+  tab.store(:local, "balloon.round", json.encode(progress))
   tab.visit("/")
   tab
 }

@@ -1,26 +1,57 @@
-// What's saved of the latest round. The flights themselves are dealt again from the seed.
+// The flags that have been launched in this browser. The flights themselves are dealt again from
+// the seed.
 import json { Json }
 import ./challenge { Challenge }
 import ./game { Flags, Game }
 
-pub data Progress { challenge: Challenge? = none, flags: Flags = [] }
+// `challenge` and `flags` are the latest round's. The others' flags are kept too, or else playing
+// one round would give back the flags of another.
+pub type Progress {
+  pub readonly challenge: Challenge? = none,
+  flags: Flags = [],
+  earlier: Map<Challenge, Flags> = Map(),
+}
+  claim every method { keeps_flags(old self, self) }
+
 pub Progress is Json
 
-// Another tab may be further on in the same round, and then its flights are kept.
-pub fn Progress.note(edit self, challenge: Challenge, flags: Flags) {
-  claim @challenge == challenge and @flags.size >= flags.size
-  claim if old @challenge == challenge { @flags.size >= old @flags.size }
-  claim @flags == flags or identical(self, old self)
+pub fn Progress.new() -> Progress { Progress {} }
 
-  if @challenge == challenge and @flags.size >= flags.size { return }
-  self = Progress { challenge, flags }
+// No flag that was saved, in any round, has been changed or lost.
+pub spec fn keeps_flags(was: Progress, now: Progress) -> Bool {
+  every round: Challenge { now.flags_for(round).starts_with(was.flags_for(round)) }
 }
 
-// The game for this challenge, from where it was left if it's the one that's saved.
-pub fn Progress.game_for(self, challenge: Challenge) -> Game {
-  if @challenge == challenge {
-    Game.resume(challenge.round(), @flags)
+pub fn Progress.flags_for(self, challenge: Challenge) -> Flags {
+  if @challenge == challenge { @flags } else { @earlier.get(challenge) else [] }
+}
+
+// Makes this the latest round, and saves its flags if they carry on from the saved ones. They
+// don't if another tab has already launched one of those flights.
+pub fn Progress.note(edit self, challenge: Challenge, flags: Flags) {
+  claim @challenge == challenge
+  claim if flags.starts_with(old @flags_for(challenge)) {
+    @flags_for(challenge) == flags
   } else {
-    Game(challenge.round())
+    @flags_for(challenge) == old @flags_for(challenge)
   }
+
+  claim every other: Challenge {
+    other == challenge or @flags_for(other) == old @flags_for(other)
+  }
+
+  if @challenge != challenge {
+    if @challenge is some(latest) { @earlier[latest] = @flags }
+    @flags = @earlier.swap_remove(challenge) else []
+    @challenge = challenge
+  }
+
+  if flags.starts_with(@flags) { @flags = flags }
+}
+
+// The game for this challenge, from where it was left.
+pub fn Progress.game_for(self, challenge: Challenge) -> Game {
+  claim result.flags == @flags_for(challenge) and result.round == challenge.round()
+
+  Game.resume(challenge.round(), @flags_for(challenge))
 }

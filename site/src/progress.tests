@@ -1,5 +1,6 @@
 import test_tabs { css, open_blank_tab }
-import ./player { open_game, place_of, play_flight, reckon, walk_flag }
+import ./drawing { Point }
+import ./player { fly_with_flag, open_game, place_of, play_flight, reckon, walk_flag }
 
 with test_tabs
 
@@ -27,6 +28,33 @@ test "a tab that's behind doesn't undo the flights of one that's ahead" {
   play_flight(behind, [("puffs", 0.0)])
   behind.reload()
   expect behind.is_visible("Flight 3 of 6") and behind.texts(css(".total")) == ["Total 200"]
+}
+
+test "a tab that gets ahead doesn't replace the flag that another launched first" {
+  link = "/?level=pilot&sky=77"
+  (first, second) = (open_game(link), open_game(link))
+  fly_with_flag(first, Point { x: 400.0, y: 300.0 })
+  fly_with_flag(second, Point { x: 660.0, y: 300.0 })
+  play_flight(second)
+  first.reload()
+  expect first.texts(css(".tally li"))[0] == "0"
+}
+
+test "playing another round doesn't give back the flags of this one" {
+  link = "/?level=pilot&sky=77"
+  (tab, other) = (open_game(link), open_game())
+  fly_with_flag(tab, Point { x: 400.0, y: 300.0 })
+  play_flight(other)
+  tab.reload()
+  expect tab.is_visible("Flight 2 of 6") and tab.texts(css(".tally li"))[0] == "0"
+}
+
+test "a save from before earlier rounds were kept is still read" {
+  tab = open_blank_tab()
+  saved = `{"challenge":{"level":"pilot","seed":77},"flags":[{"x":6600,"y":3000}]}`
+  tab.store(:local, "balloon.round", saved)
+  tab.visit("/")
+  expect tab.is_visible("Flight 2 of 6") and tab.texts(css(".total")) == ["Total 98"]
 }
 
 test "just opening a friend's link doesn't lose your own round" {

@@ -11,7 +11,7 @@ import ./round { Level }
 import ./timeline
 import ./weights
 
-live saved = storage.slot("balloon.round", Progress {})
+live saved = storage.slot("balloon.round", Progress())
 
 pub var challenge = linked_challenge() else @saved.value.challenge else fresh_challenge(:student)
 pub var game = @saved.value.game_for(@challenge)
@@ -54,7 +54,7 @@ fn fresh_challenge(level: Level) -> Challenge {
 
 pub fn start(level: Level) {
   @challenge = fresh_challenge(level)
-  @game = Game(@challenge.round())
+  @game = @saved.value.game_for(@challenge)
   @spotlight = none
   save()
 
