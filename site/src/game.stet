@@ -23,12 +23,15 @@ pub type Game {
     :flying | :landed => 1 <= @flags.size <= flight_count
     :finished => @flags.size == flight_count
   }
+  // Once a balloon is launched, nothing moves its flag or changes its flight.
+  claim every method { @round == old @round and @flags.starts_with(old @flags) }
 
 pub fn Game.new(round: Round) -> Game { Game { round, stage: :watching, flags: [] } }
 
 // Picks up a round after the flights that these flags were planted for.
-pub fn Game.resume(round: Round, flags: Flags) -> Game {
+pub fn Game.resume(take round: Round, flags: Flags) -> Game {
   claim result.round == round and result.flags == flags
+  claim result.stage == if flags.size == flight_count { :finished } else { :watching }
 
   Game { round, stage: if flags.size == flight_count { :finished } else { :watching }, flags }
 }
@@ -58,11 +61,6 @@ pub fn Game.points(self) -> Int { @outcomes().sum(outcome => outcome.points()) }
 pub type Move = show_plan | plant(Vector) | launch | land | go_on
 
 pub fn Game.play(edit self, move: Move) {
-  claim @round == old @round
-
-  // Once a balloon is launched, nothing moves its flag.
-  claim @flags.starts_with(old @flags)
-
   // No balloon flies without a flag, and that's the one which the player saw on the map.
   claim if move == :launch and old @draft is some(flag) {
     @stage == :flying and @flags == old @flags + [flag]
@@ -85,6 +83,21 @@ pub fn Game.play(edit self, move: Move) {
     (:landed, :go_on) => @stage = if @flags.size == flight_count { :finished } else { :watching }
     else => {}
   }
+}
+
+// Skips the flights that have been launched in another tab, whose flags these are. It returns
+// false if there are none, or if this tab is still showing a flight of its own.
+pub fn Game.catch_up(edit self, flags: Flags) -> Bool {
+  claim result
+    == (old @stage is :watching | :planning
+      and flags.starts_with(old @flags)
+      and flags != old @flags)
+  claim if result { @flags == flags and @stage is :watching | :finished } else { self == old self }
+
+  is_behind = flags.size > @flags.size and flags.starts_with(@flags)
+  if not is_behind or @stage is not :watching | :planning { return false }
+  self = Game.resume(@round, flags)
+  true
 }
 
 fn nearest_on_map(place: Vector) -> Vector {

@@ -1,8 +1,12 @@
+import random
 import test_tabs { css, open_blank_tab }
-import ./drawing { Point }
-import ./player { fly_with_flag, open_game, place_of, play_flight, reckon, walk_flag }
+import ./dealer { Seed, deal }
+import ./drawing { Point, point }
+import ./player { fly_with_flag, number_at, open_game, place_of, play_flight, reckon, walk_flag }
 
 with test_tabs
+
+const overtaken = "That flight was launched in another tab, so its flag stands."
 
 test "a reload keeps the round and its points" {
   tab = open_game("/")
@@ -26,18 +30,76 @@ test "a tab that's behind doesn't undo the flights of one that's ahead" {
   play_flight(ahead)
   play_flight(ahead)
   play_flight(behind, [("puffs", 0.0)])
+  points = behind.texts(css(".tally li"))
+  expect points[..2] == ["100", "100"] and points[2] != "100"
   behind.reload()
-  expect behind.is_visible("Flight 3 of 6") and behind.texts(css(".total")) == ["Total 200"]
+  for tab in [ahead, behind] {
+    expect tab.is_visible("Flight 4 of 6") and tab.texts(css(".tally li")) == points
+  }
 }
 
 test "a tab that gets ahead doesn't replace the flag that another launched first" {
   link = "/?level=pilot&sky=77"
   (first, second) = (open_game(link), open_game(link))
   fly_with_flag(first, Point { x: 400.0, y: 300.0 })
+  expect second.is_visible(overtaken) and second.is_visible("Flight 2 of 6")
   fly_with_flag(second, Point { x: 660.0, y: 300.0 })
   play_flight(second)
   first.reload()
   expect first.texts(css(".tally li"))[0] == "0"
+}
+
+test "a tab that slept through another's launch can't launch that flight again" {
+  tab = open_game("/?level=pilot&sky=77")
+  tab.click("See the pilot's plan")
+  walk_flag(tab, Point { x: 660.0, y: 300.0 })
+  saved = `{"challenge":{"level":"pilot","seed":77},"flags":[{"x":4000,"y":3000}]}`
+  tab.store(:local, "balloon.round", saved, is_heard: false)
+  tab.click("Launch")
+  expect tab.is_visible(overtaken) and tab.is_visible("Flight 2 of 6")
+  expect tab.texts(css(".tally li"))[0] == "0"
+  tab.reload()
+  expect tab.texts(css(".tally li"))[0] == "0"
+}
+
+test "a flight isn't cut short by another tab's launch, which is caught up with afterward" {
+  (tab, other) = (open_game(), open_game())
+  walk_flag(tab, reckon(tab))
+  tab.click("Launch")
+  fly_with_flag(other, Point { x: 0.0, y: 0.0 })
+  tab.click("Skip to the landing")
+  expect tab.is_visible("Flight 1 of 6") and tab.is_visible("100 points")
+  tab.click("Next flight")
+  expect tab.is_visible("Flight 3 of 6")
+}
+
+// The first two tabs share a round, and the third plays another. A flight's points stand for its
+// flag, since each tab misses by a different distance.
+test "however three tabs take turns, a flight's points never change" {
+  set_time_limit(2m)
+  skies: List<Seed> = [1, 1, 2]
+  tabs = skies.map(sky => open_game("/?level=student&sky={sky}"))
+  var rng = random.new(each(1..=4)), seen = Map<(Seed, Int), Text>()
+  for _ in 0..70 {
+    turn = rng.below(3)
+    tab = tabs[turn]
+    if rng.below(6) == 0 {
+      tab.reload()
+    } else if tab.is_visible("Plant your flag on the map") {
+      flight = deal(:student, skies[turn]).flights[number_at(tab, ".eyebrow").to_int_clamped() - 1]
+      walk_flag(tab, point(flight.landing()) + Point { x: 30.0 * F64(turn), y: 0.0 })
+    } else if tab.count(css("#advance")) == 1 {
+      tab.click(css("#advance"))
+    }
+
+    for i, sky in skies {
+      for flight, points in tabs[i].texts(css(".tally li")) {
+        if points != "–" { expect seen.get_or_insert((sky, flight), points) == points }
+      }
+    }
+  }
+
+  expect seen.size >= 6
 }
 
 test "playing another round doesn't give back the flags of this one" {

@@ -1,9 +1,10 @@
 // What the page knows while it's open: the game, and the clock that the sky runs on.
 import router
 import storage
+import widgets/toasts
 import ./challenge { Challenge }
 import ./dealer { most_seeds }
-import ./game { Game }
+import ./game { Flags, Game }
 import ./ground { Vector }
 import ./layers { Layer }
 import ./progress { Progress }
@@ -11,7 +12,7 @@ import ./round { Level }
 import ./timeline
 import ./weights
 
-live saved = storage.slot("balloon.round", Progress())
+live saved = storage.slot("balloon.round", Progress(), on.outside_change: follow_other_tabs())
 
 pub var challenge = linked_challenge() else @saved.value.challenge else fresh_challenge(:student)
 pub var game = @saved.value.game_for(@challenge)
@@ -56,7 +57,7 @@ pub fn start(level: Level) {
   @challenge = fresh_challenge(level)
   @game = @saved.value.game_for(@challenge)
   @spotlight = none
-  save()
+  _ = save(@game.flags)
 
   // A friend's link would otherwise bring its round back at the next reload.
   router.replace("/")
@@ -64,9 +65,20 @@ pub fn start(level: Level) {
   Window.scroll_into_view("sky")
 }
 
-fn save() {
-  (playing, flags) = (@challenge, @game.flags)
+// Returns the flags that are now saved for this round, which may be another tab's.
+fn save(take flags: Flags) -> Flags {
+  playing = @challenge
   @saved.change(it => it.note(playing, flags))
+  @saved.value.flags_for(playing)
+}
+
+fn follow_other_tabs() { _ = catch_up(@saved.value.flags_for(@challenge)) }
+
+fn catch_up(flags: Flags) -> Bool {
+  if not @game.catch_up(flags) { return false }
+  @spotlight = none
+  toasts.show("That flight was launched in another tab, so its flag stands.")
+  true
 }
 
 // Does what the main button says.
@@ -86,11 +98,14 @@ fn show_plan() {
 }
 
 pub fn launch() {
-  if @game.draft is none { return }
+  flag = @game.draft else return
 
-  // The flag is saved before the flight is seen, so a reload can't take it back.
+  // The flag is saved before the flight is seen, so a reload can't take it back. That also finds
+  // out about another tab's launch, if this one was asleep and didn't hear of it.
+  flags = @game.flags + [flag]
+  kept = save(flags)
+  if kept != flags and catch_up(kept) { return }
   @game.play(:launch)
-  save()
   @spotlight = none
   @airborne_seconds = 0.0
   Window.focus("advance")
@@ -101,6 +116,7 @@ fn land() { @game.play(:land) }
 
 fn go_on() {
   @game.play(:go_on)
+  follow_other_tabs()
   @spotlight = none
   Window.scroll_into_view("sky")
 }
