@@ -51,5 +51,5 @@ pub fn nudge(event: KeyEvent) {
 
   event.prevent_default()
   step = direction.times(if event.shift { large_step_meters } else { small_step_meters })
-  session.plant((session.game.draft else session.flight.launch).plus(step))
+  session.plant((session.game.draft else session.game.launch_field()).plus(step))
 }

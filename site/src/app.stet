@@ -31,8 +31,8 @@ view Page() {
         <Opener opens={:levels} label="New round"><Icon name={icons.wind}/></Opener>
       </nav>
     </header>
-    if session.game.stage == :finished {
-      <Report on.again={@sheet = :levels}/>
+    if session.game.stage == :finished and session.readings is some(readings) {
+      <Report readings={readings} on.again={@sheet = :levels}/>
     } else {
       <main class="board">
         <MapView/>

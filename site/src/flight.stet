@@ -129,8 +129,5 @@ pub fn Flight.drift(self, layer: Layer) -> Vector {
   @winds.at(layer).times(minutes_in(@legs, layer))
 }
 
-pub fn Flight.minutes(self) -> Int { @legs.sum(leg => leg.minutes) }
-
-pub fn Flight.minutes_before(self, leg_index: Int) -> Int {
-  @legs[..leg_index].sum(leg => leg.minutes)
-}
+pub fn total_minutes(legs: [Leg]) -> Int { legs.sum(leg => leg.minutes) }
+pub fn Flight.minutes(self) -> Int { total_minutes(@legs) }

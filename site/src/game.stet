@@ -1,7 +1,7 @@
 // A round in play. Each move is ignored unless it's due, so a stray or repeated one does no harm.
-import ./flight { Flight }
+import ./flight { Flight, Leg, Winds }
 import ./ground { Vector, map_height, map_width }
-import ./round { Round, flight_count }
+import ./round { Level, Round, flight_count }
 import ./score { Outcome }
 
 // A flight goes through the first four of these, and the round ends with the last.
@@ -10,8 +10,9 @@ pub type Stage = watching | planning | flying | landed | finished
 pub type Flags = List<Vector> where it.size <= flight_count and it.all(flag => flag.is_on_map())
 
 // `flags` has one for each flight that's been launched, and `draft` is the one still being placed.
+// The round is private, so the page knows only as much of a flight as the methods below give out.
 pub type Game {
-  pub readonly round: Round,
+  round: Round,
   pub readonly stage: Stage,
   pub readonly flags: List<Vector>,
   pub readonly draft: Vector? = none,
@@ -25,8 +26,10 @@ pub type Game {
   }
   // Once a balloon is launched, nothing moves its flag or changes its flight.
   claim every method { @round == old @round and @flags.starts_with(old @flags) }
-
-pub fn Game.new(round: Round) -> Game { Game { round, stage: :watching, flags: [] } }
+  // There's no going back to the clouds once the plan has been seen, until that flight is launched.
+  claim every method {
+    if old @stage == :planning { @stage == :planning or @flags.size > old @flags.size }
+  }
 
 // Picks up a round after the flights that these flags were planted for.
 pub fn Game.resume(take round: Round, flags: Flags) -> Game {
@@ -43,7 +46,52 @@ pub fn Game.number(self) -> Int {
   if @stage is :watching | :planning { @flags.size + 1 } else { @flags.size }
 }
 
-pub fn Game.flight(self) -> Flight { @round.flights[@number() - 1] }
+// This is for other modules' claims. No code can call it.
+pub spec fn Game.dealt_round(self) -> Round { @round }
+
+fn Game.flight(self) -> Flight { @round.flights[@number() - 1] }
+
+pub fn Game.level(self) -> Level { @round.level }
+pub fn Game.launch_field(self) -> Vector { @flight().launch }
+
+// An Ace has to plant her flag from memory.
+pub fn Game.winds(self) -> Winds? {
+  claim result == if @round.level == :ace and @stage == :planning { none } else { @flight().winds }
+
+  if @round.level.is_from_memory and @stage == :planning { return none }
+  @flight().winds
+}
+
+pub fn Game.plan(self) -> List<Leg>? {
+  claim result == if @stage == :watching { none } else { @flight().legs }
+
+  if @stage == :watching { return none }
+  @flight().legs
+}
+
+// The whole flight, which gives away its landing, and so has to wait until its flag is launched.
+pub fn Game.flown(self) -> Flight? {
+  claim result == if @number() <= @flags.size { @flight() } else { none }
+
+  if @stage is :watching | :planning { return none }
+  @flight()
+}
+
+// The whole round, once its last balloon has landed.
+pub fn Game.flown_round(self) -> Round? {
+  claim result == if @flags.size == flight_count and @stage != :flying { @round } else { none }
+
+  if @outcomes().size < flight_count { return none }
+  @round
+}
+
+// Until her flag is launched, an Ace is never given both halves of the sum, or its answer.
+pub proof fn an_ace_goes_by_memory(game: Game) {
+  require game.level() == :ace and game.flags.size < game.number()
+  claim game.winds() is none or game.plan() is none
+  claim game.flown() is none and game.flown_round() is none
+  claim every outcome in game.outcomes() { outcome.number < game.number() }
+}
 
 // The flag that stands on the map.
 pub fn Game.flag(self) -> Vector? {
@@ -52,6 +100,11 @@ pub fn Game.flag(self) -> Vector? {
 
 // A flight that's still in the air has no outcome, so the score can't give its ending away.
 pub fn Game.outcomes(self) -> List<Outcome> {
+  claim result.size == @flags.size - if @stage == :flying { 1 } else { 0 }
+  claim every i, outcome in result {
+    outcome.number == i + 1 and outcome.flight == @round.flights[i] and outcome.flag == @flags[i]
+  }
+
   landed = if @stage == :flying { @flags.size - 1 } else { @flags.size }
   List.filled_by(landed, i => Outcome { number: i + 1, flight: @round.flights[i], flag: @flags[i] })
 }

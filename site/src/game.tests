@@ -1,7 +1,7 @@
 import ./samples { middle, square_round }
 
 fn played(moves: [Move]) -> Game {
-  var game = Game(square_round())
+  var game = Game.resume(square_round(), [])
   for move in moves { game.play(move) }
   game
 }

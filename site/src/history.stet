@@ -6,22 +6,19 @@ import extra/data_table
 import widgets/dialog
 import ./layers { Layer }
 import ./logbook { Entry, Logbook }
-import ./round { flight_count }
 import ./session
-import ./weights
 
 live saved = storage.slot("balloon.logbook", Logbook {})
-live is_round_over = session.game.outcomes().size == flight_count
 
 task log_round {
-  run while @is_round_over
+  run while session.readings is not none
 
-  game = session.game
+  readings = session.readings else return
   entry = Entry {
     challenge: session.challenge,
     finished: Clock.now(),
-    points: game.points(),
-    percents: weights.from_round(game.round, game.flags).map(reading => reading.percent()),
+    points: session.game.points(),
+    percents: readings.map(reading => reading.percent()),
   }
 
   @saved.change(it => it.add(entry))

@@ -22,7 +22,7 @@ pub view LevelDialog(on.close) {
           class="level"
           aria-label={level.title}
           aria-describedby="about-{level.name}"
-          autofocus={level == session.game.round.level}
+          autofocus={level == session.game.level()}
           on.click={
             session.start(level)
             on.close()

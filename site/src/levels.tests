@@ -54,3 +54,30 @@ test "a link that's been garbled starts an ordinary round" {
   tab = open_game("/?level=ace&sky=99999999999999999999")
   expect tab.has_text(css(".eyebrow"), "Student")
 }
+
+test "nothing that an ace can do brings back the winds before she launches" {
+  tab = open_game("/?level=ace&sky=5")
+  winds = css(".clouds, .trail, #winds li, .map .route .track, .target, .imagined")
+  tab.click("Rolls")
+  expect tab.count(winds) == 8
+  tab.click("See the pilot's plan")
+  always(
+    () => tab.count(winds) == 0,
+    () => {
+      for key in ["enter", "escape", "left", "shift+down"] { tab.press_in("Map", key) }
+      for _ in 0..2 { tab.click("Hold the clouds still") }
+      for dialog in ["How to play", "Logbook", "New round"] {
+        tab.click(dialog)
+        tab.press("escape")
+      }
+
+      // Another tab saves this same round, with nothing launched.
+      tab.store(:local, "balloon.round", `{"challenge":{"level":"ace","seed":5},"flags":[]}`)
+      tab.hide()
+      tab.show()
+      wait(5s)
+    },
+  )
+
+  expect tab.is_visible("Launch")
+}

@@ -3,6 +3,7 @@ import ./aiming
 import ./clouds { CloudLayer }
 import ./countryside { Countryside }
 import ./drawing { height, point, width }
+import ./ground { Vector }
 import ./layers { Layer }
 import ./markers { Balloon, Flag, LaunchField, Target }
 import ./route { ImaginedRoute, Route }
@@ -32,17 +33,19 @@ pub view MapView() {
       on.keydown={aiming.nudge(event)}
       on.keydown.enter.prevent={session.launch()}
     >
-      if not session.is_sky_hidden {
-        for layer in session.game.round.level.layers() { <Clouds layer={layer}/> }
+      if session.winds is some(winds) {
+        for layer in session.game.level().layers() {
+          <Clouds layer={layer} wind={winds.at(layer)}/>
+        }
       }
-      if session.hunch is some(readings) {
-        landing = session.flight.landing()
-        last_turn = session.flight.waypoint(session.flight.legs.size - 1)
+      if session.hunch is some(readings) and session.flown is some(flight) {
+        landing = flight.landing()
+        last_turn = flight.waypoint(flight.legs.size - 1)
         <Target at={point(landing)} ahead={point(landing.minus(last_turn))}/>
-        <ImaginedRoute flight={session.flight} readings={readings}/>
+        <ImaginedRoute flight={flight} readings={readings}/>
       }
-      <LaunchField at={point(session.flight.launch)}/>
-      <Route flight={session.flight} minute={session.pose.minute}/>
+      <LaunchField at={point(session.game.launch_field())}/>
+      if session.flown is some(flight) { <Route flight={flight} minute={session.pose.minute}/> }
       <Balloon at={session.pose.place} height={session.pose.height}/>
       if session.game.flag() is some(flag) { <Flag at={point(flag)}/> }
       <ScaleBar/>
@@ -57,10 +60,10 @@ fn is_faint(layer: Layer) -> Bool {
   session.game.stage is :flying | :landed and layer != session.pose.layer
 }
 
-view Clouds(layer: Layer) {
+view Clouds(layer: Layer, wind: Vector) {
   <CloudLayer
     layer={layer}
-    wind={session.flight.winds.at(layer)}
+    wind={wind}
     minutes={session.sky_minutes}
     is_faint={is_faint(layer)}
     has_trails={session.is_still}
@@ -79,8 +82,10 @@ view ScaleBar() {
 // What the clouds show, for someone who can't see them.
 view WindReport() {
   <ul id="winds" class="sr-only">
-    for layer in session.game.round.level.layers() if not session.is_sky_hidden {
-      <li>"{layer.title} drift {words.offset(session.flight.winds.at(layer))} a minute."</li>
+    if session.winds is some(winds) {
+      for layer in session.game.level().layers() {
+        <li>"{layer.title} drift {words.offset(winds.at(layer))} a minute."</li>
+      }
     }
   </ul>
 }

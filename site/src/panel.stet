@@ -12,7 +12,7 @@ pub view Panel() {
     <div class="prompt" role="status">
       <p class="eyebrow">
         <span>"Flight {session.game.number()} of {flight_count}"</span>
-        " · {session.game.round.level.title}"
+        " · {session.game.level().title}"
       </p>
       match session.game.stage {
         :watching => <Watching/>
@@ -31,7 +31,7 @@ pub view Panel() {
 view Watching() {
   <h2>"Watch the clouds"</h2>
   <p>
-    if session.game.round.level.is_from_memory {
+    if session.game.level().is_from_memory {
       "Learn each layer's way and speed by heart, since the clouds vanish when you see the plan. "
     } else {
       "A balloon steers only by choosing a layer of wind to ride. Learn each layer's way and speed. "
@@ -48,7 +48,7 @@ view Planning() {
   </p>
   if session.game.draft is some(flag) {
     <p class="sr-only">
-      "Your flag is {words.offset(flag.minus(session.flight.launch))} of the launch."
+      "Your flag is {words.offset(flag.minus(session.game.launch_field()))} of the launch."
     </p>
   }
 }

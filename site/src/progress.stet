@@ -51,7 +51,7 @@ pub fn Progress.note(edit self, challenge: Challenge, flags: Flags) {
 
 // The game for this challenge, from where it was left.
 pub fn Progress.game_for(self, challenge: Challenge) -> Game {
-  claim result.flags == @flags_for(challenge) and result.round == challenge.round()
+  claim result.flags == @flags_for(challenge) and result.dealt_round() == challenge.round()
 
   Game.resume(challenge.round(), @flags_for(challenge))
 }

@@ -7,22 +7,21 @@ import ./session
 import ./share { ShareButton }
 import ./weights { Reading }
 
-pub view Report(on.again) {
+pub view Report(readings: [Reading], on.again) {
   live game = session.game
-  live readings = weights.from_round(@game.round, @game.flags)
 
   <main class="board report">
     <section class="findings">
       <div>
-        <p class="eyebrow">"Debrief · {@game.round.level.title}"</p>
+        <p class="eyebrow">"Debrief · {@game.level().title}"</p>
         <h2 tabindex="-1" autofocus>
           <span class="points">"{@game.points()}"</span>
           " of {flight_count * score.most_points} points"
         </h2>
-        <p class="advice">{advice(@readings)}</p>
+        <p class="advice">{advice(readings)}</p>
       </div>
       <h3>"The weight that you gave each layer"</h3>
-      <Gauges readings={@readings}/>
+      <Gauges readings={readings}/>
       <p class="key">
         "100% is the layer's true drift. These weights fit your six flags best, and each whisker shows how far off that fit could be, nine times in ten."
       </p>

@@ -1,13 +1,13 @@
 // The track that a balloon leaves on the map, with a dot for each minute.
 import ./drawing { Point, line_through, point, translate }
-import ./flight { Flight, Leg }
+import ./flight { Flight, Leg, total_minutes }
 import ./weights { Reading }
 
 // Draws as much of the route as has been flown by this minute.
 pub view Route(flight: Flight, minute: F64) {
   <g class="route">
     for i, leg in flight.legs key i {
-      flown = min(minute - F64(flight.minutes_before(i)), F64(leg.minutes))
+      flown = min(minute - F64(total_minutes(flight.legs[..i])), F64(leg.minutes))
       if flown <= 0.0 { continue }
       <Track
         leg={leg}

@@ -27,23 +27,29 @@ pub var spotlight: Layer? = none
 // How long the balloon has been in the air, in real seconds.
 var airborne_seconds = 0.0
 
-pub live flight = @game.flight()
+pub live winds = @game.winds()
+pub live flown = @game.flown()
 
-pub live pose = match @game.stage {
-  :watching | :planning => timeline.at_launch(@flight)
-  :flying => timeline.pose_after(@flight, @airborne_seconds)
-  :landed | :finished => timeline.at_landing(@flight)
+pub live pose = match @flown {
+  none => timeline.at_launch(@game.launch_field())
+  some(flight) if @game.stage == :flying => timeline.pose_after(flight, @airborne_seconds)
+  some(flight) => timeline.at_landing(flight)
 }
 
 // What the flag suggests about the player's weights, once the balloon has landed.
-pub live hunch = if @game.stage == :landed and @game.flag() is some(flag) {
-  some(weights.from_one_flag(@flight, @game.round.level.layers(), flag))
+pub live hunch = if @game.stage == :landed
+    and @flown is some(flight)
+    and @game.flag() is some(flag) {
+  some(weights.from_one_flag(flight, @game.level().layers(), flag))
 } else {
   none
 }
 
+// What all six flags say about them, once the last balloon has landed.
+pub live readings = @game.flown_round().map(round => weights.from_round(round, @game.flags))
+
 // At the hardest level, the clouds are gone while the flag is being planted.
-pub live is_sky_hidden = @game.round.level.is_from_memory and @game.stage == :planning
+pub live is_sky_hidden = @winds is none
 
 fn linked_challenge() -> Challenge? {
   Challenge.parse(try router.query("level"), try router.query("sky"))
@@ -139,11 +145,12 @@ task drift {
 task fly {
   run while @game.stage == :flying
 
+  flight = @flown else return
   await each_frame(seconds => {
     minute_before = @pose.minute
     @airborne_seconds += seconds
     if not @is_still { @sky_minutes += @pose.minute - minute_before }
-    if @airborne_seconds >= timeline.duration(@flight) { land() }
+    if @airborne_seconds >= timeline.duration(flight) { land() }
   })
 }
 

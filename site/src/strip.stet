@@ -1,30 +1,32 @@
 // The strip, which has a lane for each layer, with the highest on top.
 import ./clouds { Glyph }
 import ./dealer { longest_flight_minutes }
-import ./flight { Flight, Leg }
+import ./flight { Leg, total_minutes }
 import ./layers { Layer }
 import ./markers { BalloonShape }
 import ./session
 import ./words
 
 pub view Strip() {
+  live plan = session.game.plan()
+
   <div class="strip">
     <div class="lanes" role="group" aria-label="Look at one layer alone">
-      for layer in session.game.round.level.layers().reversed() { <Lane layer={layer}/> }
+      for layer in session.game.level().layers().reversed() { <Lane layer={layer}/> }
     </div>
     <div class="track">
-      if session.game.stage == :watching {
-        <p class="sealed">"The plan will appear here."</p>
-      } else {
-        <Plan flight={session.flight}/>
+      if @plan is some(legs) {
+        <Plan legs={legs}/>
         if session.game.stage == :flying { <Progress/> }
+      } else {
+        <p class="sealed">"The plan will appear here."</p>
       }
     </div>
     <p class="caption">
-      if session.game.stage == :watching {
-        "Pick a layer to see it alone."
+      if @plan is some(legs) {
+        "Minutes in each layer, from left to right: {total_minutes(legs)} in all."
       } else {
-        "Minutes in each layer, from left to right: {session.flight.minutes()} in all."
+        "Pick a layer to see it alone."
       }
     </p>
   </div>
@@ -48,18 +50,18 @@ fn percent_along(minutes: F64) -> F64 { 100.0 * minutes / F64(longest_flight_min
 
 // How far above the bottom of the strip a lane's middle is. The ground is at 0, and the puffs at 1.
 fn percent_up(height: F64) -> F64 {
-  100.0 * max(height - 0.5, 0.0) / F64(session.game.round.level.height_count)
+  100.0 * max(height - 0.5, 0.0) / F64(session.game.level().height_count)
 }
 
-view Plan(flight: Flight) {
+view Plan(legs: [Leg]) {
   <svg class="profile" viewBox="0 0 100 100" preserveAspectRatio="none" aria-hidden="true">
-    <path d={profile(flight.legs)}/>
+    <path d={profile(legs)}/>
   </svg>
   <ol aria-label="The pilot's plan">
-    for i, leg in flight.legs key i {
+    for i, leg in legs key i {
       <li
         class="leg"
-        style.left="{percent_along(F64(flight.minutes_before(i)))}%"
+        style.left="{percent_along(F64(total_minutes(legs[..i])))}%"
         style.width="{percent_along(F64(leg.minutes))}%"
         style.bottom="{percent_up(leg.layer.height())}%"
         style.background-color={leg.layer.color}

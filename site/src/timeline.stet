@@ -2,6 +2,7 @@
 import math
 import ./drawing { Point, point }
 import ./flight { Flight, Leg }
+import ./ground { Vector }
 import ./layers { Layer }
 
 // The flight's own clock stands still while the balloon changes height.
@@ -10,7 +11,7 @@ const climb_seconds = 0.7
 // `layer` is the one that the balloon is riding or making for, and `minute` is the flight's clock.
 pub data Pose { place: Point, height: F64 = 0.0, minute: F64 = 0.0, layer: Layer? = none }
 
-pub fn at_launch(flight: Flight) -> Pose { Pose { place: point(flight.launch) } }
+pub fn at_launch(field: Vector) -> Pose { Pose { place: point(field) } }
 
 pub fn at_landing(flight: Flight) -> Pose {
   Pose { place: point(flight.landing()), minute: F64(flight.minutes()) }
@@ -23,7 +24,7 @@ pub fn duration(flight: Flight) -> F64 {
 }
 
 pub fn pose_after(flight: Flight, seconds: F64) -> Pose {
-  var pose = at_launch(flight), left = seconds
+  var pose = at_launch(flight.launch), left = seconds
   for i, leg in flight.legs {
     pose.layer = leg.layer
     pose.height += (leg.layer.height() - pose.height) * eased(left / climb_seconds)
