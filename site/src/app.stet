@@ -1,16 +1,38 @@
 // A game in which the player adds up the winds, and says where a balloon will land.
 import icons { Icon }
 import widgets/toasts
+import ./dealer
+import ./game { Game }
 import ./help { HelpDialog }
 import ./history { LogbookDialog }
 import ./levels { LevelDialog }
 import ./map { MapView }
 import ./panel { Panel }
+import ./progress { Progress }
 import ./report { Report }
 import ./scenery { Furrows }
 import ./separation  // Nothing calls this proof, so it's imported to have it checked.
 import ./session
 import ./tally { Tally }
+
+// These cover every handler, task and view, including any that's added later.
+
+// No balloon is launched until its flag has been offered to the save, nor if the save then shows
+// that another tab has launched that flight.
+claim before Game.play(game, move) {
+  if move == :launch and game.draft is some(flag) {
+    any session.save(flags) returned kept {
+      flags == game.flags + [flag]
+        and (kept == flags or kept == game.flags or not kept.starts_with(game.flags))
+    }
+  }
+}
+
+// Nothing else is saved, and these two only add to what's there.
+claim never uses Storage.set except [session.save, history.log]
+
+// Nothing deals the round a second time, to look at what the game holds back.
+claim never uses dealer.deal except [Progress.game_for]
 
 type Sheet = help | logbook | levels
 

@@ -21,8 +21,10 @@ task log_round {
     percents: readings.map(reading => reading.percent()),
   }
 
-  @saved.change(it => it.add(entry))
+  log(entry)
 }
+
+fn log(take entry: Entry) { @saved.change(it => it.add(entry)) }
 
 data Row {
   id: Text,

@@ -18,7 +18,7 @@ pub Progress is Json
 pub fn Progress.new() -> Progress { Progress {} }
 
 // No flag that was saved, in any round, has been changed or lost.
-pub spec fn keeps_flags(was: Progress, now: Progress) -> Bool {
+spec fn keeps_flags(was: Progress, now: Progress) -> Bool {
   every round: Challenge { now.flags_for(round).starts_with(was.flags_for(round)) }
 }
 

@@ -78,13 +78,13 @@ fn save(take flags: Flags) -> Flags {
   @saved.value.flags_for(playing)
 }
 
-fn follow_other_tabs() { _ = catch_up(@saved.value.flags_for(@challenge)) }
+fn follow_other_tabs() {
+  if @game.catch_up(@saved.value.flags_for(@challenge)) { announce_overtaken() }
+}
 
-fn catch_up(flags: Flags) -> Bool {
-  if not @game.catch_up(flags) { return false }
+fn announce_overtaken() {
   @spotlight = none
   toasts.show("That flight was launched in another tab, so its flag stands.")
-  true
 }
 
 // Does what the main button says.
@@ -104,14 +104,16 @@ fn show_plan() {
 }
 
 pub fn launch() {
-  flag = @game.draft else return
+  // Saving may run `follow_other_tabs`, so this works on the game as the player saw it.
+  var next = @game
+  flag = next.draft else return
 
   // The flag is saved before the flight is seen, so a reload can't take it back. That also finds
   // out about another tab's launch, if this one was asleep and didn't hear of it.
-  flags = @game.flags + [flag]
+  flags = next.flags + [flag]
   kept = save(flags)
-  if kept != flags and catch_up(kept) { return }
-  @game.play(:launch)
+  if kept != flags and next.catch_up(kept) { announce_overtaken() } else { next.play(:launch) }
+  @game = next
   @spotlight = none
   @airborne_seconds = 0.0
   Window.focus("advance")
