@@ -4,7 +4,7 @@ stet 56 sha384:658c0ceddce032c2ec93ad0d6c2df790ca35b82e3f3ce2910de0543e517042ed5
 limits site
   may connect to self
 
-  // A view could otherwise make a game of its own, or play ahead in a copy, and see the winds there.
+  // A view could otherwise see the winds in a game of its own, or by playing ahead in a copy.
   only site/src/session may use site/src/game.Game.play, site/src/game.Game.catch_up
   only site/src/session may use site/src/progress.Progress.game_for
   only site/src/progress may use site/src/game.Game.resume

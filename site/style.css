@@ -74,6 +74,10 @@ h2 { font-family: var(--font-heading); }
 @media (max-width: 56rem) and (orientation: portrait), (max-width: 40rem) {
   .page { --gutter: 0.75rem; padding-inline: var(--gutter); }
   .board { grid-template-columns: minmax(0, 1fr); }
+
+  /* The map takes the height that the rest leaves, so the plan and the button stay in sight. */
+  .page { --rest-height: 37rem; }
+  .map { margin: 0 auto; width: min(100%, max(15rem, (100svh - var(--rest-height)) * 4 / 3)); }
 }
 
 @media (max-width: 40rem) {
@@ -81,4 +85,20 @@ h2 { font-family: var(--font-heading); }
   .masthead { min-height: 3rem; }
   .masthead h1 { font-size: 1.05rem; }
   .masthead nav button { padding-inline: 0.5rem; }
+  .page { --rest-height: 28.5rem; }
+}
+
+@media (max-width: 40rem) and (max-height: 46rem) {
+  .page { --rest-height: 22.5rem; }
+}
+
+/* A phone that's held sideways has the map beside the panel, under a single row. */
+@media (max-height: 34rem) and (orientation: landscape) and (min-width: 34rem) {
+  :root { --map-zoom: 1.5; }
+  .page { --gutter: 0.75rem; padding-inline: var(--gutter); }
+  .masthead { display: flex; gap: 0.75rem; min-height: 2.75rem; padding: 0; }
+  .masthead h1 { overflow: hidden; font-size: 1rem; text-overflow: ellipsis; white-space: nowrap; }
+  .page { --map-width: calc((100svh - 3.25rem) * 4 / 3); }
+  .board { grid-template-columns: minmax(0, var(--map-width)) minmax(18.25rem, 1fr); }
+  .map { width: 100%; }
 }

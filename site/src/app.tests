@@ -1,4 +1,4 @@
-import test_tabs { css, wait }
+import test_tabs { BrowserTab, css, open_blank_tab }
 import ./dealer { deal }
 import ./drawing { Point, point }
 import ./layers { Layer }
@@ -59,14 +59,52 @@ test "random clicks, keys and reloads never break the page" {
   tab.run_random_steps(80)
 }
 
-test "on a phone, the map, the plan and the button are all in sight" {
-  tab = open_game("/?level=pilot&sky=12")
-  tab.resize(375, 700)
-  tab.click("See the pilot's plan")
+// The room that a browser leaves for the page, on phones held upright and sideways, and a tablet.
+const screens = [
+  (320, 568), (360, 640), (360, 740), (375, 553), (375, 600), (375, 700), (390, 664), (390, 844),
+  (412, 720), (430, 739), (568, 320), (667, 340), (844, 390), (932, 430), (768, 954),
+]
+
+// The parts are whole on the screen at once, and none lies over another.
+fn expect_in_sight(tab: BrowserTab, parts: [Str], screen: (Int, Int)) {
   expect not tab.overflows_horizontally(css("html"))
-  [map, strip, button] = [".map", ".strip", "#advance"].map(part => tab.bounding_box(css(part)))
-    else panic("a part is missing")
-  expect map.y >= 0.0 and strip.y + strip.height <= button.y and button.y + button.height <= 700.0
+  boxes = parts.map(part => tab.bounding_box(css(part)))
+  for i, box in boxes {
+    expect box.x >= 0.0 and box.x + box.width <= F64(screen.0)
+    expect box.y >= 0.0 and box.y + box.height <= F64(screen.1)
+    expect boxes[..i].all(other => not other.overlaps(box))
+  }
+}
+
+test "on a phone, the map, the plan and the button are all in sight" {
+  set_time_limit(2m)
+  screen = each(screens)
+  tab = open_game(each("/?level=pilot&sky=77", "/?level=ace&sky=5"))
+  tab.resize(screen.0, screen.1)
+  parts = [".map", ".prompt", ".strip", "#advance"]
+  expect_in_sight(tab, parts, screen)
+
+  // The clouds' speeds are judged against the map, so it has to keep its size and its shape.
+  map = tab.bounding_box(css(".map"))
+  expect map.width >= 240.0 and map.height.is_near(map.width * 0.75, 1.0)
+  for step in ["See the pilot's plan", "Map", "Launch"] {
+    tab.click(step)
+    expect_in_sight(tab, parts, screen)
+    expect tab.bounding_box(css(".map")).width == map.width
+  }
+
+  tab.click("Skip to the landing")
+  expect_in_sight(tab, [".map", ".prompt", "#advance"], screen)
+}
+
+test "on a phone, the longer words for a still sky leave the button in sight" {
+  set_time_limit(2m)
+  screen = each(screens)
+  tab = open_blank_tab()
+  tab.set_reduced_motion(true)
+  tab.resize(screen.0, screen.1)
+  tab.visit("/?level=ace&sky=5")
+  expect_in_sight(tab, [".map", ".prompt", ".strip", "#advance"], screen)
 }
 
 test "the clouds start still for someone who has asked for less motion" {

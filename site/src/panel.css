@@ -20,6 +20,26 @@
   .panel { gap: 0.6rem; }
   .prompt { min-height: 6.4rem; font-size: 0.875rem; line-height: 1.35; }
   .prompt h2 { margin: 0 0 0.2rem; font-size: 1.35rem; }
+}
+
+/* Only the debrief is too long for that. Until then, a button that stuck could cover the plan. */
+@media (max-width: 56rem), (max-height: 34rem) {
   .prompt, .hunch { order: -1; }
-  .next { position: sticky; bottom: 0.5rem; }
+  .panel:has(.hunch) .next { position: sticky; bottom: 0.5rem; }
+}
+
+/* A short screen leaves out what the tally and "How to play" also say. */
+@media (max-width: 40rem) and (max-height: 46rem), (max-height: 34rem) {
+  .panel { gap: 0.4rem; }
+  .prompt { min-height: 3.7rem; font-size: 0.8rem; line-height: 1.3; }
+  .prompt h2, .prompt .points { margin: 0; font-size: 1.15rem; }
+  .next { min-height: 2.75rem; }
+
+  .eyebrow, .lesson {
+    position: absolute;
+    width: 1px;
+    height: 1px;
+    overflow: hidden;
+    clip-path: inset(50%);
+  }
 }

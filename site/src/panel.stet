@@ -32,9 +32,11 @@ view Watching() {
   <h2>"Watch the clouds"</h2>
   <p>
     if session.game.level().is_from_memory {
-      "Learn each layer's way and speed by heart, since the clouds vanish when you see the plan. "
+      <span class="lesson">"Learn each layer's way and speed by heart. "</span>
+      "The clouds vanish when you see the plan. "
     } else {
-      "A balloon steers only by choosing a layer of wind to ride. Learn each layer's way and speed. "
+      <span class="lesson">"A balloon steers only by choosing a layer of wind to ride. "</span>
+      "Learn each layer's way and speed. "
     }
     <Pace/>
   </p>
@@ -43,7 +45,9 @@ view Watching() {
 view Planning() {
   <h2>"Where will it come down?"</h2>
   <p>
-    "Add up the drifts in your head, and plant your flag with a click, a tap or the arrow keys. "
+    "Add up the drifts in your head"
+    <span class="lesson">", and plant your flag with a click, a tap or the arrow keys"</span>
+    ". "
     <Pace/>
   </p>
   if session.game.draft is some(flag) {
@@ -58,7 +62,8 @@ view Flying() {
     if session.pose.layer is some(layer) { "Riding the {layer.name}" } else { "Coming down" }
   </h2>
   <p>
-    "The balloon keeps pace with the clouds at its own height. Each dot on its track is one minute."
+    <span class="lesson">"The balloon keeps pace with the clouds at its own height. "</span>
+    "Each dot on its track is one minute."
   </p>
 }
 

@@ -90,3 +90,9 @@ ol { margin: 0; padding: 0; list-style: none; }
 @media (max-width: 40rem) {
   .strip { --lane: 2.2rem; }
 }
+
+@media (max-width: 40rem) and (max-height: 46rem), (max-height: 34rem) {
+  .strip { --lane: 1.8rem; }
+  .lane { min-height: 0; font-size: 0.8rem; line-height: 1.05; }
+  .caption { padding-block: 0.1rem; font-size: 0.75rem; }
+}
