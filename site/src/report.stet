@@ -24,6 +24,7 @@ pub view Report(readings: [Reading], on.again) {
       <Gauges readings={readings}/>
       <p class="key">
         "100% is the layer's true drift. These weights fit your six flags best, and each whisker shows how far off that fit could be, nine times in ten."
+        if @game.flags.any(weights.is_at_edge) { " " {edge_note(readings)} }
       </p>
       <div class="actions">
         <button class="primary" on.click={on.again()}>"Fly another round"</button>
@@ -34,6 +35,14 @@ pub view Report(readings: [Reading], on.again) {
       for outcome in @game.outcomes() { <Postcard outcome={outcome}/> }
     </ol>
   </main>
+}
+
+fn edge_note(readings: [Reading]) -> Str {
+  if readings.any(reading => reading.margin is none) {
+    "Too many of your flags were at the map's edge for that, so these weights are only a hunch."
+  } else {
+    "A flag at the map's edge may have been meant to go further, so it only counts along that edge."
+  }
 }
 
 fn advice(readings: [Reading]) -> Text {

@@ -67,3 +67,17 @@ test "the advice is about a sure habit before a larger one that may be chance" {
   expect advice([fair, unsure])
     == "You may have given the wisps too little weight, as if they blew the other way."
 }
+
+test "the debrief says what it made of flags at the map's edge" {
+  challenge = Challenge { level: :student, seed: 1 }
+  to_corner = challenge.round().flights.map(flight => flight.landing().times(-1))
+  expect not open_debrief(challenge, List.filled(6, Vector {})).has_text(css(".key"), "edge")
+
+  one = open_debrief(challenge, to_corner[..1] + List.filled(5, Vector {}))
+  expect one.has_text(css(".key"), "only counts along that edge")
+  expect read_gauges(one).values() == [100.0, 100.0, 100.0] and one.count(css(".figure small")) == 3
+
+  all = open_debrief(challenge, to_corner)
+  expect all.has_text(css(".key"), "only a hunch") and all.count(css(".figure small")) == 0
+  expect all.texts(css(".advice"))[0].starts_with("You may have given")
+}

@@ -2,23 +2,28 @@
 // 1.3 means that she added 30% too much of that layer's drift.
 import math
 import ./flight { Flight }
-import ./ground { Vector }
+import ./ground { Vector, map_height, map_width }
 import ./layers { Layer }
 import ./round { Round }
-import ./variety { overlap }
 
 // A weight that's within this many percent of the truth is about right.
 pub const tolerance = 10
 
 // Student's t for a 90% interval. Twelve coordinates less three or four weights leave nine or eight
-// degrees of freedom, and this is the value for eight, which is a little the wider.
-const t_for_90_percent = 1.86
+// degrees of freedom, and both get the value for eight, which is a little the wider.
+table t_for_90_percent(freedom: Int) -> F64 {
+  1    => 6.31
+  2    => 2.92
+  3    => 2.35
+  4    => 2.13
+  5    => 2.02
+  6    => 1.94
+  7    => 1.89
+  else => 1.86
+}
 
-// Each sweep of `solve` at least halves its error, so this many use up an F64's precision.
-const sweeps = 55
-
-// The player's own weight is probably within `margin` of `weight`. A reading from one flag has no
-// margin, since there's no telling how far off it is.
+// The player's own weight is probably within `margin` of `weight`. A reading from too few flags has
+// no margin, since there's no telling how far off it is.
 pub data Reading { key layer: Layer, weight: F64, margin: F64? = none }
 
 pub table Verdict  | words: Str         | is_sure: Bool {
@@ -81,56 +86,78 @@ pub fn from_one_flag(flight: Flight, layers: [Layer], flag: Vector) -> List<Read
   })
 }
 
-// The weights that best explain all of a round's flags, by least squares.
+// What a flag says along one axis: how far each layer drifted, and how far the player went.
+data Clue { drifts: List<F64>, aim: F64, is_at_edge: Bool }
+
+// The weights that best explain a round's flags, by least squares. A flag stops at the map's edge,
+// however much further it was meant to go, so there it only counts along the edge. Otherwise one
+// layer's weight would be blamed on another.
 pub fn from_round(round: Round, flags: [Vector]) -> List<Reading> {
   require flags.size == round.flights.size
 
   layers = round.level.layers()
-  overlaps = layers.map(a => layers.map(b => F64(overlap(round.flights, a, b))))
-  weights = solve(overlaps, layers.map(layer => F64(pull(round.flights, flags, layer))))
-  freedom = F64(2 * flags.size - layers.size)
-  variance = unexplained(round, flags, weights) / freedom
+  clues = clues_from(round, flags)
+  if fit(layers, clues.filter(clue => not clue.is_at_edge)) is some(readings) { return readings }
+
+  // Too few flags are clear of the edge, so these are only a hunch.
+  readings = fit(layers, clues) else panic("a round's layers stand apart")
+  readings.map(reading => Reading { ..reading, margin: none })
+}
+
+pub fn is_at_edge(flag: Vector) -> Bool { not flag.is_on_map(margin: 1) }
+
+fn clues_from(round: Round, flags: [Vector]) -> List<Clue> {
+  var clues = List<Clue>()
+  for i, flight in round.flights {
+    drifts = round.level.layers().map(layer => flight.drift(layer))
+    (flag, aim) = (flags[i], flags[i].minus(flight.launch))
+    clues.push(Clue {
+      drifts: drifts.map(drift => F64(drift.x)),
+      aim: F64(aim.x),
+      is_at_edge: flag.x == 0 or flag.x == map_width,
+    })
+
+    clues.push(Clue {
+      drifts: drifts.map(drift => F64(drift.y)),
+      aim: F64(aim.y),
+      is_at_edge: flag.y == 0 or flag.y == map_height,
+    })
+  }
+
+  clues
+}
+
+// This is none unless the clues settle every weight, with some to spare for the margins.
+fn fit(layers: [Layer], clues: [Clue]) -> List<Reading>? {
+  spare = clues.size - layers.size
+  if spare < 1 { return none }
+  columns = List.filled_by(layers.size, i => clues.map(clue => clue.drifts[i]))
+  inverse = try inverted(columns.map(a => columns.map(b => math.dot(a, b))))
+  pulls = columns.map(column => math.dot(column, clues.map(clue => clue.aim)))
+  weights = inverse.map(row => math.dot(row, pulls))
+  slips = clues.map(clue => clue.aim - math.dot(clue.drifts, weights))
+  variance = math.dot(slips, slips) / F64(spare)
   List.filled_by(layers.size, i => {
-    inverse = solve(overlaps, layers.map(layer => if layer == layers[i] { 1.0 } else { 0.0 }))
-    margin = t_for_90_percent * (variance * inverse[i]).sqrt()
+    margin = t_for_90_percent(spare) * (variance * inverse[i][i]).sqrt()
     Reading { layer: layers[i], weight: weights[i], margin }
   })
 }
 
-// How strongly the flags follow one layer's drifts.
-fn pull(flights: [Flight], flags: [Vector], layer: Layer) -> Int {
-  var total = 0
-  for i, flight in flights {
-    total += flight.drift(layer).dot(flags[i].minus(flight.launch))
-  }
-
-  total
-}
-
-// The sum of the squared distances from each flag to where these weights would have put it.
-fn unexplained(round: Round, flags: [Vector], weights: [F64]) -> F64 {
-  var total = 0.0
-  for i, flight in round.flights {
-    aim = flags[i].minus(flight.launch)
-    var east = F64(aim.x), south = F64(aim.y)
-    for column, layer in round.level.layers() {
-      east -= weights[column] * F64(flight.drift(layer).x)
-      south -= weights[column] * F64(flight.drift(layer).y)
+// Inverts the layers' overlaps by Gauss-Jordan. This is none if some layer's drifts are all but a
+// mix of the others'.
+fn inverted(overlaps: [List<F64>]) -> List<List<F64>>? {
+  var rows = List.filled_by(overlaps.size, i => overlaps[i])
+  for k in 0..rows.size {
+    pivot = rows[k][k]
+    if pivot <= 1e-6 * overlaps[k][k] { return none }
+    rows[k][k] = 1.0
+    for edit cell in rows[k] { cell /= pivot }
+    for i in 0..rows.size {
+      if i == k { continue }
+      factor = replace(edit rows[i][k], 0.0)
+      for j in 0..rows.size { rows[i][j] -= factor * rows[k][j] }
     }
-
-    total += east * east + south * south
   }
 
-  total
-}
-
-// Solves `matrix * x == targets` by Gauss-Seidel, which converges because each of a Round's layers
-// stands apart.
-fn solve(matrix: [List<F64>], targets: [F64]) -> List<F64> {
-  var x = List.filled(targets.size, 0.0)
-  for _ in 0..sweeps {
-    for i, row in matrix { x[i] += (targets[i] - math.dot(row, x)) / row[i] }
-  }
-
-  x
+  rows
 }

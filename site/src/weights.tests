@@ -27,6 +27,81 @@ test "any steady habit is read back from any round" (level: Level, seed: Seed, h
   expect readings.all(reading => reading.margin_percent() == 0)
 }
 
+// A flag stops at the map's edge.
+fn planted(aim: Vector) -> Vector { Vector { x: aim.x.clamp(0, 8000), y: aim.y.clamp(0, 6000) } }
+
+test "a flag that stops at the map's edge doesn't get one layer's habit blamed on another" {
+  // When these flags were taken at face value, the scales read as a flat "too little", at 73%.
+  round = deal(:pilot, 270)
+  habit = Habit { puffs: 194, rolls: 100, scales: 100, wisps: 183 }
+  flags = round.flights.map(flight => planted(flag_for(habit, flight)))
+  expect flags.any(is_at_edge)
+  expect from_round(round, flags).map(reading => reading.percent()) == [194, 100, 100, 183]
+}
+
+test "a steady habit is read back from flags that can really be planted" {
+  level = each(Level.all)
+  var rng = random.new(2), stopped = 0, unsure = 0
+  for seed in 1..=400 {
+    round = deal(level, seed)
+    [puffs, rolls, scales, wisps] = List.filled_by(4, _ => rng.between(0, 250)) else panic("four")
+    habit = Habit { puffs, rolls, scales, wisps }
+    flags = round.flights.map(flight => planted(flag_for(habit, flight)))
+    if flags.any(is_at_edge) { stopped += 1 }
+    readings = from_round(round, flags)
+    if readings.all(reading => reading.margin is none) {
+      unsure += 1
+    } else {
+      expect readings.map(reading => reading.percent()) == habit.percents()[..level.height_count]
+    }
+  }
+
+  expect stopped >= 200 and unsure <= 2
+}
+
+test "flags that are all in the corners get no flat verdict" {
+  corners = List.filled_by(6, i => Vector { x: 8000 * (i % 2), y: 6000 * (i / 3) })
+  readings = from_round(deal(each(Level.all), 1), corners)
+  expect readings.size >= 3 and readings.all(reading => reading.margin is none)
+}
+
+test "clues that can't tell two layers apart get no flat verdict, however many there are" {
+  // The flags' eastings are all lost, and only those show the puffs and the scales.
+  round = square_round()
+  flags = round.flights.map(flight => Vector { x: 8000, y: flight.landing().y })
+  expect from_round(round, flags).all(reading => reading.margin is none)
+}
+
+// Numbers past either end stop at the edge, so about half of these coordinates lie on it.
+type Aim = Int where -8 <= it <= 24
+
+test "any six flags get a reading" (level: Level, seed: Seed, aims: [(Aim, Aim); 6]) {
+  flags = aims.map(((x, y)) => planted(Vector { x: 500 * x, y: 400 * y }))
+  readings = from_round(deal(level, seed), flags)
+  expect readings.map(reading => reading.layer) == level.layers()
+  expect readings.all(reading => reading.weight.is_finite() and (reading.margin else 0.0) >= 0.0)
+}
+
+// The furthest that a perfect player's reading can be from 100%, if each flag is up to 50 m off
+// along each axis. The fit is linear, so each coordinate's worst pull can be added up.
+fn worst_blur(round: Round) -> F64 {
+  landings = round.flights.map(flight => flight.landing())
+  var blurs = List.filled(round.level.height_count, 0.0)
+  for i in 0..landings.size {
+    for slip in [Vector { x: 50 }, Vector { y: 50 }] {
+      var flags = copy landings
+      flags[i] = flags[i].plus(slip)
+      for k, reading in from_round(round, flags) { blurs[k] += (reading.weight - 1.0).abs() }
+    }
+  }
+
+  blurs.max() else panic("a round has layers")
+}
+
+test "the arrow keys' steps of 100 m can't spoil a perfect reading" (level: Level, seed: Seed) {
+  expect worst_blur(deal(level, seed)) < 0.1
+}
+
 test "a slip that no habit explains widens the margins" {
   // Both flags are 520 m too far east, on flights whose scales blow opposite ways. The puffs' own
   // signal is 2 * (200² + 800² + 600²), so their weight rises by 2 * 200 * 520 / 2,080,000. That
@@ -42,7 +117,13 @@ test "a slip that no habit explains widens the margins" {
 
 test "the margin holds a shaky player's true weight about nine times in ten" {
   var rng = random.new(1), held = 0
-  habit = Habit { puffs: 130, rolls: 100, scales: 70, wisps: 100 }
+
+  // The second habit carries a flag to the map's edge in most rounds.
+  habit = each(
+    Habit { puffs: 130, rolls: 100, scales: 70, wisps: 100 },
+    Habit { puffs: 220, rolls: 100, scales: 30, wisps: 200 },
+  )
+
   for seed in 1..=250 {
     round = deal(:pilot, seed)
     flags = round.flights.map(flight => flag_for(habit, flight).plus(Vector {
@@ -50,7 +131,7 @@ test "the margin holds a shaky player's true weight about nine times in ten" {
       y: (400.0 * rng.normal()).to_int_clamped(),
     }))
 
-    for i, reading in from_round(round, flags) {
+    for i, reading in from_round(round, flags.map(planted)) {
       if (reading.weight - F64(habit.percents()[i]) / 100.0).abs() <= (reading.margin else 0.0) {
         held += 1
       }
@@ -82,3 +163,16 @@ test "the weights from one flag lead back to that flag" (level: Level, seed: See
 expect judge(111, 10) == :too_much and judge(111, 11) == :maybe_too_much
 expect judge(89, 10) == :too_little and judge(89, 11) == :maybe_too_little
 expect judge(300, none) == :maybe_too_much and judge(110, none) == :about_right
+
+test "a coordinate at the edge leaves one fewer to spare, and the margins are wider for it" {
+  // This is the slip above, with the last flight's southing lost. The puffs' margin is now
+  // 1.89 * sqrt(520,000 / 7 / 2,080,000), which is 0.36.
+  round = square_round()
+  var flags = round.flights.map(flight => flight.landing())
+  flags[0].x += 520
+  flags[1].x += 520
+  flags[5].y = each(0, 6000)
+  readings = from_round(round, flags)
+  expect readings.map(reading => reading.percent()) == [110, 100, 100, 100]
+  expect readings[0].margin_percent() == 36
+}
