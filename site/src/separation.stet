@@ -1,6 +1,6 @@
-// The proof that a round tells any two players apart, if they weigh any of its layers differently.
-// Nothing here runs.
-import ./flight { Flight }
+// The proof that a round tells any two players apart, if they weigh any of its layers differently,
+// and by how much. Nothing here runs.
+import ./flight { Flight, minutes_in }
 import ./layers { Layer }
 import ./round { Round }
 import ./variety
@@ -42,6 +42,47 @@ spec fn south(flight: Flight) -> PerLayer {
   }
 }
 
+spec fn squared(n: Int) -> Int {
+  opaque
+
+  claim result >= 0 and (result == 0) == (n == 0)
+
+  n * n
+}
+
+// The squares of the distances between two players' flags, added up.
+spec fn flags_apart(flights: [Flight], her: PerLayer, his: PerLayer) -> Int {
+  flights.sum(flight => {
+    squared(her.dot(east(flight)) - his.dot(east(flight)))
+      + squared(her.dot(south(flight)) - his.dot(south(flight)))
+  })
+}
+
+// The left side is what `flags_apart` would be if the players differed in just that layer. However
+// else they differ, it can't hide more than half of that. So flags that are near each other, as
+// real ones are to the exact ones, have weights that are near each other too.
+pub proof fn near_flags_mean_near_weights(
+  round: Round,
+  her: PerLayer,
+  his: PerLayer,
+  layer: Layer,
+) {
+  require round.level.has(layer)
+  claim squared(her.of(layer) - his.of(layer)) * variety.exact_overlap(round.flights, layer, layer)
+    <= 2 * flags_apart(round.flights, her, his)
+
+  gap = PerLayer {
+    puffs: her.puffs - his.puffs,
+    rolls: her.rolls - his.rolls,
+    scales: her.scales - his.scales,
+    wisps: her.wisps - his.wisps,
+  }
+
+  overlaps_give_distance(round.flights, her, his, gap)
+  rounds_stand_apart(round)
+  signals_outweigh_the_rest(overlaps(round.flights), gap)
+}
+
 // Two players whose flags agree on all six flights gave every layer of the round the same weight.
 pub proof fn same_flags_mean_same_weights(round: Round, her: PerLayer, his: PerLayer) {
   require every flight in round.flights {
@@ -53,104 +94,157 @@ pub proof fn same_flags_mean_same_weights(round: Round, her: PerLayer, his: PerL
     if round.level.has(layer) { her.of(layer) == his.of(layer) }
   }
 
-  gap = PerLayer {
-    puffs: her.puffs - his.puffs,
-    rolls: her.rolls - his.rolls,
-    scales: her.scales - his.scales,
-    wisps: if round.level.has(:wisps) { her.wisps - his.wisps } else { 0 },
-  }
-
-  prove every flight in round.flights {
-    gap.dot(east(flight)) == 0 and gap.dot(south(flight)) == 0
+  prove flags_apart(round.flights, her, his) == 0
+  prove every layer: Layer {
+    if round.level.has(layer) { her.of(layer) == his.of(layer) }
   } by {
-    gap_cancels(her, his, gap, east(flight))
-    gap_cancels(her, his, gap, south(flight))
-  }
-
-  layer = widest(gap)
-  if gap.of(layer) != 0 {
-    overlaps_cancel(round.flights, gap, layer)
-    widest_cannot_cancel(gap, overlaps(round.flights, layer), layer)
+    if round.level.has(layer) { near_flags_mean_near_weights(round, her, his, layer) }
   }
 }
 
-proof fn gap_cancels(her: PerLayer, his: PerLayer, gap: PerLayer, drifts: PerLayer) {
-  require her.dot(drifts) == his.dot(drifts)
-  require every layer: Layer {
-    gap.of(layer) == her.of(layer) - his.of(layer) or drifts.of(layer) == 0
-  }
+// Each layer's overlap with itself, which is its signal, and with each other layer. The letters
+// are the layers' first.
+spec data Overlaps { signals: PerLayer, pr: Int, ps: Int, pw: Int, rs: Int, rw: Int, sw: Int }
 
-  claim gap.dot(drifts) == 0
-}
-
-spec fn widest(gap: PerLayer) -> Layer {
-  claim every layer: Layer { gap.of(layer).abs() <= gap.of(result).abs() }
-
-  lower: Layer = if gap.puffs.abs() >= gap.rolls.abs() { :puffs } else { :rolls }
-  upper: Layer = if gap.scales.abs() >= gap.wisps.abs() { :scales } else { :wisps }
-  if gap.of(lower).abs() >= gap.of(upper).abs() { lower } else { upper }
-}
-
-spec fn overlaps(flights: [Flight], layer: Layer) -> PerLayer {
-  PerLayer {
-    puffs: variety.exact_overlap(flights, layer, :puffs),
-    rolls: variety.exact_overlap(flights, layer, :rolls),
-    scales: variety.exact_overlap(flights, layer, :scales),
-    wisps: variety.exact_overlap(flights, layer, :wisps),
+spec fn overlaps(flights: [Flight]) -> Overlaps {
+  Overlaps {
+    signals: PerLayer {
+      puffs: variety.exact_overlap(flights, :puffs, :puffs),
+      rolls: variety.exact_overlap(flights, :rolls, :rolls),
+      scales: variety.exact_overlap(flights, :scales, :scales),
+      wisps: variety.exact_overlap(flights, :wisps, :wisps),
+    },
+    pr: variety.exact_overlap(flights, :puffs, :rolls),
+    ps: variety.exact_overlap(flights, :puffs, :scales),
+    pw: variety.exact_overlap(flights, :puffs, :wisps),
+    rs: variety.exact_overlap(flights, :rolls, :scales),
+    rw: variety.exact_overlap(flights, :rolls, :wisps),
+    sw: variety.exact_overlap(flights, :scales, :wisps),
   }
 }
 
-// If a gap in the weights moves no flag, each layer's overlaps add up to nothing under that gap.
-proof fn overlaps_cancel(flights: [Flight], gap: PerLayer, layer: Layer) {
-  require every flight in flights { gap.dot(east(flight)) == 0 and gap.dot(south(flight)) == 0 }
-  claim gap.dot(overlaps(flights, layer)) == 0
+// How far a gap in the weights moves the flags, as `flags_apart` measures it.
+spec fn Overlaps.moved_by(self, gap: PerLayer) -> Int {
+  opaque
+  (p, r, s, w) = (gap.puffs, gap.rolls, gap.scales, gap.wisps)
+  p * p * @signals.puffs
+    + r * r * @signals.rolls
+    + s * s * @signals.scales
+    + w * w * @signals.wisps
+    + 2 * (p * r * @pr + p * s * @ps + p * w * @pw + r * s * @rs + r * w * @rw + s * w * @sw)
+}
+
+// Takes in one more flight's drifts along one axis.
+spec fn Overlaps.plus(self, drifts: PerLayer) -> Overlaps {
+  (p, r, s, w) = (drifts.puffs, drifts.rolls, drifts.scales, drifts.wisps)
+  Overlaps {
+    signals: PerLayer {
+      puffs: @signals.puffs + p * p,
+      rolls: @signals.rolls + r * r,
+      scales: @signals.scales + s * s,
+      wisps: @signals.wisps + w * w,
+    },
+    pr: @pr + p * r,
+    ps: @ps + p * s,
+    pw: @pw + p * w,
+    rs: @rs + r * s,
+    rw: @rw + r * w,
+    sw: @sw + s * w,
+  }
+}
+
+spec fn is_gap(gap: PerLayer, her: PerLayer, his: PerLayer) -> Bool {
+  gap.puffs == her.puffs - his.puffs
+    and gap.rolls == her.rolls - his.rolls
+    and gap.scales == her.scales - his.scales
+    and gap.wisps == her.wisps - his.wisps
+}
+
+proof fn overlaps_give_distance(flights: [Flight], her: PerLayer, his: PerLayer, gap: PerLayer) {
+  require is_gap(gap, her, his)
+  claim overlaps(flights).moved_by(gap) == flags_apart(flights, her, his)
 
   if flights.size > 0 {
     (first, rest) = (flights[0], flights[1..])
-    overlaps_cancel(rest, gap, layer)
-    drift = first.drift(layer)
-    partial = plus_times(overlaps(rest, layer), drift.x, east(first))
-
-    // The first flight adds a multiple of its eastward drifts, which cancel.
-    still_cancels(gap, overlaps(rest, layer), drift.x, east(first))
-
-    // It adds a multiple of its southward ones too, and so do they.
-    still_cancels(gap, partial, drift.y, south(first))
+    overlaps_give_distance(rest, her, his, gap)
+    one_axis_adds_its_square(overlaps(rest), east(first), her, his, gap)
+    one_axis_adds_its_square(overlaps(rest).plus(east(first)), south(first), her, his, gap)
+    prove overlaps(flights) == overlaps(rest).plus(east(first)).plus(south(first))
   }
 }
 
-spec fn plus_times(a: PerLayer, factor: Int, b: PerLayer) -> PerLayer {
-  PerLayer {
-    puffs: a.puffs + factor * b.puffs,
-    rolls: a.rolls + factor * b.rolls,
-    scales: a.scales + factor * b.scales,
-    wisps: a.wisps + factor * b.wisps,
+proof fn one_axis_adds_its_square(
+  before: Overlaps,
+  drifts: PerLayer,
+  her: PerLayer,
+  his: PerLayer,
+  gap: PerLayer,
+) {
+  require is_gap(gap, her, his)
+  claim before.plus(drifts).moved_by(gap)
+    == before.moved_by(gap) + squared(her.dot(drifts) - his.dot(drifts))
+}
+
+// Each signal is at least twice its layer's overlap with the others.
+spec fn Overlaps.stand_apart(self) -> Bool {
+  2 * (@pr.abs() + @ps.abs() + @pw.abs()) <= @signals.puffs
+    and 2 * (@pr.abs() + @rs.abs() + @rw.abs()) <= @signals.rolls
+    and 2 * (@ps.abs() + @rs.abs() + @sw.abs()) <= @signals.scales
+    and 2 * (@pw.abs() + @rw.abs() + @sw.abs()) <= @signals.wisps
+}
+
+proof fn rounds_stand_apart(round: Round) {
+  claim overlaps(round.flights).stand_apart()
+
+  if not round.level.has(:wisps) { unflown_wisps_overlap_nothing(round.flights) }
+  overlap_is_mutual(round.flights, :puffs, :rolls)
+  overlap_is_mutual(round.flights, :puffs, :scales)
+  overlap_is_mutual(round.flights, :puffs, :wisps)
+  overlap_is_mutual(round.flights, :rolls, :scales)
+  overlap_is_mutual(round.flights, :rolls, :wisps)
+  overlap_is_mutual(round.flights, :scales, :wisps)
+}
+
+proof fn unflown_wisps_overlap_nothing(flights: [Flight]) {
+  require every flight in flights { minutes_in(flight.legs, :wisps) == 0 }
+  claim every layer: Layer { variety.exact_overlap(flights, layer, :wisps) == 0 }
+}
+
+proof fn overlap_is_mutual(flights: [Flight], a: Layer, b: Layer) {
+  claim variety.exact_overlap(flights, a, b) == variety.exact_overlap(flights, b, a)
+
+  if flights.size > 0 { overlap_is_mutual(flights[1..], a, b) }
+}
+
+// The overlaps between layers can take away at most half of what the signals add.
+proof fn signals_outweigh_the_rest(all: Overlaps, gap: PerLayer) {
+  require all.stand_apart()
+  claim every layer: Layer {
+    squared(gap.of(layer)) * all.signals.of(layer) <= 2 * all.moved_by(gap)
   }
+
+  pair_is_bounded(gap.puffs, gap.rolls, all.pr)
+  pair_is_bounded(gap.puffs, gap.scales, all.ps)
+  pair_is_bounded(gap.puffs, gap.wisps, all.pw)
+  pair_is_bounded(gap.rolls, gap.scales, all.rs)
+  pair_is_bounded(gap.rolls, gap.wisps, all.rw)
+  pair_is_bounded(gap.scales, gap.wisps, all.sw)
+  row_is_bounded(gap.puffs, all.signals.puffs, all.pr, all.ps, all.pw)
+  row_is_bounded(gap.rolls, all.signals.rolls, all.pr, all.rs, all.rw)
+  row_is_bounded(gap.scales, all.signals.scales, all.ps, all.rs, all.sw)
+  row_is_bounded(gap.wisps, all.signals.wisps, all.pw, all.rw, all.sw)
 }
 
-proof fn still_cancels(gap: PerLayer, a: PerLayer, factor: Int, b: PerLayer) {
-  require gap.dot(a) == 0 and gap.dot(b) == 0
-  claim gap.dot(plus_times(a, factor, b)) == 0
+proof fn pair_is_bounded(a: Int, b: Int, overlap: Int) {
+  claim 2 * (a * b * overlap) + a * a * overlap.abs() + b * b * overlap.abs() >= 0
+
+  prove (a + b) * (a + b) * overlap.abs() >= 0 and (a - b) * (a - b) * overlap.abs() >= 0
 }
 
-// But they can't for the layer with the widest gap, whose own signal outweighs all the rest.
-proof fn widest_cannot_cancel(gap: PerLayer, row: PerLayer, widest: Layer) {
-  require row.puffs.abs() + row.rolls.abs() + row.scales.abs() + row.wisps.abs()
-    < 2 * row.of(widest)
-  require gap.of(widest) != 0
-  require every layer: Layer { gap.of(layer).abs() <= gap.of(widest).abs() }
-  claim gap.dot(row) != 0
-
-  most = gap.of(widest)
-  product_is_bounded(gap.puffs, most, row.puffs)
-  product_is_bounded(gap.rolls, most, row.rolls)
-  product_is_bounded(gap.scales, most, row.scales)
-  product_is_bounded(gap.wisps, most, row.wisps)
-  prove most.abs() * (row.puffs.abs() + row.rolls.abs() + row.scales.abs() + row.wisps.abs())
-    < 2 * (most * row.of(widest)).abs()
-}
-
-proof fn product_is_bounded(small: Int, large: Int, factor: Int) {
-  require small.abs() <= large.abs()
-  claim (small * factor).abs() <= large.abs() * factor.abs()
+proof fn row_is_bounded(gap: Int, signal: Int, a: Int, b: Int, c: Int) {
+  require 2 * (a.abs() + b.abs() + c.abs()) <= signal
+  claim 0
+    <= 2 * (gap * gap * a.abs() + gap * gap * b.abs() + gap * gap * c.abs())
+    <= gap * gap * signal
+  claim squared(gap) * signal == gap * gap * signal
 }
