@@ -1,3 +1,4 @@
+import codec
 import test_tabs { BrowserTab, css, open_blank_tab }
 import ./dealer { deal }
 import ./drawing { Point, point }
@@ -16,12 +17,17 @@ test "in one second, each layer's clouds move one minute of its wind" {
 }
 
 test "each layer's clouds have the shape and the color of its sign on the strip" {
-  tab = open_game()
-  for layer in Layer.all[..3] {
+  tab = open_game("/?level=pilot&sky=1")
+  for layer in Layer.all {
     sign = css(".lane[aria-label={layer.title}] path")
     cloud = css(".clouds.{layer.name} .cloud:first-child .vapor")
     expect tab.attribute(cloud, "d") == layer.outline and tab.attribute(sign, "d") == layer.outline
     expect tab.attribute(sign, "fill") == "{layer.color}"
+
+    // The browser spells a style's color its own way.
+    rgb = codec.from_hex("{layer.color}".replace("#", "")) else panic("it isn't in hex")
+    expect tab.attribute(css(".clouds.{layer.name}"), "style")
+      == "color: rgb({rgb[0]}, {rgb[1]}, {rgb[2]});"
   }
 }
 

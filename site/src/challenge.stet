@@ -16,3 +16,8 @@ pub fn Challenge.parse(level: Str, sky: Str) -> Challenge? {
 
 expect Challenge.parse("ace", "42")?.query() == "?level=ace&sky=42"
 expect Challenge.parse("ace", "0") is none and Challenge.parse("captain", "42") is none
+
+test "a link names the round that it was made for" (challenge: Challenge) {
+  [_, level, _, sky] = challenge.query().replace("&", "=").split('=').list() else panic("no query")
+  expect Challenge.parse(level, sky) == challenge
+}

@@ -40,3 +40,23 @@ test "a seed deals the flights that it always has" {
   expect deal(:pilot, 1).flights[5].landing() == Vector { x: 1184, y: 4024 }
   expect deal(:ace, 1).flights[5].landing() == Vector { x: 5854, y: 3352 }
 }
+
+// The same, for every part of every flight, over many seeds.
+test "many seeds deal the flights that they always have" {
+  var digest = 0
+  for level in Level.all {
+    for seed in 1..=most_seeds by 9973 {
+      for flight in deal(level, seed).flights {
+        for done in 0..=flight.legs.size {
+          place = flight.waypoint(done)
+          layer = flight.legs.get(done).map(leg => Int(leg.layer)) else 0
+          for number in [place.x, place.y, layer] {
+            digest = (digest * 8191 + number) % 1_000_000_007
+          }
+        }
+      }
+    }
+  }
+
+  expect digest == 899_469_507
+}

@@ -28,6 +28,7 @@ pub fn Winds.at(self, layer: Layer) -> Wind {
 
 pub fn minutes_in(legs: [Leg], layer: Layer) -> Int {
   claim 0 <= result <= 10 * legs.size
+  claim (result > 0) == legs.any(leg => leg.layer == layer)
 
   legs.sum(leg => if leg.layer == layer { leg.minutes } else { 0 })
 }
@@ -100,7 +101,10 @@ pub fn Flight.of(launch: Vector, winds: Winds, legs: [Leg]) -> Flight? {
 // Where the balloon is once it has flown this many legs.
 pub fn Flight.waypoint(self, legs_done: Int) -> Vector {
   require 0 <= legs_done <= @legs.size
+  claim result.x == @launch.x + drift_east(@winds, @legs[..legs_done])
+  claim result.y == @launch.y + drift_south(@winds, @legs[..legs_done])
   claim result.is_on_map(margin: edge_margin)
+  claim 0 <= result.x <= ground.map_width and 0 <= result.y <= ground.map_height
 
   fly(@launch, @winds, @legs[..legs_done])
 }

@@ -42,6 +42,8 @@ pub fn Game.resume(take round: Round, flags: Flags) -> Game {
 // Which flight is on the map, counting from 1.
 pub fn Game.number(self) -> Int {
   claim 1 <= result <= flight_count
+  claim (result > @flags.size) == (@stage is :watching | :planning)
+  claim @flags.size <= result <= @flags.size + 1
 
   if @stage is :watching | :planning { @flags.size + 1 } else { @flags.size }
 }
@@ -49,7 +51,11 @@ pub fn Game.number(self) -> Int {
 // This is for other modules' claims. No code can call it.
 pub spec fn Game.dealt_round(self) -> Round { @round }
 
-fn Game.flight(self) -> Flight { @round.flights[@number() - 1] }
+fn Game.flight(self) -> Flight {
+  claim result == @round.flights[@number() - 1]
+
+  @round.flights[@number() - 1]
+}
 
 pub fn Game.level(self) -> Level { @round.level }
 pub fn Game.launch_field(self) -> Vector { @flight().launch }
@@ -95,6 +101,8 @@ pub proof fn an_ace_goes_by_memory(game: Game) {
 
 // The flag that stands on the map.
 pub fn Game.flag(self) -> Vector? {
+  claim result == if @number() <= @flags.size { @flags[@number() - 1] } else { @draft }
+
   if @stage is :watching | :planning { @draft } else { @flags.last() }
 }
 
@@ -124,6 +132,18 @@ pub fn Game.play(edit self, move: Move) {
   claim if move is :plant(place) and old @stage == :planning and place.is_on_map() {
     @draft == place
   }
+
+  // A move that's due is never ignored, and no other changes the stage.
+  claim @stage == match (old @stage, move) {
+    (:watching, :show_plan) => :planning
+    (:planning, :launch) if old @draft is not none => :flying
+    (:flying, :land) => :landed
+    (:landed, :go_on) => if @flags.size == 6 { :finished } else { :watching }
+    else => old @stage
+  }
+
+  // Only the player moves her flag.
+  claim if move is not :plant(_) | :launch { @draft == old @draft }
 
   match (@stage, move) {
     (:watching, :show_plan) => @stage = :planning

@@ -8,7 +8,7 @@ import ./layers { Layer }
 import ./logbook { Entry, Logbook }
 import ./session
 
-live saved = storage.slot("balloon.logbook", Logbook {})
+live saved = storage.slot("balloon.logbook", Logbook())
 
 task log_round {
   run while session.readings is not none

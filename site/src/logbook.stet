@@ -6,8 +6,12 @@ import ./challenge { Challenge }
 pub data Entry { challenge: Challenge, finished: Moment, points: Int, percents: List<Int> }
 pub Entry is Json
 
-pub data Logbook { entries: List<Entry> = [] }
+pub type Logbook { pub readonly entries: List<Entry> = [] }
+  claim every method { @entries.starts_with(old @entries) }
+
 pub Logbook is Json
+
+pub fn Logbook.new() -> Logbook { Logbook {} }
 
 // Only the first finish of a round counts, since after that the player has seen where they all
 // land.

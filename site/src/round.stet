@@ -42,3 +42,17 @@ pub fn Round.of(level: Level, flights: [Flight]) -> Round? {
   if not Layer.all.all(layer => suits(flights, level, layer)) { return none }
   Round { level, flights }
 }
+
+// This says in figures what `suits` is for, so that a slip there or in its helpers can't pass.
+pub proof fn every_layer_is_flown_long_and_short(round: Round, layer: Layer) {
+  spec is_in_sky = layer != :wisps or round.level != :student
+  claim round.flights.size == 6 and round.level.has(layer) == is_in_sky
+  claim every flight in round.flights { (minutes_in(flight.legs, layer) > 0) == is_in_sky }
+  claim if is_in_sky {
+    any long in round.flights {
+      any short in round.flights {
+        minutes_in(long.legs, layer) >= minutes_in(short.legs, layer) + 4
+      }
+    }
+  }
+}

@@ -13,6 +13,10 @@ pub fn points_for(miss_meters: Int) -> Int {
   claim 0 <= result <= 100
   claim (result == 100) == (miss_meters <= 100)
 
+  // Each 25 m past the first 100, or part of it, costs a point, until there are none left.
+  claim if result > 0 { miss_meters <= 100 + 25 * (100 - result) }
+  claim if result < 100 { miss_meters > 100 + 25 * (99 - result) }
+
   lost = max(miss_meters - bullseye_meters, 0).ceil_div(meters_per_point)
   max(most_points - lost, 0)
 }
@@ -25,7 +29,12 @@ pub proof fn nearer_is_never_worse(near: Size, far: Size) {
 pub data Outcome { key number: Int, flight: Flight, flag: Vector }
 
 // From the balloon to the flag.
-pub fn Outcome.miss(self) -> Vector { @flag.minus(@flight.landing()) }
+pub fn Outcome.miss(self) -> Vector {
+  claim result.x == @flag.x - @flight.landing().x and result.y == @flag.y - @flight.landing().y
+
+  @flag.minus(@flight.landing())
+}
+
 pub fn Outcome.points(self) -> Int { points_for(@miss().length()) }
 
 pub table praise(points: Int) -> Str {

@@ -36,21 +36,25 @@ pub table Verdict  | words: Str         | is_sure: Bool {
 
 pub fn Reading.percent(self) -> Int { to_percent(@weight) }
 pub fn Reading.margin_percent(self) -> Int? { @margin.map(to_percent) }
-pub fn Reading.verdict(self) -> Verdict { judge(@percent(), @margin_percent()) }
+
+pub fn Reading.verdict(self) -> Verdict {
+  spec percent = @percent()
+  claim (result == :about_right) == (90 <= percent <= 110)
+  claim (result is :too_much | :maybe_too_much) == (percent > 110)
+
+  // Nobody is told flatly that she has a bias which her scatter could explain, and nobody else is
+  // left in doubt.
+  claim (result is :too_much | :too_little)
+    == (result != :about_right and @margin_percent() is some(most) and (percent - 100).abs() > most)
+  claim result.is_sure == (result is :too_much | :too_little)
+
+  judge(@percent(), @margin_percent())
+}
 
 fn to_percent(weight: F64) -> Int { (weight * 100.0).round().to_int_clamped(-99_999, 99_999) }
 
 // This goes by the rounded figures that are shown, so that the words never disagree with them.
 fn judge(percent: Int, margin: Int?) -> Verdict {
-  claim (result == :about_right) == (90 <= percent <= 110)
-  claim if result is :too_much | :maybe_too_much { percent > 100 }
-  claim if result is :too_little | :maybe_too_little { percent < 100 }
-
-  // Nobody is told flatly that she has a bias which her scatter could explain.
-  claim if result is :too_much | :too_little {
-    margin is some(most) and not (percent - most <= 100 <= percent + most)
-  }
-
   error = percent - 100
   if error.abs() <= tolerance { return :about_right }
   if margin is some(most) and error.abs() > most {
