@@ -1,3 +1,4 @@
+import json
 import random
 import test_tabs { css, open_blank_tab }
 import ./dealer { Seed, deal }
@@ -60,6 +61,26 @@ test "a tab that slept through another's launch can't launch that flight again" 
   expect tab.texts(css(".tally li"))[0] == "0"
   tab.reload()
   expect tab.texts(css(".tally li"))[0] == "0"
+}
+
+test "a tab that slept through the rest of the round goes to the debrief when it launches" {
+  tab = open_game()
+  walk_flag(tab, reckon(tab))
+  var progress = Progress()
+  challenge = Challenge { level: :student, seed: 1 }
+  progress.note(challenge, challenge.round().flights.map(flight => flight.landing()))
+  tab.store(:local, "balloon.round", json.encode(progress), is_heard: false)
+  tab.click("Launch")
+  expect tab.texts(css(".findings h2")) == ["600 of 600 points"]
+}
+
+test "a link to a round that's been left goes on from where it was, after a new round too" {
+  tab = open_game()
+  play_flight(tab)
+  tab.click("New round")
+  tab.click("Ace")
+  tab.visit("/?level=student&sky=1")
+  expect tab.is_visible("Flight 2 of 6") and tab.texts(css(".total")) == ["Total 100"]
 }
 
 test "a flight isn't cut short by another tab's launch, which is caught up with afterward" {
@@ -145,4 +166,14 @@ test "the game goes on when nothing can be saved" {
   tab.set_storage_full(true)
   play_flight(tab)
   expect tab.is_visible("Flight 2 of 6")
+}
+
+test "flags that couldn't be saved are saved with the next one that can" {
+  tab = open_game()
+  tab.set_storage_full(true)
+  for _ in 0..2 { play_flight(tab) }
+  tab.set_storage_full(false)
+  play_flight(tab)
+  tab.reload()
+  expect tab.is_visible("Flight 4 of 6") and tab.texts(css(".total")) == ["Total 300"]
 }
