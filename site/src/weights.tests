@@ -99,7 +99,17 @@ fn worst_blur(round: Round) -> F64 {
 }
 
 test "the arrow keys' steps of 100 m can't spoil a perfect reading" (level: Level, seed: Seed) {
-  expect worst_blur(deal(level, seed)) < 0.1
+  blur = worst_blur(deal(level, seed))
+  for weight in [1.0 - blur, 1.0 + blur] {
+    expect Reading { layer: :puffs, weight }.verdict() == :about_right
+  }
+}
+
+// slow/every_round.stet found these.
+test "the rounds that the arrow keys blur the most" {
+  expect worst_blur(deal(:student, 306_007)).is_near(0.0984, 0.0001)
+  expect worst_blur(deal(:pilot, 67_968)).is_near(0.1014, 0.0001)
+  expect worst_blur(deal(:ace, 95_665)).is_near(0.0926, 0.0001)
 }
 
 test "a slip that no habit explains widens the margins" {
