@@ -229,6 +229,8 @@ proof fn signals_outweigh_the_rest(all: Overlaps, gap: PerLayer) {
   pair_is_bounded(gap.rolls, gap.scales, all.rs)
   pair_is_bounded(gap.rolls, gap.wisps, all.rw)
   pair_is_bounded(gap.scales, gap.wisps, all.sw)
+
+  // What the pairs take from each layer is covered by half of its own signal.
   row_is_bounded(gap.puffs, all.signals.puffs, all.pr, all.ps, all.pw)
   row_is_bounded(gap.rolls, all.signals.rolls, all.pr, all.rs, all.rw)
   row_is_bounded(gap.scales, all.signals.scales, all.ps, all.rs, all.sw)
@@ -237,8 +239,6 @@ proof fn signals_outweigh_the_rest(all: Overlaps, gap: PerLayer) {
 
 proof fn pair_is_bounded(a: Int, b: Int, overlap: Int) {
   claim 2 * (a * b * overlap) + a * a * overlap.abs() + b * b * overlap.abs() >= 0
-
-  prove (a + b) * (a + b) * overlap.abs() >= 0 and (a - b) * (a - b) * overlap.abs() >= 0
 }
 
 proof fn row_is_bounded(gap: Int, signal: Int, a: Int, b: Int, c: Int) {

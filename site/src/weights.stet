@@ -34,6 +34,8 @@ pub table Verdict  | words: Str         | is_sure: Bool {
   too_much         | "too much"         | true
 }
 
+claim every verdict: Verdict { verdict.is_sure == (verdict is :too_much | :too_little) }
+
 pub fn Reading.percent(self) -> Int { to_percent(@weight) }
 pub fn Reading.margin_percent(self) -> Int? { @margin.map(to_percent) }
 
@@ -46,7 +48,6 @@ pub fn Reading.verdict(self) -> Verdict {
   // left in doubt.
   claim (result is :too_much | :too_little)
     == (result != :about_right and @margin_percent() is some(most) and (percent - 100).abs() > most)
-  claim result.is_sure == (result is :too_much | :too_little)
 
   judge(@percent(), @margin_percent())
 }
