@@ -39,6 +39,14 @@ test "a flag that stops at the map's edge doesn't get one layer's habit blamed o
   expect from_round(round, flags).map(reading => reading.percent()) == [194, 100, 100, 183]
 }
 
+test "nor does a flag that's clicked a pixel short of the edge" {
+  round = deal(:pilot, 270)
+  habit = Habit { puffs: 194, rolls: 100, scales: 100, wisps: 183 }
+  aims = round.flights.map(flight => flag_for(habit, flight))
+  flags = aims.map(aim => Vector { x: aim.x.clamp(10, 7990), y: aim.y.clamp(10, 5990) })
+  expect from_round(round, flags).map(reading => reading.percent()) == [194, 100, 100, 183]
+}
+
 test "a steady habit is read back from flags that can really be planted" {
   level = each(Level.all)
   var rng = random.new(2), stopped = 0, unsure = 0
