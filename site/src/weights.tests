@@ -67,6 +67,26 @@ test "a steady habit is read back from flags that can really be planted" {
   expect stopped >= 200 and unsure <= 2
 }
 
+// On the smallest map, 250 m is under eight pixels.
+type Shortfall = Int where 0 <= it <= 250
+
+test "a tap that falls short of the edge never gets a steady habit a wrong figure" (
+  level: Level,
+  seed: Seed,
+  habit: Habit,
+  shortfalls: [Shortfall; 6],
+) {
+  round = deal(level, seed)
+  flags = List.filled_by(6, i => {
+    (aim, short) = (flag_for(habit, round.flights[i]), shortfalls[i])
+    Vector { x: aim.x.clamp(short, 8000 - short), y: aim.y.clamp(short, 6000 - short) }
+  })
+
+  for i, reading in from_round(round, flags) {
+    expect reading.margin is none or reading.percent() == habit.percents()[i]
+  }
+}
+
 test "flags that are all in the corners get no flat verdict" {
   corners = List.filled_by(6, i => Vector { x: 8000 * (i % 2), y: 6000 * (i / 3) })
   readings = from_round(deal(each(Level.all), 1), corners)
