@@ -9,6 +9,9 @@ import ./round { Round }
 // A weight that's within this many percent of the truth is about right.
 pub const tolerance = 10
 
+// A click or a tap can't land right on the map's edge, so a flag this near to it counts as on it.
+const edge_meters = 250
+
 // Student's t for a 90% interval. Twelve coordinates less three or four weights leave nine or eight
 // degrees of freedom, and both get the value for eight, which is a little the wider.
 table t_for_90_percent(freedom: Int) -> F64 {
@@ -109,7 +112,19 @@ pub fn from_round(round: Round, flags: [Vector]) -> List<Reading> {
   readings.map(reading => Reading { ..reading, margin: none })
 }
 
-pub fn is_at_edge(flag: Vector) -> Bool { not flag.is_on_map(margin: 1) }
+pub fn is_at_edge(flag: Vector) -> Bool {
+  is_at_end(flag.x, map_width) or is_at_end(flag.y, map_height)
+}
+
+fn is_at_end(place: Int, length: Int) -> Bool {
+  place.abs() <= edge_meters or (length - place).abs() <= edge_meters
+}
+
+// A flag that's within 400 m of its balloon always counts in full.
+pub proof fn a_good_flag_is_never_at_the_edge(flight: Flight, flag: Vector) {
+  require (flag.x - flight.landing().x).abs() <= 400 and (flag.y - flight.landing().y).abs() <= 400
+  claim not is_at_edge(flag)
+}
 
 fn clues_from(round: Round, flags: [Vector]) -> List<Clue> {
   var clues = List<Clue>()
@@ -119,13 +134,13 @@ fn clues_from(round: Round, flags: [Vector]) -> List<Clue> {
     clues.push(Clue {
       drifts: drifts.map(drift => F64(drift.x)),
       aim: F64(aim.x),
-      is_at_edge: flag.x == 0 or flag.x == map_width,
+      is_at_edge: is_at_end(flag.x, map_width),
     })
 
     clues.push(Clue {
       drifts: drifts.map(drift => F64(drift.y)),
       aim: F64(aim.y),
-      is_at_edge: flag.y == 0 or flag.y == map_height,
+      is_at_edge: is_at_end(flag.y, map_height),
     })
   }
 
