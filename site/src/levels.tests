@@ -81,3 +81,11 @@ test "nothing that an ace can do brings back the winds before she launches" {
 
   expect tab.is_visible("Launch")
 }
+
+test "a reload doesn't show an ace the clouds once she's seen the plan" {
+  tab = open_game("/?level=ace&sky=5")
+  tab.click("See the pilot's plan")
+  plan = read_plan(tab)
+  tab.reload()
+  expect tab.count(css(".clouds, #winds li")) == 0 and read_plan(tab) == plan
+}
