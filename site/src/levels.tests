@@ -1,5 +1,8 @@
+import random
 import test_tabs { css, wait }
-import ./player { is_near, open_game, place_of, play_flight, read_plan, reckon, walk_flag }
+import ./player {
+  is_near, number_at, open_game, place_of, play_flight, read_plan, reckon, walk_flag,
+}
 
 with test_tabs
 
@@ -88,4 +91,32 @@ test "a reload doesn't show an ace the clouds once she's seen the plan" {
   plan = read_plan(tab)
   tab.reload()
   expect tab.count(css(".clouds, #winds li")) == 0 and read_plan(tab) == plan
+}
+
+test "however an ace uses two tabs, the clouds are gone just from a plan until its launch" {
+  set_time_limit(2m)
+  link = "/?level=ace&sky=5"
+  tabs = [open_game(link), open_game(link)]
+  var rng = random.new(each(1..=4)), plans_seen = 0.0, launched = 0.0
+  for _ in 0..40 {
+    tab = tabs[rng.below(2)]
+    if tab.count(css("#advance")) == 0 { break }
+    if rng.below(4) == 0 {
+      tab.reload()
+    } else if tab.is_visible("Plant your flag on the map") {
+      tab.press_in("Map", "up")
+    } else {
+      if tab.is_visible("See the pilot's plan") { plans_seen = number_at(tab, ".eyebrow") }
+      if tab.is_visible("Launch") { launched = number_at(tab, ".eyebrow") }
+      tab.click(css("#advance"))
+    }
+
+    for shown in tabs {
+      if shown.count(css("#advance")) == 0 { continue }
+      is_from_memory = launched < number_at(shown, ".eyebrow") <= plans_seen
+      expect shown.count(css(".clouds")) == if is_from_memory { 0 } else { 4 }
+    }
+  }
+
+  expect launched >= 2.0
 }
