@@ -8,5 +8,6 @@ limits site
   only site/src/session may use site/src/game.Game.play, site/src/game.Game.catch_up
   only site/src/session may use site/src/progress.Progress.game_for
   only site/src/progress may use site/src/game.Game.resume
+  only site/src/session, site/src/progress may use site/src/game.Game.recall
 
 ui site/

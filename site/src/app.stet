@@ -28,8 +28,8 @@ claim before Game.play(game, move) {
   }
 }
 
-// Nothing else is saved, and these two only add to what's there.
-claim never uses Storage.set except [session.save, history.log]
+// Nothing else is saved, and these only add to what's there.
+claim never uses Storage.set except [session.save, session.save_plan, history.log]
 
 // Nothing deals the round a second time, to look at what the game holds back.
 claim never uses dealer.deal except [Progress.game_for]

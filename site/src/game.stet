@@ -173,6 +173,17 @@ pub fn Game.catch_up(edit self, flags: Flags) -> Bool {
   true
 }
 
+// Goes on to this flight's plan, if it has been seen in another tab or before a reload.
+pub fn Game.recall(edit self, plans_seen: Int) {
+  claim if old @stage == :watching and @number() <= plans_seen {
+    @stage == :planning and @flags == old @flags and @draft is none
+  } else {
+    self == old self
+  }
+
+  if @number() <= plans_seen { @play(:show_plan) }
+}
+
 fn nearest_on_map(place: Vector) -> Vector {
   Vector { x: place.x.clamp(0, map_width), y: place.y.clamp(0, map_height) }
 }

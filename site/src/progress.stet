@@ -1,5 +1,5 @@
-// The flags that have been launched in this browser. The flights themselves are dealt again from
-// the seed.
+// The flags that have been launched in this browser, and the plans that an Ace has seen. The
+// flights themselves are dealt again from the seed.
 import json { Json }
 import ./challenge { Challenge }
 import ./game { Flags, Game }
@@ -10,8 +10,12 @@ pub type Progress {
   pub readonly challenge: Challenge? = none,
   flags: Flags = [],
   earlier: Map<Challenge, Flags> = Map(),
+  plans_seen: Map<Challenge, Int> = Map(),
 }
   claim every method { keeps_flags(old self, self) }
+  claim every method {
+    every round: Challenge { @plans_seen_for(round) >= old @plans_seen_for(round) }
+  }
 
 pub Progress is Json
 
@@ -49,9 +53,25 @@ pub fn Progress.note(edit self, challenge: Challenge, flags: Flags) {
   if flags.starts_with(@flags) { @flags = flags }
 }
 
+pub fn Progress.plans_seen_for(self, challenge: Challenge) -> Int {
+  @plans_seen.get(challenge) else 0
+}
+
+// Notes that the plan of this flight has been seen, counting from 1.
+pub fn Progress.note_plan(edit self, challenge: Challenge, number: Int) {
+  claim @plans_seen_for(challenge) == max(old @plans_seen_for(challenge), number)
+
+  @plans_seen[challenge] = max(@plans_seen_for(challenge), number)
+}
+
 // The game for this challenge, from where it was left.
 pub fn Progress.game_for(self, challenge: Challenge) -> Game {
   claim result.flags == @flags_for(challenge) and result.dealt_round() == challenge.round()
 
-  Game.resume(challenge.round(), @flags_for(challenge))
+  // Picking up a round never goes back from a plan to its clouds.
+  claim (result.stage == :watching) == (@plans_seen_for(challenge) <= result.flags.size < 6)
+
+  var game = Game.resume(challenge.round(), @flags_for(challenge))
+  game.recall(@plans_seen_for(challenge))
+  game
 }

@@ -78,13 +78,18 @@ fn save(take flags: Flags) -> Flags {
   @saved.value.flags_for(playing)
 }
 
-fn follow_other_tabs() {
-  if @game.catch_up(@saved.value.flags_for(@challenge)) { announce_overtaken() }
+fn save_plan(number: Int) {
+  playing = @challenge
+  @saved.change(it => it.note_plan(playing, number))
 }
 
-fn announce_overtaken() {
-  @spotlight = none
-  toasts.show("That flight was launched in another tab, so its flag stands.")
+fn follow_other_tabs() {
+  if @game.catch_up(@saved.value.flags_for(@challenge)) {
+    @spotlight = none
+    toasts.show("That flight was launched in another tab, so its flag stands.")
+  }
+
+  @game.recall(@saved.value.plans_seen_for(@challenge))
 }
 
 // Does what the main button says.
@@ -99,6 +104,9 @@ pub fn advance() {
 
 fn show_plan() {
   @game.play(:show_plan)
+
+  // A reload or another tab would otherwise bring an Ace's clouds back.
+  if @game.level().is_from_memory { save_plan(@game.number()) }
   @spotlight = none
   Window.focus("sky")
 }
@@ -112,8 +120,13 @@ pub fn launch() {
   // out about another tab's launch, if this one was asleep and didn't hear of it.
   flags = next.flags + [flag]
   kept = save(flags)
-  if kept != flags and next.catch_up(kept) { announce_overtaken() } else { next.play(:launch) }
-  @game = next
+  if kept != flags and next.catch_up(kept) {
+    follow_other_tabs()
+  } else {
+    next.play(:launch)
+    @game = next
+  }
+
   @spotlight = none
   @airborne_seconds = 0.0
   Window.focus("advance")
