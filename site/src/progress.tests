@@ -195,3 +195,17 @@ test "an ace's tab that slept through a launch and the next plan doesn't wake to
   expect tab.is_visible("Flight 2 of 6") and tab.count(css(".clouds")) == 0
   expect tab.count(css(".toast")) == 1
 }
+
+test "a tab whose flag lost a race still skips another's flights, and saves its later ones" {
+  tab = open_game()
+  play_flight(tab)
+
+  // Another tab saved its own first flag over this one's, and has launched a second.
+  saved = `{"challenge":{"level":"student","seed":1},"flags":[{"x":0,"y":0},{"x":0,"y":0}]}`
+  tab.store(:local, "balloon.round", saved)
+  expect tab.is_visible("Flight 3 of 6") and tab.is_visible(overtaken)
+  play_flight(tab)
+  expect tab.texts(css(".tally li"))[..3] == ["100", "0", "100"]
+  tab.reload()
+  expect tab.texts(css(".tally li"))[..3] == ["0", "0", "100"]
+}
