@@ -23,7 +23,7 @@ claim before Game.play(game, move) {
   if move == :launch and game.draft is some(flag) {
     any session.save(flags) returned kept {
       flags == game.flags + [flag]
-        and (kept == flags or kept == game.flags or not kept.starts_with(game.flags))
+        and (kept.size < flags.size or (kept.size == flags.size and kept.last() == flag))
     }
   }
 }

@@ -34,6 +34,9 @@ pub fn Progress.flags_for(self, challenge: Challenge) -> Flags {
 // don't if another tab has already launched one of those flights.
 pub fn Progress.note(edit self, challenge: Challenge, flags: Flags) {
   claim @challenge == challenge
+
+  // A flag is only turned away if its flight already has one.
+  claim @flags_for(challenge).size == max(old @flags_for(challenge).size, flags.size)
   claim if flags.starts_with(old @flags_for(challenge)) {
     @flags_for(challenge) == flags
   } else {
