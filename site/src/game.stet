@@ -159,17 +159,18 @@ pub fn Game.play(edit self, move: Move) {
 }
 
 // Skips the flights that have been launched in another tab, whose flags these are. It returns
-// false if there are none, or if this tab is still showing a flight of its own.
+// false if there are none, or if this tab is still showing a flight of its own. This tab's earlier
+// flags may differ from those, if two tabs saved at once, and it keeps its own.
 pub fn Game.catch_up(edit self, flags: Flags) -> Bool {
-  claim result
-    == (old @stage is :watching | :planning
-      and flags.starts_with(old @flags)
-      and flags != old @flags)
-  claim if result { @flags == flags and @stage is :watching | :finished } else { self == old self }
+  claim result == (old @stage is :watching | :planning and flags.size > old @flags.size)
+  claim if result {
+    @flags == old @flags + flags[old @flags.size..] and @stage is :watching | :finished
+  } else {
+    self == old self
+  }
 
-  is_behind = flags.size > @flags.size and flags.starts_with(@flags)
-  if not is_behind or @stage is not :watching | :planning { return false }
-  self = Game.resume(@round, flags)
+  if flags.size <= @flags.size or @stage is not :watching | :planning { return false }
+  self = Game.resume(@round, @flags + flags[@flags.size..])
   true
 }
 

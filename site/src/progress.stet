@@ -30,17 +30,14 @@ pub fn Progress.flags_for(self, challenge: Challenge) -> Flags {
   if @challenge == challenge { @flags } else { @earlier.get(challenge) else [] }
 }
 
-// Makes this the latest round, and saves its flags if they carry on from the saved ones. They
-// don't if another tab has already launched one of those flights.
+// Makes this the latest round, and saves the flags of the flights that don't have one yet.
 pub fn Progress.note(edit self, challenge: Challenge, flags: Flags) {
   claim @challenge == challenge
 
   // A flag is only turned away if its flight already has one.
   claim @flags_for(challenge).size == max(old @flags_for(challenge).size, flags.size)
-  claim if flags.starts_with(old @flags_for(challenge)) {
-    @flags_for(challenge) == flags
-  } else {
-    @flags_for(challenge) == old @flags_for(challenge)
+  claim every i in (old @flags_for(challenge)).size..flags.size {
+    @flags_for(challenge)[i] == flags[i]
   }
 
   claim every other: Challenge {
@@ -53,7 +50,7 @@ pub fn Progress.note(edit self, challenge: Challenge, flags: Flags) {
     @challenge = challenge
   }
 
-  if flags.starts_with(@flags) { @flags = flags }
+  if flags.size > @flags.size { @flags = @flags + flags[@flags.size..] }
 }
 
 pub fn Progress.plans_seen_for(self, challenge: Challenge) -> Int {

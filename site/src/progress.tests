@@ -209,3 +209,24 @@ test "a tab whose flag lost a race still skips another's flights, and saves its 
   tab.reload()
   expect tab.texts(css(".tally li"))[..3] == ["0", "0", "100"]
 }
+
+test "a flag that's lost to a race with another round is saved with the next one" {
+  tab = open_game()
+  play_flight(tab)
+  tab.store(:local, "balloon.round", `{"challenge":{"level":"ace","seed":5},"flags":[]}`)
+  play_flight(tab)
+  tab.reload()
+  expect tab.is_visible("Flight 3 of 6") and tab.texts(css(".total")) == ["Total 200"]
+}
+
+test "a tab whose save has failed never saves over another's flags, and says that it can't save" {
+  (tab, other) = (open_game(), open_game())
+  tab.set_storage_full(true)
+  play_flight(tab)
+  tab.set_storage_full(false)
+  fly_with_flag(other, Point { x: 0.0, y: 0.0 })
+  play_flight(tab)
+  expect tab.is_visible("Your changes couldn't be saved on this device.")
+  tab.reload()
+  expect tab.texts(css(".tally li"))[..2] == ["0", "–"]
+}

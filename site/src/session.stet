@@ -120,7 +120,8 @@ pub fn launch() {
   // out about another tab's launch, if this one was asleep and didn't hear of it.
   flags = next.flags + [flag]
   kept = save(flags)
-  if kept != flags and next.catch_up(kept) {
+  is_overtaken = kept.size > flags.size or (kept.size == flags.size and kept.last() != flag)
+  if is_overtaken {
     follow_other_tabs()
   } else {
     next.play(:launch)
