@@ -38,3 +38,28 @@ test "the latest round comes first" {
   tab.click("Logbook")
   expect tab.texts(css("tbody td:nth-child(2)")) == ["Student", "Ace"]
 }
+
+test "your own round can be picked up again after you've launched in a friend's" {
+  tab = open_game("/")
+  play_flight(tab)
+  tab.visit("/?level=ace&sky=5")
+  play_flight(tab)
+  tab.click("Logbook")
+  tab.click(css(".unfinished button", showing: "Student"))
+  for _ in 0..2 {
+    expect tab.texts(css(".eyebrow, .total")) == ["Total 100", "Flight 2 of 6 · Student"]
+    expect tab.count(css("dialog")) == 0
+    tab.reload()
+  }
+}
+
+test "a round that's left with its last balloon in the air still gets its debrief and its entry" {
+  tab = open_game()
+  for _ in 0..5 { play_flight(tab) }
+  walk_flag(tab, reckon(tab))
+  for step in ["Launch", "New round", "Pilot", "Logbook"] { tab.click(step) }
+  tab.click(css(".unfinished button"))
+  expect tab.texts(css(".findings h2")) == ["600 of 600 points"]
+  tab.click("Logbook")
+  expect tab.texts(css("tbody td"))[1..3] == ["Student", "600"]
+}
