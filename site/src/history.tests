@@ -1,6 +1,9 @@
-import test_tabs { css, wait }
+import json
+import test_tabs { css, open_blank_tab, wait }
 import ./challenge { Challenge }
 import ./ground { Vector }
+import ./progress { Progress }
+import ./round { Level }
 import ./player { open_debrief, open_game, play_flight, read_gauges, reckon, walk_flag }
 
 with test_tabs
@@ -62,4 +65,24 @@ test "a round that's left with its last balloon in the air still gets its debrie
   expect tab.texts(css(".findings h2")) == ["600 of 600 points"]
   tab.click("Logbook")
   expect tab.texts(css("tbody td"))[1..3] == ["Student", "600"]
+}
+
+type FlagCount = Int where 0 <= it <= 6
+
+// Round i is sky i + 1. The last is the one that the page opens, and those before it were left.
+test "the logbook leads back to every round that was left with a flag in it" (
+  rounds: [(Level, FlagCount); 4],
+) {
+  set_time_limit(2m)
+  var progress = Progress(), left = List<Text>()
+  for i, (level, count) in rounds {
+    progress.note(Challenge { level, seed: i + 1 }, List.filled(count, Vector { x: 900, y: 900 }))
+    if i < 3 and count > 0 { left.push("{level.title}, sky {i + 1}: {count} of 6 flown") }
+  }
+
+  tab = open_blank_tab()
+  tab.store(:local, "balloon.round", json.encode(progress))
+  tab.visit("/")
+  tab.click("Logbook")
+  expect tab.texts(css(".unfinished button")).sorted() == left.sorted()
 }
