@@ -1,4 +1,4 @@
-// Writes each finished round in the logbook, and shows that as a table.
+// Writes each finished round in the logbook, and shows that, with a way back to the unfinished.
 import fields
 import locale
 import storage
@@ -6,6 +6,7 @@ import extra/data_table
 import widgets/dialog
 import ./layers { Layer }
 import ./logbook { Entry, Logbook }
+import ./round { flight_count }
 import ./session
 
 live saved = storage.slot("balloon.logbook", Logbook())
@@ -81,6 +82,26 @@ pub view LogbookDialog(on.close) {
       }
     </data_table.Table>
     if @table.page_count > 1 { <data_table.Footer table={@table}/> }
+    <Unfinished on.pick={on.close()}/>
     <footer><button autofocus on.click={on.close()}>"Close"</button></footer>
   </dialog.Dialog>
+}
+
+view Unfinished(on.pick) {
+  live rounds = @saved.value.unfinished(session.other_rounds).reversed()
+
+  if @rounds.is_empty() { return }
+  <h3>"Go on with a round that you left"</h3>
+  <div class="unfinished">
+    for round in @rounds key round.query() {
+      <button
+        on.click={
+          session.take_up(round)
+          on.pick()
+        }
+      >
+        "{round.level.title}, sky {round.seed}: {session.flights_flown(round)} of {flight_count} flown"
+      </button>
+    }
+  </div>
 }

@@ -65,6 +65,10 @@ test "a round that's left with its last balloon in the air still gets its debrie
   expect tab.texts(css(".findings h2")) == ["600 of 600 points"]
   tab.click("Logbook")
   expect tab.texts(css("tbody td"))[1..3] == ["Student", "600"]
+
+  // Once it's logged, it's no longer offered.
+  for step in ["Close", "Fly another round", "Ace", "Logbook"] { tab.click(step) }
+  expect tab.count(css(".unfinished button")) == 0
 }
 
 type FlagCount = Int where 0 <= it <= 6

@@ -14,7 +14,9 @@ pub view LevelDialog(on.close) {
   <dialog.Dialog aria-label="New round" on.close={on.close()}>
     <h2>"New round"</h2>
     if session.game.stage != :finished and not session.game.flags.is_empty() {
-      <p class="alert warning">"This gives up the round that you're playing."</p>
+      <p class="alert warning">
+        "This leaves the round that you're playing. You can go on with it from the logbook."
+      </p>
     }
     <div class="levels">
       for level in Level.all {

@@ -6,7 +6,7 @@ import ./player {
 
 with test_tabs
 
-const warning = "This gives up the round that you're playing."
+const warning = "This leaves the round that you're playing. You can go on with it from the logbook."
 
 test "a pilot has four heights and five legs, and still lands where the sums say" {
   tab = open_game()
@@ -32,7 +32,7 @@ test "an ace's clouds are gone while she plants her flag, and come back for the 
   expect tab.count(css(".clouds")) == 4
 }
 
-test "a round that's begun is given up only after a warning, which can be canceled" {
+test "a round that's begun is left only after a warning, which can be canceled" {
   tab = open_game()
   play_flight(tab)
   tab.click("New round")

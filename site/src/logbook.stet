@@ -13,6 +13,15 @@ pub Logbook is Json
 
 pub fn Logbook.new() -> Logbook { Logbook {} }
 
+// Those of these rounds that have no entry.
+pub fn Logbook.unfinished(self, rounds: [Challenge]) -> List<Challenge> {
+  claim every round: Challenge {
+    result.has(round) == (rounds.has(round) and every entry in @entries { entry.challenge != round })
+  }
+
+  rounds.filter(round => not @entries.any(entry => entry.challenge == round))
+}
+
 // Only the first finish of a round counts, since after that the player has seen where they all
 // land.
 pub fn Logbook.add(edit self, entry: Entry) {

@@ -30,6 +30,15 @@ pub fn Progress.flags_for(self, challenge: Challenge) -> Flags {
   if @challenge == challenge { @flags } else { @earlier.get(challenge) else [] }
 }
 
+// The rounds that have a flag.
+pub fn Progress.begun(self) -> List<Challenge> {
+  claim every round: Challenge { result.has(round) == (@flags_for(round).size > 0) }
+
+  var rounds = @earlier.keys().filter(round => round != @challenge)
+  if @challenge is some(latest) { rounds.push(latest) }
+  rounds.filter(round => @flags_for(round).size > 0)
+}
+
 // Makes this the latest round, and saves the flags of the flights that don't have one yet.
 pub fn Progress.note(edit self, challenge: Challenge, flags: Flags) {
   claim @challenge == challenge

@@ -17,6 +17,9 @@ live saved = storage.slot("balloon.round", Progress(), on.outside_change: follow
 pub var challenge = linked_challenge() else @saved.value.challenge else fresh_challenge(:student)
 pub var game = @saved.value.game_for(@challenge)
 
+// The rounds that have a flag, apart from the one that's being played.
+pub live other_rounds = @saved.value.begun().filter(round => round != @challenge)
+
 // How many minutes the clouds have drifted. While the player watches, each takes one second.
 pub var sky_minutes = 0.0
 pub var is_still = Window.matches_media("(prefers-reduced-motion: reduce)")
@@ -59,8 +62,13 @@ fn fresh_challenge(level: Level) -> Challenge {
   Challenge { level, seed: 1 + Random.below(most_seeds) }
 }
 
-pub fn start(level: Level) {
-  @challenge = fresh_challenge(level)
+pub fn flights_flown(round: Challenge) -> Int { @saved.value.flags_for(round).size }
+
+pub fn start(level: Level) { take_up(fresh_challenge(level)) }
+
+// Goes to this round, from where it was left.
+pub fn take_up(round: Challenge) {
+  @challenge = round
   @game = @saved.value.game_for(@challenge)
   @spotlight = none
   _ = save(@game.flags)
