@@ -1,5 +1,7 @@
 import test_tabs { BrowserTab, css }
-import ./player { is_near, open_game, place_of }
+import ./challenge { Challenge }
+import ./ground { Vector }
+import ./player { is_near, open_debrief, open_game, place_of }
 
 with test_tabs
 
@@ -24,4 +26,10 @@ test "legs that cross at their middles both show their layer's shape" {
   for key in ["up", "enter"] { tab.press(key) }
   tab.click("Skip to the landing")
   expect_clear_signs(tab, ".map")
+}
+
+test "no sign hides another, on any flight" (challenge: Challenge) {
+  set_time_limit(2m)
+  tab = open_debrief(challenge, List.filled(6, Vector {}))
+  for number in 1..=6 { expect_clear_signs(tab, ".postcard:nth-child({number})") }
 }
