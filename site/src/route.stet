@@ -1,10 +1,13 @@
 // The track that a balloon leaves on the map, with a dot for each minute.
 import ./drawing { Point, line_through, point, translate }
+import ./emblems { emblem_places, emblem_radius }
 import ./flight { Flight, Leg, total_minutes }
 import ./weights { Reading }
 
 // Draws as much of the route as has been flown by this minute.
 pub view Route(flight: Flight, minute: F64) {
+  live places = emblem_places(flight)
+
   <g class="route">
     for i, leg in flight.legs key i {
       flown = min(minute - F64(total_minutes(flight.legs[..i])), F64(leg.minutes))
@@ -16,6 +19,17 @@ pub view Route(flight: Flight, minute: F64) {
         flown={flown}
       />
     }
+
+    // These come last, so that no later leg is drawn across one.
+    <g>
+      for i, leg in flight.legs key i {
+        if minute < F64(total_minutes(flight.legs[..i + 1])) { continue }
+        <g class="emblem" style.color={leg.layer.color} transform={translate(@places[i])}>
+          <circle r={emblem_radius}/>
+          <path d={leg.layer.outline} transform="scale(0.25)"/>
+        </g>
+      }
+    </g>
   </g>
 }
 
@@ -28,13 +42,6 @@ view Track(leg: Leg, start: Point, wind: Point, flown: F64) {
     for minute in 1..=flown.floor().to_int_clamped() {
       dot = start + wind * F64(minute)
       <circle class="minute" cx={dot.x} cy={dot.y} r="3.6"/>
-    }
-    if flown == F64(leg.minutes) {
-      // The sign has the layer's shape, so that the legs aren't told apart by color alone.
-      <g class="emblem" transform={translate(start + wind * flown / 2.0)}>
-        <circle r="12"/>
-        <path d={leg.layer.outline} transform="scale(0.25)"/>
-      </g>
     }
   </g>
 }

@@ -41,7 +41,7 @@ test "the track runs from the launch to the balloon, with a dot for each minute"
     ends = numbers_in(tab.attribute(css("{track} .line"), "d") else "")
     expect is_near(Point { x: ends[0], y: ends[1] }, place)
     expect F64(tab.count(css("{track} .minute"))) == minutes
-    expect tab.attribute(css("{track} .emblem path"), "d")
+    expect tab.attribute(css(".route .emblem:nth-child({i + 1}) path"), "d")
       == tab.attribute(css(".{name} .cloud:first-child .vapor"), "d")
     place = Point { x: ends[2], y: ends[3] }
   }
