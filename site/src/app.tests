@@ -1,5 +1,5 @@
 import codec
-import test_tabs { BrowserTab, css, open_blank_tab }
+import test_tabs { BrowserTab, css, open_blank_tab, wait }
 import ./dealer { deal }
 import ./drawing { Point, point }
 import ./layers { Layer }
@@ -111,6 +111,14 @@ test "on a phone, the longer words for a still sky leave the button in sight" {
   tab.resize(screen.0, screen.1)
   tab.visit("/?level=ace&sky=5")
   expect_in_sight(tab, [".map", ".prompt", ".strip", "#advance"], screen)
+}
+
+test "on a phone, the notice to see the plan first doesn't cover the button that shows it" {
+  tab = open_game()
+  tab.resize(375, 600)
+  tab.tap("Map")
+  wait(1s)
+  expect_in_sight(tab, [".toast", "#advance"], (375, 600))
 }
 
 test "the clouds start still for someone who has asked for less motion" {
