@@ -3,7 +3,7 @@ import test_tabs { BrowserTab, css, open_blank_tab, wait }
 import ./dealer { deal }
 import ./drawing { Point, point }
 import ./layers { Layer }
-import ./player { is_near, numbers_in, open_game, place_of, watch_layer }
+import ./player { is_near, numbers_in, open_game, place_of, plant, watch_layer }
 
 with test_tabs
 
@@ -119,6 +119,17 @@ test "on a phone, the notice to see the plan first doesn't cover the button that
   tab.tap("Map")
   wait(1s)
   expect_in_sight(tab, [".toast", "#advance"], (375, 600))
+}
+
+test "on any phone, as many notices as can show leave the button clear" {
+  set_time_limit(2m)
+  screen = each(screens)
+  tab = open_game("/?level=pilot&sky=77")
+  tab.resize(screen.0, screen.1)
+  for _ in 0..3 { plant(tab, Point { x: 50.0, y: 550.0 }) }
+  wait(1s)
+  expect tab.count(css(".toast")) == 3
+  expect_in_sight(tab, [".toasts", "#advance"], screen)
 }
 
 test "the clouds start still for someone who has asked for less motion" {
