@@ -65,6 +65,11 @@ h2 { font-family: var(--font-heading); }
   .opener-label { display: none; }
 }
 
+/* On a small screen, the main button is at the bottom, where a notice would cover it. */
+@media (max-width: 56rem), (max-height: 34rem) {
+  .toasts { --toasts-inset: 0.25rem 1rem auto auto; }
+}
+
 @media (max-width: 52rem) {
   .masthead { display: grid; grid-template-columns: 1fr auto; gap: 0; padding: 0.25rem 0 0.6rem; }
   .masthead nav { grid-area: 1 / 2; }
