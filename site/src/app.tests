@@ -3,7 +3,7 @@ import test_tabs { BrowserTab, css, open_blank_tab, wait }
 import ./dealer { deal }
 import ./drawing { Point, point }
 import ./layers { Layer }
-import ./player { is_near, numbers_in, open_game, place_of, plant, watch_layer }
+import ./player { is_near, numbers_in, open_game, place_of, plant, play_flight, watch_layer }
 
 with test_tabs
 
@@ -130,6 +130,15 @@ test "on any phone, as many notices as can show leave the button clear" {
   wait(1s)
   expect tab.count(css(".toast")) == 3
   expect_in_sight(tab, [".toasts", "#advance"], screen)
+}
+
+test "on a sideways phone, the warning about leaving a round is in sight" {
+  tab = open_game("/?level=ace&sky=5")
+  play_flight(tab)
+  tab.resize(667, 340)
+  tab.click("New round")
+  wait(1s)
+  expect tab.bounding_box(css("dialog .warning")).y >= tab.bounding_box(css("dialog")).y
 }
 
 test "the clouds start still for someone who has asked for less motion" {
