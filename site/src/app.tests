@@ -141,6 +141,24 @@ test "on a sideways phone, the warning about leaving a round is in sight" {
   expect tab.bounding_box(css("dialog .warning")).y >= tab.bounding_box(css("dialog")).y
 }
 
+test "on any phone, every dialog opens at its start" {
+  set_time_limit(2m)
+  tab = open_game("/?level=ace&sky=5")
+  play_flight(tab)
+  openers = tab.count(css(".masthead nav button"))
+  expect openers >= 3
+  for (width, height) in screens {
+    tab.resize(width, height)
+    for number in 1..=openers {
+      tab.click(css(".masthead nav button:nth-child({number})"))
+      wait(1s)
+      expect tab.bounding_box(css("dialog h2")).y >= tab.bounding_box(css("dialog")).y
+      expect_in_sight(tab, ["dialog"], (width, height))
+      tab.press("escape")
+    }
+  }
+}
+
 test "the clouds start still for someone who has asked for less motion" {
   tab = open_game()
   tab.set_reduced_motion(true)
