@@ -46,6 +46,9 @@ body { background: var(--night); }
 
 h2 { font-family: var(--font-heading); }
 
+/* A dialog's heading takes the focus, since a short screen would scroll down to a button that did. */
+dialog h2 { outline: none; }
+
 .map-label {
   fill: white;
   font-size: calc(14px * var(--map-zoom));

@@ -24,7 +24,7 @@ const example = Flight.of(
 
 pub view HelpDialog(on.close) {
   <dialog.Dialog aria-label="How to play" on.close={on.close()}>
-    <h2>"How to play"</h2>
+    <h2 tabindex="-1" autofocus>"How to play"</h2>
     <figure>
       <svg viewBox="70 100 420 105" aria-hidden="true">
         <LaunchField at={point(example.launch)}/>
@@ -56,6 +56,6 @@ pub view HelpDialog(on.close) {
     <p class="muted">
       "A flag within {bullseye_meters} m scores {most_points} points, and each further {meters_per_point} m costs one."
     </p>
-    <footer><button class="primary" autofocus on.click={on.close()}>"Got it"</button></footer>
+    <footer><button class="primary" on.click={on.close()}>"Got it"</button></footer>
   </dialog.Dialog>
 }

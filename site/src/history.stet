@@ -63,7 +63,7 @@ pub view LogbookDialog(on.close) {
   live table = data_table.table(@rows, row => row.id, @columns, default_sort: "-finished")
 
   <dialog.Dialog class="logbook" aria-label="Logbook" on.close={on.close()}>
-    <h2>"Logbook"</h2>
+    <h2 tabindex="-1" autofocus>"Logbook"</h2>
     <p class="muted">
       "Your first finish of each round, with the weight that you gave each layer."
     </p>
@@ -83,7 +83,7 @@ pub view LogbookDialog(on.close) {
     </data_table.Table>
     if @table.page_count > 1 { <data_table.Footer table={@table}/> }
     <Unfinished on.pick={on.close()}/>
-    <footer><button autofocus on.click={on.close()}>"Close"</button></footer>
+    <footer><button on.click={on.close()}>"Close"</button></footer>
   </dialog.Dialog>
 }
 

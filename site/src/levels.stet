@@ -12,7 +12,7 @@ table blurb(level: Level) -> Str {
 
 pub view LevelDialog(on.close) {
   <dialog.Dialog aria-label="New round" on.close={on.close()}>
-    <h2>"New round"</h2>
+    <h2 tabindex="-1" autofocus>"New round"</h2>
     if session.game.stage != :finished and not session.game.flags.is_empty() {
       <p class="alert warning">
         "This leaves the round that you're playing. You can go on with it from the logbook."
@@ -24,7 +24,6 @@ pub view LevelDialog(on.close) {
           class="level"
           aria-label={level.title}
           aria-describedby="about-{level.name}"
-          autofocus={level == session.game.level()}
           on.click={
             session.start(level)
             on.close()

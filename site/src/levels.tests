@@ -41,6 +41,13 @@ test "a round that's begun is left only after a warning, which can be canceled" 
   expect tab.is_visible("Flight 2 of 6")
 }
 
+test "a new round can be started by the keys alone" {
+  tab = open_game()
+  tab.press_in("New round", "enter")
+  for key in ["tab", "tab", "enter"] { tab.press(key) }
+  expect tab.has_text(css(".eyebrow"), "Pilot") and tab.is_focused(css("#advance"))
+}
+
 test "a new round that's started in the middle of a flight leaves nothing of it behind" {
   tab = open_game()
   walk_flag(tab, reckon(tab))
