@@ -58,7 +58,13 @@ fn Game.flight(self) -> Flight {
 }
 
 pub fn Game.level(self) -> Level { @round.level }
-pub fn Game.launch_field(self) -> Vector { @flight().launch }
+
+// This is given out at every stage, so it mustn't be any later point of the flight.
+pub fn Game.launch_field(self) -> Vector {
+  claim result == @round.flights[@number() - 1].waypoint(0)
+
+  @flight().launch
+}
 
 // An Ace has to plant her flag from memory.
 pub fn Game.winds(self) -> Winds? {

@@ -35,7 +35,12 @@ pub fn Outcome.miss(self) -> Vector {
   @flag.minus(@flight.landing())
 }
 
-pub fn Outcome.points(self) -> Int { points_for(@miss().length()) }
+pub fn Outcome.points(self) -> Int {
+  claim 0 <= result <= 100
+  claim result == points_for(@flag.minus(@flight.landing()).length())
+
+  points_for(@miss().length())
+}
 
 pub table praise(points: Int) -> Str {
   100     => "Right on the flag!"

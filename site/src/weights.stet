@@ -47,8 +47,7 @@ pub fn Reading.verdict(self) -> Verdict {
   claim (result == :about_right) == (90 <= percent <= 110)
   claim (result is :too_much | :maybe_too_much) == (percent > 110)
 
-  // Nobody is told flatly that she has a bias which her scatter could explain, and nobody else is
-  // left in doubt.
+  // A verdict is flat just when the truth is outside its margin.
   claim (result is :too_much | :too_little)
     == (result != :about_right and @margin_percent() is some(most) and (percent - 100).abs() > most)
 
