@@ -71,6 +71,19 @@ test "a round that's left with its last balloon in the air still gets its debrie
   expect tab.count(css(".unfinished button")) == 0
 }
 
+test "such a round is logged even if it's picked up from another round's debrief" {
+  var progress = Progress()
+  for seed in 1..=2 {
+    progress.note(Challenge { level: :student, seed }, List.filled(6, Vector { x: 900, y: 900 }))
+  }
+
+  tab = open_blank_tab()
+  tab.store(:local, "balloon.round", json.encode(progress))
+  tab.visit("/")
+  for step in ["Logbook", "Student, sky 1: 6 of 6 flown", "Logbook"] { tab.click(step) }
+  expect tab.texts(css("tbody td:nth-child(2)")) == ["Student", "Student"]
+}
+
 type FlagCount = Int where 0 <= it <= 6
 
 // Round i is sky i + 1. The last is the one that the page opens, and those before it were left.
