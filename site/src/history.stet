@@ -13,6 +13,7 @@ live saved = storage.slot("balloon.logbook", Logbook())
 
 task log_round {
   run while session.readings is not none
+  restart on session.challenge
 
   readings = session.readings else return
   entry = Entry {
