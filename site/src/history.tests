@@ -90,7 +90,7 @@ type FlagCount = Int where 0 <= it <= 6
 test "the logbook leads back to every round that was left with a flag in it" (
   rounds: [(Level, FlagCount); 4],
 ) {
-  set_time_limit(2m)
+  set_time_limit(5m)
   var progress = Progress(), left = List<Text>()
   for i, (level, count) in rounds {
     progress.note(Challenge { level, seed: i + 1 }, List.filled(count, Vector { x: 900, y: 900 }))

@@ -16,7 +16,8 @@ pub fn Logbook.new() -> Logbook { Logbook {} }
 // Those of these rounds that have no entry.
 pub fn Logbook.unfinished(self, rounds: [Challenge]) -> List<Challenge> {
   claim every round: Challenge {
-    result.has(round) == (rounds.has(round) and every entry in @entries { entry.challenge != round })
+    result.has(round)
+      == (rounds.has(round) and every entry in @entries { entry.challenge != round })
   }
 
   rounds.filter(round => not @entries.any(entry => entry.challenge == round))

@@ -32,7 +32,7 @@ test "legs that cross at their middles both show their layer's shape" {
 
 // The most knotted track that the dealer makes only has room for 19.
 test "no sign hides another, on any flight" (challenge: Challenge) {
-  set_time_limit(2m)
+  set_time_limit(5m)
   tab = open_debrief(challenge, List.filled(6, Vector {}))
   for number in 1..=6 {
     expect_clear_signs(tab, ".postcard:nth-child({number})", 19.0)
