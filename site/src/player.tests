@@ -118,7 +118,11 @@ fn finish_flight(tab: BrowserTab) {
 // Opens the debrief of a round whose flags were planted this far from each landing.
 pub fn open_debrief(challenge: Challenge, errors: [Vector]) -> BrowserTab {
   flights = challenge.round().flights
-  flags = List.filled_by(flights.size, i => flights[i].landing().plus(errors[i]))
+  open_save(challenge, List.filled_by(flights.size, i => flights[i].landing().plus(errors[i])))
+}
+
+// Opens a round in which these flags have been launched.
+pub fn open_save(challenge: Challenge, flags: [Vector]) -> BrowserTab {
   var progress = Progress()
   progress.note(challenge, flags)
   tab = open_blank_tab()

@@ -1,10 +1,12 @@
 import math
-import test_tabs { css }
+import test_tabs { BrowserTab, css }
 import ./challenge { Challenge }
 import ./ground { Vector }
 import ./player {
-  number_at, numbers_in, open_debrief, open_game, place_of, play_flight, read_gauges,
+  number_at, numbers_in, open_debrief, open_game, open_save, place_of, play_flight, read_gauges,
 }
+import ./round { Level }
+import ./dealer { Seed }
 
 with test_tabs
 
@@ -80,4 +82,29 @@ test "the debrief says what it made of flags at the map's edge" {
   all = open_debrief(challenge, to_corner)
   expect all.has_text(css(".key"), "only a hunch") and all.count(css(".figure small")) == 0
   expect all.texts(css(".advice"))[0].starts_with("You may have given")
+}
+
+fn open_flags(level: Level, seed: Seed, flags: [(Int, Int)]) -> BrowserTab {
+  open_save(Challenge { level, seed }, flags.map(((x, y)) => Vector { x, y }))
+}
+
+test "a player whose flags only scatter isn't told flatly of a habit" {
+  tab = open_flags(:pilot, 77, [
+    (6500, 3600), (3100, 5000), (2500, 2700), (3400, 3700), (4000, 3600), (5500, 3200),
+  ])
+
+  expect number_at(tab, ".points") == 521.0
+  expect tab.texts(css(".verdict"))[3] == "maybe too little"
+  expect tab.texts(css(".figure")) == ["101% ± 16", "97% ± 23", "94% ± 16", "78% ± 25"]
+  expect tab.texts(css(".advice"))[0].starts_with("You may have given the puffs too little weight")
+}
+
+test "a steady habit is still told flatly" {
+  tab = open_flags(:student, 77, [
+    (2009, 4798), (1221, 3445), (2872, 2338), (5920, 2189), (6373, 1504), (4748, 837),
+  ])
+
+  expect number_at(tab, ".points") == 543.0
+  expect tab.texts(css(".figure")) == ["100% ± 0", "100% ± 0", "70% ± 0"]
+  expect tab.texts(css(".verdict")) == ["about right", "about right", "too little"]
 }
