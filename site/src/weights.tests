@@ -215,3 +215,43 @@ test "a coordinate at the edge leaves one fewer to spare, and the margins are wi
   expect readings.map(reading => reading.percent()) == [110, 100, 100, 100]
   expect readings[0].margin_percent() == 36
 }
+
+fn scatter(edit rng: random.Rng, meters: F64) -> Vector {
+  Vector {
+    x: (meters * rng.normal()).round().to_int_clamped(),
+    y: (meters * rng.normal()).round().to_int_clamped(),
+  }
+}
+
+test "a player with no habit is told flatly of one in at most one round in ten" {
+  set_time_limit(5m)
+  level = each(Level.all)
+  rounds = List.filled_by(3000, i => deal(level, i + 1))
+  var rng = random.new(3)
+  for meters in [100.0, 300.0, 600.0, 1200.0] {
+    var accused = 0
+    for round in rounds {
+      flags = round.flights.map(flight => planted(flight.landing().plus(scatter(edit rng, meters))))
+      if from_round(round, flags).any(reading => reading.verdict() is :too_much | :too_little) {
+        accused += 1
+      }
+    }
+
+    expect accused <= rounds.size / 10
+  }
+}
+
+test "a margin holds 39 times in 40, however few coordinates count" {
+  set_time_limit(2m)
+  round = square_round()
+  counted = each(5..=12)
+  var rng = random.new(counted), missed = 0
+  for _ in 0..10_000 {
+    flags = round.flights.map(flight => flight.landing().plus(scatter(edit rng, 300.0)))
+    readings = fit(Layer.all, clues_from(round, flags)[..counted]) else panic("one is to spare")
+    missed += readings.count(reading => (reading.weight - 1.0).abs() > (reading.margin else 0.0))
+  }
+
+  // One in 40 would be 1,000 of these 40,000 readings.
+  expect 850 <= missed <= 1150
+}
