@@ -23,7 +23,7 @@ pub view Report(readings: [Reading], on.again) {
       <h3>"The weight that you gave each layer"</h3>
       <Gauges readings={readings}/>
       <p class="key">
-        "100% is the layer's true drift. These weights fit your six flags best, and each whisker shows how far off that fit could be, nine times in ten."
+        "100% is the layer's true drift. These weights fit your six flags best, and each whisker shows how far off that fit could be, 39 times in 40. So all the whiskers hold together at least nine times in ten."
         if @game.flags.any(weights.is_at_edge) { " " {edge_note(readings)} }
       </p>
       <div class="actions">

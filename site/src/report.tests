@@ -97,6 +97,7 @@ test "a player whose flags only scatter isn't told flatly of a habit" {
   expect tab.texts(css(".verdict"))[3] == "maybe too little"
   expect tab.texts(css(".figure")) == ["101% ± 16", "97% ± 23", "94% ± 16", "78% ± 25"]
   expect tab.texts(css(".advice"))[0].starts_with("You may have given the puffs too little weight")
+  expect tab.has_text(css(".key"), "39 times in 40")
 }
 
 test "a steady habit is still told flatly" {

@@ -12,21 +12,23 @@ pub const tolerance = 10
 // A click or a tap can't land right on the map's edge, so a flag this near to it counts as on it.
 const edge_meters = 250
 
-// Student's t for a 90% interval. Twelve coordinates less three or four weights leave nine or eight
-// degrees of freedom, and both get the value for eight, which is a little the wider.
-table t_for_90_percent(freedom: Int) -> F64 {
-  1    => 6.31
-  2    => 2.92
-  3    => 2.35
-  4    => 2.13
-  5    => 2.02
-  6    => 1.94
-  7    => 1.89
-  else => 1.86
+// How many standard errors make a margin that holds 39 times in 40, by Student's t. A round has at
+// most four margins, so they hold all together at least nine times in ten. Twelve coordinates less
+// three or four weights leave nine or eight degrees of freedom, and both get the value for eight,
+// which is a little the wider.
+table t_for_39_in_40(freedom: Int) -> F64 {
+  1    => 25.45
+  2    => 6.21
+  3    => 4.18
+  4    => 3.50
+  5    => 3.16
+  6    => 2.97
+  7    => 2.84
+  else => 2.75
 }
 
-// The player's own weight is probably within `margin` of `weight`. A reading from too few flags has
-// no margin, since there's no telling how far off it is.
+// The player's own weight is within `margin` of `weight` 39 times in 40. A reading from too few
+// flags has no margin, since there's no telling how far off it is.
 pub data Reading { key layer: Layer, weight: F64, margin: F64? = none }
 
 pub table Verdict  | words: Str         | is_sure: Bool {
@@ -157,7 +159,7 @@ fn fit(layers: [Layer], clues: [Clue]) -> List<Reading>? {
   slips = clues.map(clue => clue.aim - math.dot(clue.drifts, weights))
   variance = math.dot(slips, slips) / F64(spare)
   List.filled_by(layers.size, i => {
-    margin = t_for_90_percent(spare) * (variance * inverse[i][i]).sqrt()
+    margin = t_for_39_in_40(spare) * (variance * inverse[i][i]).sqrt()
     Reading { layer: layers[i], weight: weights[i], margin }
   })
 }

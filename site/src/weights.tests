@@ -144,17 +144,17 @@ test "the rounds that the arrow keys blur the most" {
 test "a slip that no habit explains widens the margins" {
   // Both flags are 520 m too far east, on flights whose scales blow opposite ways. The puffs' own
   // signal is 2 * (200² + 800² + 600²), so their weight rises by 2 * 200 * 520 / 2,080,000. That
-  // leaves 520,000 m² unexplained, and 1.86 * sqrt(520,000 / 8 / 2,080,000) is 0.33.
+  // leaves 520,000 m² unexplained, and 2.75 * sqrt(520,000 / 8 / 2,080,000) is 0.49.
   round = square_round()
   var flags = round.flights.map(flight => flight.landing())
   flags[0].x += 520
   flags[1].x += 520
   readings = from_round(round, flags)
   expect readings.map(reading => reading.percent()) == [110, 100, 100, 100]
-  expect readings.map(reading => reading.margin_percent()) == [33, 37, 45, 31]
+  expect readings.map(reading => reading.margin_percent()) == [49, 54, 66, 46]
 }
 
-test "the margin holds a shaky player's true weight about nine times in ten" {
+test "the margin holds a shaky player's true weight about 39 times in 40" {
   var rng = random.new(1), held = 0
 
   // The second habit carries a flag to the map's edge in most rounds.
@@ -177,7 +177,7 @@ test "the margin holds a shaky player's true weight about nine times in ten" {
     }
   }
 
-  expect 870 <= held <= 930
+  expect 960 <= held <= 990
 }
 
 test "one flag shares the blame between the layers that point along the miss" {
@@ -205,7 +205,7 @@ expect judge(300, none) == :maybe_too_much and judge(110, none) == :about_right
 
 test "a coordinate at the edge leaves one fewer to spare, and the margins are wider for it" {
   // This is the slip above, with the last flight's southing lost. The puffs' margin is now
-  // 1.89 * sqrt(520,000 / 7 / 2,080,000), which is 0.36.
+  // 2.84 * sqrt(520,000 / 7 / 2,080,000), which is 0.54.
   round = square_round()
   var flags = round.flights.map(flight => flight.landing())
   flags[0].x += 520
@@ -213,7 +213,7 @@ test "a coordinate at the edge leaves one fewer to spare, and the margins are wi
   flags[5].y = each(0, 6000)
   readings = from_round(round, flags)
   expect readings.map(reading => reading.percent()) == [110, 100, 100, 100]
-  expect readings[0].margin_percent() == 36
+  expect readings[0].margin_percent() == 54
 }
 
 fn scatter(edit rng: random.Rng, meters: F64) -> Vector {
