@@ -1,7 +1,8 @@
 import test_tabs { BrowserTab, css }
 import ./drawing { Point }
 import ./player {
-  is_near, number_at, numbers_in, open_game, place_of, read_gauges, reckon, walk_flag,
+  is_near, land_with_flag, number_at, numbers_in, open_game, place_of, read_gauges, reckon,
+  walk_flag,
 }
 
 with test_tabs
@@ -44,4 +45,10 @@ test "the weights that are shown for one flight lead to the flag, as the dashed 
 test "a flag on the landing gives every layer about the right weight" {
   tab = land_with_flag_off_by(Point.zero())
   expect tab.texts(css(".verdict")) == ["about right", "about right", "about right"]
+}
+
+test "one flag earns no flat praise" {
+  tab = open_game("/?level=pilot&sky=77")
+  land_with_flag(tab, Point { x: 400.0, y: 300.0 })
+  expect tab.texts(css(".gauges li:last-child > span")) == ["Puffs", "", "94%", "maybe about right"]
 }

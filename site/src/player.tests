@@ -109,6 +109,14 @@ pub fn fly_with_flag(tab: BrowserTab, at: Point) {
   finish_flight(tab)
 }
 
+// Plants the flag here, and stays to look at the landing.
+pub fn land_with_flag(tab: BrowserTab, at: Point) {
+  tab.click("See the pilot's plan")
+  plant(tab, at)
+  tab.click("Launch")
+  tab.click("Skip to the landing")
+}
+
 fn finish_flight(tab: BrowserTab) {
   tab.click("Launch")
   tab.click("Skip to the landing")

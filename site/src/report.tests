@@ -94,8 +94,9 @@ test "a player whose flags only scatter isn't told flatly of a habit" {
   ])
 
   expect number_at(tab, ".points") == 521.0
-  expect tab.texts(css(".verdict"))[3] == "maybe too little"
   expect tab.texts(css(".figure")) == ["101% ± 16", "97% ± 23", "94% ± 16", "78% ± 25"]
+  expect tab.texts(css(".verdict"))
+    == ["about right", "maybe about right", "about right", "maybe too little"]
   expect tab.texts(css(".advice"))[0].starts_with("You may have given the puffs too little weight")
   expect tab.has_text(css(".key"), "39 times in 40")
 }
@@ -108,4 +109,23 @@ test "a steady habit is still told flatly" {
   expect number_at(tab, ".points") == 543.0
   expect tab.texts(css(".figure")) == ["100% ± 0", "100% ± 0", "70% ± 0"]
   expect tab.texts(css(".verdict")) == ["about right", "about right", "too little"]
+}
+
+test "six flags in the middle of the map earn no flat praise" {
+  tab = open_flags(:ace, 67, List.filled(6, (4000, 3000)))
+  expect number_at(tab, ".points") == 117.0
+  expect tab.texts(css(".figure")) == ["92% ± 99", "91% ± 111", "30% ± 87", "41% ± 92"]
+  expect tab.texts(css(".verdict"))
+    == ["maybe about right", "maybe about right", "maybe too little", "maybe too little"]
+}
+
+test "weights that are near the truth, but loosely, can't rule out a habit" {
+  tab = open_flags(:student, 77, [
+    (2200, 4800), (1200, 3900), (2300, 1900), (6000, 1900), (5700, 2500), (5800, 700),
+  ])
+
+  expect number_at(tab, ".points") == 476.0
+  expect tab.texts(css(".figure")) == ["100% ± 57", "96% ± 40", "103% ± 49"]
+  expect tab.texts(css(".verdict")) == List.filled(3, "maybe about right")
+  expect tab.texts(css(".advice")) == ["Your flags show no habit, but they can't rule one out."]
 }
