@@ -2,6 +2,7 @@ import math
 import test_tabs { BrowserTab, css }
 import ./challenge { Challenge }
 import ./ground { Vector }
+import ./layers { Layer }
 import ./player {
   number_at, numbers_in, open_debrief, open_game, open_save, place_of, play_flight, read_gauges,
 }
@@ -128,4 +129,26 @@ test "weights that are near the truth, but loosely, can't rule out a habit" {
   expect tab.texts(css(".figure")) == ["100% ± 57", "96% ± 40", "103% ± 49"]
   expect tab.texts(css(".verdict")) == List.filled(3, "maybe about right")
   expect tab.texts(css(".advice")) == ["Your flags show no habit, but they can't rule one out."]
+}
+
+// These are on both sides of each limit.
+type Shown = Int where 88 <= it <= 112
+type Margin = Int where 18 <= it <= 23
+
+test "the advice only praises every layer if the figures bear that out for each" (
+  figures: [(Shown, Margin?); 3],
+) {
+  said = advice(List.filled_by(3, i => Reading {
+    layer: Layer.all[i],
+    weight: F64(figures[i].0) / 100.0,
+    margin: figures[i].1.map(margin => F64(margin) / 100.0),
+  }))
+
+  if figures.any(((percent, _)) => percent < 90 or percent > 110) {
+    expect said.starts_with("You may have given")
+  } else if figures.all(((_, margin)) => margin is some(most) and most <= 20) {
+    expect said == "On the whole, you gave every layer about the right weight."
+  } else {
+    expect said == "Your flags show no habit, but they can't rule one out."
+  }
 }

@@ -46,12 +46,17 @@ pub fn Reading.margin_percent(self) -> Int? { @margin.map(to_percent) }
 
 pub fn Reading.verdict(self) -> Verdict {
   spec percent = @percent()
-  claim (result == :about_right) == (90 <= percent <= 110)
+  claim (result == :about_right)
+    == (90 <= percent <= 110 and @margin_percent() is some(most) and most <= 20)
   claim (result is :too_much | :maybe_too_much) == (percent > 110)
 
-  // A verdict is flat just when the truth is outside its margin.
+  // A habit is told flatly just when the truth is outside its margin.
+  spec error = (percent - 100).abs()
   claim (result is :too_much | :too_little)
-    == (result != :about_right and @margin_percent() is some(most) and (percent - 100).abs() > most)
+    == (error > 10 and @margin_percent() is some(most) and error > most)
+
+  // With no margin, nothing is said flatly.
+  claim if @margin is none { result.words.starts_with("maybe") }
 
   judge(@percent(), @margin_percent())
 }
