@@ -1,40 +1,46 @@
 // Deals every round that a link can name, and checks what the tests only try on some. It takes
 // minutes: `stet build slow/every_round.stet && tmp/every_round`. A seed that the dealer can't
 // finish would make it hang.
+import math
 import parallel
 import /site/src/dealer { deal, most_seeds }
 import /site/src/ground { Vector }
 import /site/src/round { Level, Round }
 import /site/src/weights
 
-// The furthest that a perfect player's reading can be from 100%, if each flag is up to 50 m off
-// along each axis, as in weights.tests.
-fn worst_blur(round: Round) -> F64 {
+// The furthest that a perfect player's reading can be from 100%, and the widest that its margin can
+// be, if each flag is up to 50 m off along each axis, as in weights.tests.
+fn worst_blur_and_margin(round: Round) -> (F64, F64) {
   landings = round.flights.map(flight => flight.landing())
-  var blurs = List.filled(round.level.height_count, 0.0)
+  var pulls = List.filled(round.level.height_count, List<F64>())
   for i in 0..landings.size {
     for slip in [Vector { x: 50 }, Vector { y: 50 }] {
       var flags = copy landings
       flags[i] = flags[i].plus(slip)
       for k, reading in weights.from_round(round, flags) {
-        blurs[k] += (reading.weight - 1.0).abs()
+        pulls[k].push(100.0 * (reading.weight - 1.0).abs())
       }
     }
   }
 
-  100.0 * (blurs.max() else panic("a round has layers"))
+  blur = pulls.map(layer => math.sum(layer)).max() else panic("a round has layers")
+  most = pulls.map(layer => math.dot(layer, layer)).max() else panic("a round has layers")
+  (blur, 2.75 * (most * 12.0 / 8.0).sqrt())
 }
 
 fn main() -> u8 {
   var is_fair = true
   for level in Level.all {
-    blurs = parallel.filled_by(most_seeds, i => worst_blur(deal(level, i + 1)))
+    found = parallel.filled_by(most_seeds, i => worst_blur_and_margin(deal(level, i + 1)))
+    blurs = found.map(it => it.0)
     worst = blurs.max() else panic("there are seeds")
     sky = 1 + (blurs.find(worst) else panic("the worst is one of them"))
     Log.line("{level.name}: all dealt, and the worst blur is {worst.to_fixed(2)}, in sky {sky}")
+    widest = found.map(it => it.1).max() else panic("there are seeds")
+    Log.line("{level.name}: the widest margin is {widest.to_fixed(2)}")
 
-    // Any more would round to a percent that isn't "about right".
-    if worst >= 10.5 { is_fair = false }
+    // Any more would round to figures that aren't "about right".
+    if worst >= 10.5 or widest >= 20.5 { is_fair = false }
   }
 
   if is_fair { 0 } else { 1 }

@@ -1,9 +1,9 @@
 import codec
-import test_tabs { BrowserTab, css, open_blank_tab, wait }
+import test_tabs { css, open_blank_tab, wait }
 import ./dealer { deal }
 import ./drawing { Point, point }
 import ./layers { Layer }
-import ./player { is_near, numbers_in, open_game, place_of, plant, play_flight, watch_layer }
+import ./player { expect_in_sight, is_near, numbers_in, open_game, place_of, plant, play_flight, screens, watch_layer }
 
 with test_tabs
 
@@ -63,23 +63,6 @@ test "random clicks, keys and reloads never break the page" {
   set_time_limit(3m)
   tab = open_game()
   tab.run_random_steps(80)
-}
-
-// The room that a browser leaves for the page, on phones held upright and sideways, and a tablet.
-const screens = [
-  (320, 568), (360, 640), (360, 740), (375, 553), (375, 600), (375, 700), (390, 664), (390, 844),
-  (412, 720), (430, 739), (568, 320), (667, 340), (844, 390), (932, 430), (768, 954),
-]
-
-// The parts are whole on the screen at once, and none lies over another.
-fn expect_in_sight(tab: BrowserTab, parts: [Str], screen: (Int, Int)) {
-  expect not tab.overflows_horizontally(css("html"))
-  boxes = parts.map(part => tab.bounding_box(css(part)))
-  for i, box in boxes {
-    expect box.x >= 0.0 and box.x + box.width <= F64(screen.0)
-    expect box.y >= 0.0 and box.y + box.height <= F64(screen.1)
-    expect boxes[..i].all(other => not other.overlaps(box))
-  }
 }
 
 test "on a phone, the map, the plan and the button are all in sight" {

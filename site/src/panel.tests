@@ -1,8 +1,8 @@
 import test_tabs { BrowserTab, css }
 import ./drawing { Point }
 import ./player {
-  is_near, land_with_flag, number_at, numbers_in, open_game, place_of, read_gauges, reckon,
-  walk_flag,
+  expect_in_sight, is_near, land_with_flag, number_at, numbers_in, open_game, place_of, read_gauges,
+  reckon, walk_flag,
 }
 
 with test_tabs
@@ -38,17 +38,19 @@ test "the weights that are shown for one flight lead to the flag, as the dashed 
   names = shown.keys()
   weights = names.map(name => (name[..], (shown.get(name) else 0.0) / 100.0))
   expect is_near(reckon(open_game(browser: "another"), weights), flag, within: 3.0)
-  expect tab.texts(css(".verdict"))
-    .all(words => words.starts_with("maybe") or words == "about right")
+  expect tab.texts(css(".verdict")).all(words => words.starts_with("maybe"))
 }
 
-test "a flag on the landing gives every layer about the right weight" {
+test "a flag on the landing may have given every layer about the right weight" {
   tab = land_with_flag_off_by(Point.zero())
-  expect tab.texts(css(".verdict")) == ["about right", "about right", "about right"]
+  expect tab.texts(css(".verdict")) == List.filled(3, "maybe about right")
 }
 
-test "one flag earns no flat praise" {
+test "one flag earns no flat praise, and the words for that fit the narrowest phone" {
   tab = open_game("/?level=pilot&sky=77")
   land_with_flag(tab, Point { x: 400.0, y: 300.0 })
   expect tab.texts(css(".gauges li:last-child > span")) == ["Puffs", "", "94%", "maybe about right"]
+  tab.resize(320, 568)
+  row = [".name", ".gauge", ".figure", ".verdict"].map(part => ".gauges li:last-child {part}")
+  expect_in_sight(tab, row + ["#advance"], (320, 568))
 }

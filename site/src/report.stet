@@ -46,8 +46,12 @@ fn edge_note(readings: [Reading]) -> Str {
 }
 
 fn advice(readings: [Reading]) -> Text {
+  if readings.all(reading => reading.verdict() == :about_right) {
+    return "On the whole, you gave every layer about the right weight."
+  }
+
   habit = weights.clearest_habit(readings)
-    else return "On the whole, you gave every layer about the right weight."
+    else return "Your flags show no habit, but they can't rule one out."
   opening = if habit.verdict().is_sure { "You gave" } else { "You may have given" }
   amount = if habit.percent() > 100 { "too much" } else { "too little" }
   minutes = (habit.weight * 10.0).round().to_int_clamped()

@@ -9,6 +9,9 @@ import ./round { Round }
 // A weight that's within this many percent of the truth is about right.
 pub const tolerance = 10
 
+// With a margin of more percent than this, it's only maybe about right.
+const widest_sure_margin = 20
+
 // A click or a tap can't land right on the map's edge, so a flag this near to it counts as on it.
 const edge_meters = 250
 
@@ -31,21 +34,28 @@ table t_for_39_in_40(freedom: Int) -> F64 {
 // flags has no margin, since there's no telling how far off it is.
 pub data Reading { key layer: Layer, weight: F64, margin: F64? = none }
 
-pub table Verdict  | words: Str         | is_sure: Bool {
-  too_little       | "too little"       | true
-  maybe_too_little | "maybe too little" | false
-  about_right      | "about right"      | false
-  maybe_too_much   | "maybe too much"   | false
-  too_much         | "too much"         | true
+pub table Verdict   | words: Str          | is_sure: Bool | is_habit: Bool {
+  too_little        | "too little"        | true          | true
+  maybe_too_little  | "maybe too little"  | false         | true
+  about_right       | "about right"       | true          | false
+  maybe_about_right | "maybe about right" | false         | false
+  maybe_too_much    | "maybe too much"    | false         | true
+  too_much          | "too much"          | true          | true
 }
 
-claim every verdict: Verdict { verdict.is_sure == (verdict is :too_much | :too_little) }
+claim every verdict: Verdict {
+  verdict.is_sure == (verdict is :too_much | :too_little | :about_right)
+}
+
+claim every verdict: Verdict { verdict.is_sure != verdict.words.starts_with("maybe") }
 
 pub fn Reading.percent(self) -> Int { to_percent(@weight) }
 pub fn Reading.margin_percent(self) -> Int? { @margin.map(to_percent) }
 
 pub fn Reading.verdict(self) -> Verdict {
   spec percent = @percent()
+  claim (result is :about_right | :maybe_about_right) == (90 <= percent <= 110)
+  claim result.is_habit == (percent < 90 or percent > 110)
   claim (result == :about_right)
     == (90 <= percent <= 110 and @margin_percent() is some(most) and most <= 20)
   claim (result is :too_much | :maybe_too_much) == (percent > 110)
@@ -66,8 +76,13 @@ fn to_percent(weight: F64) -> Int { (weight * 100.0).round().to_int_clamped(-99_
 // This goes by the rounded figures that are shown, so that the words never disagree with them.
 fn judge(percent: Int, margin: Int?) -> Verdict {
   error = percent - 100
-  if error.abs() <= tolerance { return :about_right }
-  if margin is some(most) and error.abs() > most {
+  if error.abs() <= tolerance {
+    if margin is some(most) and most <= widest_sure_margin {
+      :about_right
+    } else {
+      :maybe_about_right
+    }
+  } else if margin is some(most) and error.abs() > most {
     if error > 0 { :too_much } else { :too_little }
   } else {
     if error > 0 { :maybe_too_much } else { :maybe_too_little }
@@ -75,9 +90,9 @@ fn judge(percent: Int, margin: Int?) -> Verdict {
 }
 
 // The reading that's most worth a remark: the furthest from the truth, but a sure one if there is
-// one. It's none if they're all about right.
+// one. It's none if they're all about right, or maybe so.
 pub fn clearest_habit(readings: [Reading]) -> Reading? {
-  habits = readings.filter(reading => reading.verdict() != :about_right)
+  habits = readings.filter(reading => reading.verdict().is_habit)
   habits.max_by(reading => (reading.verdict().is_sure, (reading.percent() - 100).abs()))
 }
 

@@ -111,26 +111,38 @@ test "any six flags get a reading" (level: Level, seed: Seed, aims: [(Aim, Aim);
   expect readings.all(reading => reading.weight.is_finite() and (reading.margin else 0.0) >= 0.0)
 }
 
-// The furthest that a perfect player's reading can be from 100%, if each flag is up to 50 m off
-// along each axis. The fit is linear, so each coordinate's worst pull can be added up.
-fn worst_blur(round: Round) -> F64 {
+// For each layer, how far its reading moves when each coordinate in turn is 50 m off.
+fn pulls(round: Round) -> List<List<F64>> {
   landings = round.flights.map(flight => flight.landing())
-  var blurs = List.filled(round.level.height_count, 0.0)
+  var found = List.filled(round.level.height_count, List<F64>())
   for i in 0..landings.size {
     for slip in [Vector { x: 50 }, Vector { y: 50 }] {
       var flags = copy landings
       flags[i] = flags[i].plus(slip)
-      for k, reading in from_round(round, flags) { blurs[k] += (reading.weight - 1.0).abs() }
+      for k, reading in from_round(round, flags) { found[k].push((reading.weight - 1.0).abs()) }
     }
   }
 
-  blurs.max() else panic("a round has layers")
+  found
+}
+
+// The furthest that a perfect player's reading can be from 100%, if each flag is up to 50 m off
+// along each axis. The fit is linear, so each coordinate's worst pull can be added up.
+fn worst_blur(round: Round) -> F64 {
+  pulls(round).map(layer => math.sum(layer)).max() else panic("a round has layers")
+}
+
+// Her margin is widest if the fit explains none of the twelve slips, and has only eight to spare.
+fn worst_margin(round: Round) -> F64 {
+  most = pulls(round).map(layer => math.dot(layer, layer)).max() else panic("a round has layers")
+  2.75 * (most * 12.0 / 8.0).sqrt()
 }
 
 test "the arrow keys' steps of 100 m can't spoil a perfect reading" (level: Level, seed: Seed) {
-  blur = worst_blur(deal(level, seed))
+  round = deal(level, seed)
+  (blur, margin) = (worst_blur(round), worst_margin(round))
   for weight in [1.0 - blur, 1.0 + blur] {
-    expect Reading { layer: :puffs, weight }.verdict() == :about_right
+    expect Reading { layer: :puffs, weight, margin }.verdict() == :about_right
   }
 }
 
@@ -201,7 +213,8 @@ test "the weights from one flag lead back to that flag" (level: Level, seed: See
 
 expect judge(111, 10) == :too_much and judge(111, 11) == :maybe_too_much
 expect judge(89, 10) == :too_little and judge(89, 11) == :maybe_too_little
-expect judge(300, none) == :maybe_too_much and judge(110, none) == :about_right
+expect judge(300, none) == :maybe_too_much and judge(110, none) == :maybe_about_right
+expect judge(90, 20) == :about_right and judge(90, 21) == :maybe_about_right
 
 test "a coordinate at the edge leaves one fewer to spare, and the margins are wider for it" {
   // This is the slip above, with the last flight's southing lost. The puffs' margin is now
