@@ -152,3 +152,14 @@ test "the advice only praises every layer if the figures bear that out for each"
     expect said == "Your flags show no habit, but they can't rule one out."
   }
 }
+
+test "the widest margins fit the narrowest phone" {
+  // The edge leaves these flags one coordinate to spare.
+  tab = open_flags(:ace, 67, [
+    (0, 6000), (8000, 1000), (0, 6000), (1000, 6000), (0, 4000), (7000, 3000),
+  ])
+
+  tab.resize(320, 568)
+  expect tab.has_text(css(".gauges"), "-1100% ± 10097")
+  expect not tab.overflows_horizontally(css("html, .gauges"))
+}
