@@ -16,8 +16,8 @@ li {
 }
 
 .name { display: flex; align-items: center; gap: 0.4rem; font-weight: 600; }
-.figure { font-variant-numeric: tabular-nums; text-align: right; white-space: nowrap; }
-.figure small { color: var(--muted-foreground); }
+.figure { font-variant-numeric: tabular-nums; line-height: 1.1; text-align: right; }
+.figure small { color: var(--muted-foreground); white-space: nowrap; }
 .verdict { font-size: 0.85rem; line-height: 1.1; color: var(--muted-foreground); }
 .about_right { color: var(--flag); }
 .too_much, .too_little { font-weight: 700; color: #ffb199; }

@@ -11,7 +11,7 @@ pub view Gauges(readings: [Reading]) {
         <Gauge reading={reading}/>
         <span class="figure">
           <strong>"{reading.percent()}%"</strong>
-          if reading.margin_percent() is some(margin) { <small>" ± {margin}"</small> }
+          if reading.margin_percent() is some(margin) { " " <small>"± {margin}"</small> }
         </span>
         <span class="verdict {reading.verdict().name}">{reading.verdict().words}</span>
       </li>
