@@ -1,8 +1,10 @@
-import test_tabs { BrowserTab, css }
+import test_tabs { BoundingBox, BrowserTab, css }
 import ./challenge { Challenge }
-import ./drawing { Point }
+import ./drawing { Point, point }
 import ./ground { Vector }
-import ./player { is_near, numbers_in, open_debrief, open_game, place_of }
+import ./player {
+  is_near, land_with_flag, numbers_in, open_debrief, open_game, open_save, place_of,
+}
 
 with test_tabs
 
@@ -37,4 +39,47 @@ test "no sign hides another, on any flight" (challenge: Challenge) {
   for number in 1..=6 {
     expect_clear_signs(tab, ".postcard:nth-child({number})", 19.0)
   }
+}
+
+// Whether any of a round sign is inside this box.
+fn touches(sign: BoundingBox, box: BoundingBox) -> Bool {
+  middle = Point { x: sign.x + sign.width / 2.0, y: sign.y + sign.height / 2.0 }
+  corner = Point { x: box.x, y: box.y }
+  nearest = middle.max(corner).min(corner + Point { x: box.width, y: box.height })
+  is_near(middle, nearest, within: sign.width / 2.0)
+}
+
+fn is_inside(part: BoundingBox, frame: BoundingBox) -> Bool {
+  frame.x <= part.x <= frame.x + frame.width - part.width
+    and frame.y <= part.y <= frame.y + frame.height - part.height
+}
+
+// The balloon and the flag are drawn larger on a phone.
+const both_sizes = [(1280, 800), (375, 600)]
+
+// Every leg's sign is whole in the picture, and neither covers a marker nor is covered by one.
+fn expect_signs_in_sight(tab: BrowserTab, picture: Str) {
+  frame = tab.bounding_box(css(picture))
+  signs = tab.bounding_boxes(css("{picture} .emblem circle"))
+  markers = tab.bounding_boxes(css("{picture} :is(.balloon, .flag, .scale)"))
+  expect signs.size == tab.count(css("{picture} .track")) and markers.size >= 2
+  for sign in signs {
+    expect is_inside(sign, frame) and markers.all(marker => not touches(sign, marker))
+  }
+}
+
+test "neither the balloon nor the flag hides a sign on the map" {
+  flight = Challenge { level: :student, seed: 76 }.round().flights[0]
+  first_leg = point(flight.waypoint(0)).mix(point(flight.waypoint(1)), 0.5)
+  tab = open_game("/?level=student&sky=76")
+  land_with_flag(tab, each(Point { x: 400.0, y: 300.0 }, first_leg + Point { x: 0.0, y: 25.0 }))
+  for (width, height) in both_sizes {
+    tab.resize(width, height)
+    expect_signs_in_sight(tab, ".map")
+  }
+}
+
+test "nor does the balloon hide one in a small picture" {
+  tab = open_save(Challenge { level: :ace, seed: 67 }, List.filled(6, Vector { x: 4000, y: 3000 }))
+  expect_signs_in_sight(tab, ".postcard:nth-child(4) .picture")
 }
