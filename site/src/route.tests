@@ -1,10 +1,12 @@
 import test_tabs { BoundingBox, BrowserTab, css }
 import ./challenge { Challenge }
 import ./drawing { Point, point }
+import ./flight { Flight }
 import ./ground { Vector }
 import ./player {
   is_near, land_with_flag, numbers_in, open_debrief, open_game, open_save, place_of,
 }
+import ./timeline
 
 with test_tabs
 
@@ -82,4 +84,49 @@ test "neither the balloon nor the flag hides a sign on the map" {
 test "nor does the balloon hide one in a small picture" {
   tab = open_save(Challenge { level: :ace, seed: 67 }, List.filled(6, Vector { x: 4000, y: 3000 }))
   expect_signs_in_sight(tab, ".postcard:nth-child(4) .picture")
+}
+
+// A flag is most in the way when it's near the track, so half of them are drawn there.
+type Percent = Int where 0 <= it <= 100
+type Spot = anywhere(Percent, Percent) | by_track(Percent, Percent, Percent)
+
+fn flag_at(spot: Spot, flight: Flight) -> Vector {
+  match spot {
+    :anywhere(x, y) => Vector { x: 80 * x, y: 60 * y }
+    :by_track(along, x, y) => {
+      pose = timeline.pose_after(flight, timeline.duration(flight) * F64(100 - along) / 100.0)
+      drawing.meters(pose.place).plus(Vector { x: 10 * x - 500, y: 10 * y - 400 })
+    }
+  }
+}
+
+test "every sign is in sight on any flight, wherever its flag is" (
+  challenge: Challenge,
+  spots: [Spot; 6],
+) {
+  set_time_limit(5m)
+  flights = challenge.round().flights
+  flags = List.filled_by(6, i => flag_at(spots[i], flights[i]))
+  tab = open_save(challenge, flags[..5])
+
+  // The pointer can't press the map's very edge, or its round corners.
+  land_with_flag(tab, point(flags[5])
+    .max(Point { x: 6.0, y: 6.0 })
+    .min(Point { x: 794.0, y: 594.0 }))
+  for (width, height) in both_sizes {
+    tab.resize(width, height)
+    expect_signs_in_sight(tab, ".map")
+  }
+
+  tab.click("See the debrief")
+  for (width, height) in both_sizes {
+    tab.resize(width, height)
+    for number in 1..=6 {
+      picture = ".postcard:nth-child({number}) .picture"
+      expect_signs_in_sight(tab, picture)
+      frame = tab.bounding_box(css(picture))
+      expect tab.bounding_boxes(css("{picture} :is(.balloon, .flag)"))
+        .all(it => is_inside(it, frame))
+    }
+  }
 }
