@@ -3,7 +3,10 @@ import test_tabs { css, open_blank_tab, wait }
 import ./dealer { deal }
 import ./drawing { Point, point }
 import ./layers { Layer }
-import ./player { expect_in_sight, is_near, numbers_in, open_game, place_of, plant, play_flight, screens, watch_layer }
+import ./player {
+  expect_in_sight, is_near, numbers_in, open_game, place_of, plant, play_flight, screens,
+  watch_layer,
+}
 
 with test_tabs
 

@@ -28,7 +28,7 @@ pub view HelpDialog(on.close) {
     <figure>
       <svg viewBox="70 100 420 105" aria-hidden="true">
         <LaunchField at={point(example.launch)}/>
-        <Route flight={example} minute={F64(example.minutes())}/>
+        <Route flight={example} minute={F64(example.minutes())} flag={none}/>
         <Balloon at={point(example.landing())} height={0.0}/>
       </svg>
       <figcaption>

@@ -45,7 +45,9 @@ pub view MapView() {
         <ImaginedRoute flight={flight} readings={readings}/>
       }
       <LaunchField at={point(session.game.launch_field())}/>
-      if session.flown is some(flight) { <Route flight={flight} minute={session.pose.minute}/> }
+      if session.flown is some(flight) {
+        <Route flight={flight} minute={session.pose.minute} flag={session.game.flag()}/>
+      }
       <Balloon at={session.pose.place} height={session.pose.height}/>
       if session.game.flag() is some(flag) { <Flag at={point(flag)}/> }
       <ScaleBar/>

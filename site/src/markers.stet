@@ -1,4 +1,5 @@
 // The things that stand on the map. Each is drawn with its foot at the place that it marks.
+// emblems.stet has the room that the balloon and the flag take up.
 import ./drawing { Point, translate }
 import ./score
 

@@ -1,6 +1,7 @@
 // A small picture of a flight that's over, cropped to its route and its flag.
 import ./countryside { Countryside }
 import ./drawing { Point, line_through, pair, point }
+import ./emblems { emblems_for }
 import ./markers { Balloon, Flag, LaunchField }
 import ./route { Route }
 import ./scenery { Scenery }
@@ -8,7 +9,8 @@ import ./score { Outcome }
 import ./session
 import ./words
 
-const padding = 55.0
+// This is the height of the balloon at its largest.
+const padding = 60.0
 
 pub view Postcard(outcome: Outcome) {
   live flight = outcome.flight
@@ -19,8 +21,8 @@ pub view Postcard(outcome: Outcome) {
       <Scenery land={Countryside(session.challenge.seed, outcome.number)} frame={@frame}/>
       <svg class="marks" viewBox={@frame} aria-hidden="true">
         <LaunchField at={point(@flight.launch)}/>
-        <Route flight={@flight} minute={F64(@flight.minutes())}/>
         <path class="gap" d={line_through([point(@flight.landing()), point(outcome.flag)])}/>
+        <Route flight={@flight} minute={F64(@flight.minutes())} flag={outcome.flag}/>
         <Balloon at={point(@flight.landing())} height={0.0}/>
         <Flag at={point(outcome.flag)}/>
       </svg>
@@ -34,12 +36,14 @@ pub view Postcard(outcome: Outcome) {
   </li>
 }
 
-// A square viewBox that holds the route and the flag.
+// A square viewBox that holds the route, its signs and the flag.
 fn frame_round(outcome: Outcome) -> Text {
+  flight = outcome.flight
+  waypoints = List.filled_by(flight.legs.size + 1, done => point(flight.waypoint(done)))
   var least = point(outcome.flag), most = point(outcome.flag)
-  for done in 0..=outcome.flight.legs.size {
-    least = least.min(point(outcome.flight.waypoint(done)))
-    most = most.max(point(outcome.flight.waypoint(done)))
+  for place in waypoints + emblems_for(flight, outcome.flag).map(emblem => emblem.place) {
+    least = least.min(place)
+    most = most.max(place)
   }
 
   side = (most - least).max_abs_component() + 2.0 * padding

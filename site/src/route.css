@@ -2,6 +2,8 @@
 .casing { stroke: var(--night); stroke-width: 7; stroke-opacity: 0.75; }
 .line { stroke: currentColor; stroke-width: 3.5; }
 .minute { fill: currentColor; stroke: var(--night); stroke-width: 1.2; }
+.tether .casing { stroke-width: 4; }
+.tether .line { stroke-width: 1.5; }
 .emblem circle { fill: var(--night); stroke: currentColor; stroke-width: 1.5; }
 .emblem path { fill: currentColor; }
 

@@ -1,12 +1,16 @@
 // The track that a balloon leaves on the map, with a dot for each minute.
 import ./drawing { Point, line_through, point, translate }
-import ./emblems { emblem_places, emblem_radius }
+import ./emblems { emblem_radius, emblems_for }
 import ./flight { Flight, Leg, total_minutes }
+import ./ground { Vector }
 import ./weights { Reading }
 
-// Draws as much of the route as has been flown by this minute.
-pub view Route(flight: Flight, minute: F64) {
-  live places = emblem_places(flight)
+// Draws as much of the route as has been flown by this minute. Its signs leave room for the flag,
+// and for the balloon's landing.
+pub view Route(flight: Flight, minute: F64, flag: Vector?) {
+  live emblems = emblems_for(flight, flag)
+
+  fn is_flown(leg: Int) -> Bool { minute >= F64(total_minutes(flight.legs[..leg + 1])) }
 
   <g class="route">
     for i, leg in flight.legs key i {
@@ -20,11 +24,23 @@ pub view Route(flight: Flight, minute: F64) {
       />
     }
 
+    <g>
+      for i, leg in flight.legs key i {
+        emblem = @emblems[i]
+        if not is_flown(i) or emblem.place == emblem.anchor { continue }
+        line = line_through([emblem.anchor, emblem.place])
+        <g class="tether" style.color={leg.layer.color}>
+          <path class="casing" d={line}/>
+          <path class="line" d={line}/>
+        </g>
+      }
+    </g>
+
     // These come last, so that no later leg is drawn across one.
     <g>
       for i, leg in flight.legs key i {
-        if minute < F64(total_minutes(flight.legs[..i + 1])) { continue }
-        <g class="emblem" style.color={leg.layer.color} transform={translate(@places[i])}>
+        if not is_flown(i) { continue }
+        <g class="emblem" style.color={leg.layer.color} transform={translate(@emblems[i].place)}>
           <circle r={emblem_radius}/>
           <path d={leg.layer.outline} transform="scale(0.25)"/>
         </g>

@@ -10,19 +10,28 @@ import ./timeline
 
 with test_tabs
 
-// Each leg has a sign on its own line, and the signs' middles are more than this far apart. A sign
-// is 24 wide, and the shape on it is 21.
-fn expect_clear_signs(tab: BrowserTab, picture: Str, apart: F64) {
+fn ends_of(tab: BrowserTab, line: Str) -> (Point, Point) {
+  ends = numbers_in(tab.attribute(css(line), "d") else "")
+  (Point { x: ends[0], y: ends[1] }, Point { x: ends[2], y: ends[3] })
+}
+
+// Each leg has a sign that's on its own line or tethered to it, and no two signs overlap. A sign is
+// 24 wide.
+fn expect_clear_signs(tab: BrowserTab, picture: Str) {
   signs = List.filled_by(tab.count(css("{picture} .track")), i => {
     place_of(tab, "{picture} .emblem:nth-child({i + 1})")
   })
 
+  tethers = List.filled_by(tab.count(css("{picture} .tether")), i => {
+    ends_of(tab, "{picture} .tether:nth-child({i + 1}) .line")
+  })
+
   expect signs.size >= 3
   for i, sign in signs {
-    expect signs[..i].all(other => not is_near(sign, other, within: apart))
-    ends = numbers_in(tab.attribute(css("{picture} .track:nth-child({i + 1}) .line"), "d") else "")
-    (from, to) = (Point { x: ends[0], y: ends[1] }, Point { x: ends[2], y: ends[3] })
-    expect is_near(sign, from.mix(to, min((sign - from).length() / (to - from).length(), 1.0)))
+    expect signs[..i].all(other => not is_near(sign, other, within: 23.9))
+    anchor = tethers.first_where(ends => ends.1 == sign)?.0 else sign
+    (from, to) = ends_of(tab, "{picture} .track:nth-child({i + 1}) .line")
+    expect is_near(anchor, from.mix(to, min((anchor - from).length() / (to - from).length(), 1.0)))
   }
 }
 
@@ -31,16 +40,13 @@ test "legs that cross at their middles both show their layer's shape" {
   tab.click("See the pilot's plan")
   for key in ["up", "enter"] { tab.press(key) }
   tab.click("Skip to the landing")
-  expect_clear_signs(tab, ".map", 22.5)
+  expect_clear_signs(tab, ".map")
 }
 
-// The most knotted track that the dealer makes only has room for 19.
 test "no sign hides another, on any flight" (challenge: Challenge) {
   set_time_limit(5m)
   tab = open_debrief(challenge, List.filled(6, Vector {}))
-  for number in 1..=6 {
-    expect_clear_signs(tab, ".postcard:nth-child({number})", 19.0)
-  }
+  for number in 1..=6 { expect_clear_signs(tab, ".postcard:nth-child({number})") }
 }
 
 // Whether any of a round sign is inside this box.
@@ -75,6 +81,8 @@ test "neither the balloon nor the flag hides a sign on the map" {
   first_leg = point(flight.waypoint(0)).mix(point(flight.waypoint(1)), 0.5)
   tab = open_game("/?level=student&sky=76")
   land_with_flag(tab, each(Point { x: 400.0, y: 300.0 }, first_leg + Point { x: 0.0, y: 25.0 }))
+  expect_clear_signs(tab, ".map")
+  expect tab.count(css(".tether")) == 1
   for (width, height) in both_sizes {
     tab.resize(width, height)
     expect_signs_in_sight(tab, ".map")
