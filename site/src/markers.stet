@@ -45,7 +45,7 @@ pub view Target(at: Point, ahead: Point) {
       meters = score.bullseye_meters + points_lost * score.meters_per_point
       radius = F64(meters) / drawing.meters_per_unit
       <circle r={radius}/>
-      label = ahead.normalize_or_zero() * radius
+      label = toward_labels(at, ahead) * radius
       if points_lost > 0 and drawing.meters(at + label).is_on_map(margin: 400) {
         <text class="map-label" x={label.x} y={label.y + 4.0}>
           "{score.points_for(meters)} points"
@@ -53,6 +53,19 @@ pub view Target(at: Point, ahead: Point) {
       }
     }
   </g>
+}
+
+// On a phone, a label is wider than the gap between two rings. So the labels go at least 30° off
+// the level, which puts them a line apart however wide their font is. They lean away from the
+// nearer edge of the map, where they'd be left out.
+fn toward_labels(at: Point, ahead: Point) -> Point {
+  heading = ahead.normalize_or_zero()
+  if heading.y.abs() >= 0.5 { return heading }
+  slant = drawing.polar(1.0, 30.0.to_radians())
+  Point {
+    x: if ahead.x < 0.0 { -slant.x } else { slant.x },
+    y: if at.y < drawing.height / 2.0 { slant.y } else { -slant.y },
+  }
 }
 
 pub view Flag(at: Point) {
