@@ -1,10 +1,11 @@
 // Deals every round that a link can name, and checks what the tests only try on some. It takes
-// minutes: `stet build slow/every_round.stet && tmp/every_round`. A seed that the dealer can't
+// over an hour: `stet build slow/every_round.stet && tmp/every_round`. A seed that the dealer can't
 // finish would make it hang.
 import math
 import parallel
 import /site/src/dealer { deal, most_seeds }
 import /site/src/ground { Vector }
+import /site/src/layers { Layer }
 import /site/src/round { Level, Round }
 import /site/src/weights
 
@@ -28,20 +29,21 @@ fn worst_blur_and_margin(round: Round) -> (F64, F64) {
   (blur, 2.75 * (most * 12.0 / 8.0).sqrt())
 }
 
+fn is_fair(level: Level, drill: Layer?) -> Bool {
+  name = "{level.name}, {drill?.name else "plain"}"
+  found = parallel.filled_by(most_seeds, i => worst_blur_and_margin(deal(level, i + 1, drill)))
+  blurs = found.map(it => it.0)
+  worst = blurs.max() else panic("there are seeds")
+  sky = 1 + (blurs.find(worst) else panic("the worst is one of them"))
+  Log.line("{name}: all dealt, and the worst blur is {worst.to_fixed(2)}, in sky {sky}")
+  widest = found.map(it => it.1).max() else panic("there are seeds")
+  Log.line("{name}: the widest margin is {widest.to_fixed(2)}")
+
+  // Any more would round to figures that aren't "about right".
+  worst < 10.5 and widest < 20.5
+}
+
 fn main() -> u8 {
-  var is_fair = true
-  for level in Level.all {
-    found = parallel.filled_by(most_seeds, i => worst_blur_and_margin(deal(level, i + 1)))
-    blurs = found.map(it => it.0)
-    worst = blurs.max() else panic("there are seeds")
-    sky = 1 + (blurs.find(worst) else panic("the worst is one of them"))
-    Log.line("{level.name}: all dealt, and the worst blur is {worst.to_fixed(2)}, in sky {sky}")
-    widest = found.map(it => it.1).max() else panic("there are seeds")
-    Log.line("{level.name}: the widest margin is {widest.to_fixed(2)}")
-
-    // Any more would round to figures that aren't "about right".
-    if worst >= 10.5 or widest >= 20.5 { is_fair = false }
-  }
-
-  if is_fair { 0 } else { 1 }
+  unfair = Level.all.sum(level => level.drills().count(drill => not is_fair(level, drill)))
+  if unfair == 0 { 0 } else { 1 }
 }

@@ -3,7 +3,7 @@ import random { Rng }
 import ./flight { Flight, Leg, Wind, Winds, edge_margin, fly }
 import ./ground { Vector, map_height, map_width }
 import ./layers { Layer }
-import ./round { Level, Round, flight_count }
+import ./round { Level, Round, dwells_in, flight_count }
 import ./variety
 
 pub const longest_flight_minutes = 26
@@ -17,21 +17,36 @@ const least_degrees_apart = 50
 // A leg that doubled back any more sharply would be drawn on top of the one before it.
 const sharpest_turn_degrees = 145.0
 
+// With this many square meters of a layer's own, the arrow keys' twelve slips of 50 m can move its
+// weight by at most 50 * sqrt(12 / 3,000,000), which is a tenth.
+const least_drill_signal = 3_000_000
+
 pub const most_seeds = 999_999
 pub type Seed = Int where 1 <= it <= most_seeds
 
 // Swaps in one new flight at a time, keeping those that help, until the round is varied enough.
-pub fn deal(level: Level, seed: Seed) -> Round {
-  claim result.level == level
+pub fn deal(level: Level, seed: Seed, drill: Layer? = none) -> Round {
+  require level.can_drill(drill)
+  claim result.level == level and result.drill == drill
 
-  var rng = random.new(seed)
-  var flights = List.filled_by(flight_count, _ => any_flight(edit rng, level))
+  // Each layer's drills have seeds of their own, or one could share a flight with the plain sky.
+  series = drill.map(layer => Int(layer) + 1) else 0
+  var rng = random.new(series * most_seeds + seed)
+  var flights = List.filled_by(flight_count, _ => any_flight(edit rng, level, drill))
   loop {
-    if Round.of(level, flights) is some(round) { return round }
+    if Round.of(level, flights, drill) is some(round) {
+      if drill is none or level.layers().all(layer => is_strong(flights, layer)) { return round }
+    }
+
     var trial = flights
-    trial[rng.below(flight_count)] = any_flight(edit rng, level)
+    trial[rng.below(flight_count)] = any_flight(edit rng, level, drill)
     if shortfall(trial, level) <= shortfall(flights, level) { flights = trial }
   }
+}
+
+// A drill leaves few minutes for its other layers, which could make them too faint to read.
+fn is_strong(flights: [Flight], layer: Layer) -> Bool {
+  variety.overlap(flights, layer, layer) - variety.tangle(flights, layer) >= least_drill_signal
 }
 
 // How far these flights are from being varied enough, which is 0 once they are.
@@ -47,19 +62,28 @@ fn shortfall(flights: [Flight], level: Level) -> F64 {
   total
 }
 
-fn any_flight(edit rng: Rng, level: Level) -> Flight {
+fn any_flight(edit rng: Rng, level: Level, drill: Layer?) -> Flight {
+  // Plans are slow to draw, and a drill goes through many flights, so it tries each in many winds.
+  tries = if drill is none { 1 } else { 30 }
   loop {
-    legs = any_plan(edit rng, level)
-    winds = any_winds(edit rng)
-    if fly(Vector {}, winds, legs).length() < shortest_trip_meters { continue }
-    if has_hairpin(winds, legs) { continue }
-    launch = Vector {
-      x: rng.between(edge_margin, map_width - edge_margin),
-      y: rng.between(edge_margin, map_height - edge_margin),
+    var legs = any_plan(edit rng, level)
+    if drill is some(layer) { legs = aimed_at(legs, layer) else continue }
+    for _ in 0..tries {
+      if try_flying(edit rng, legs) is some(flight) { return flight }
     }
-
-    if Flight.of(launch, winds, legs) is some(flight) { return flight }
   }
+}
+
+fn try_flying(edit rng: Rng, legs: [Leg]) -> Flight? {
+  winds = any_winds(edit rng)
+  if fly(Vector {}, winds, legs).length() < shortest_trip_meters { return none }
+  if has_hairpin(winds, legs) { return none }
+  launch = Vector {
+    x: rng.between(edge_margin, map_width - edge_margin),
+    y: rng.between(edge_margin, map_height - edge_margin),
+  }
+
+  Flight.of(launch, winds, legs)
 }
 
 fn has_hairpin(winds: Winds, legs: [Leg]) -> Bool {
@@ -83,6 +107,21 @@ fn any_plan(edit rng: Rng, level: Level) -> List<Leg> {
       return legs
     }
   }
+}
+
+// Swaps this layer with the one that has the most minutes. It's none if two are tied for that.
+fn aimed_at(legs: [Leg], drill: Layer) -> List<Leg>? {
+  longest = try Layer.all.first_where(layer => dwells_in(legs, layer))
+  legs.map(leg => Leg {
+    ..leg,
+    layer: if leg.layer == longest {
+      drill
+    } else if leg.layer == drill {
+      longest
+    } else {
+      leg.layer
+    },
+  })
 }
 
 fn always_changes(route: [Layer]) -> Bool {

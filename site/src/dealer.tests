@@ -4,7 +4,9 @@ fn degrees_between(a: Vector, b: Vector) -> F64 {
 }
 
 test "every flight that's dealt can be played" (level: Level, seed: Seed) {
-  for flight in deal(level, seed).flights {
+  set_time_limit(2m)
+  for flight in level.drills().flat_map(drill => deal(level, seed, drill).flights) {
+    expect flight.legs.all(leg => 2 <= leg.minutes <= 9)
     expect flight.legs.size == level.leg_count and flight.minutes() <= 26
     expect flight.landing().minus(flight.launch).length() >= 1800
     for i in 1..flight.legs.size {
@@ -43,20 +45,51 @@ test "a seed deals the flights that it always has" {
 
 // The same, for every part of every flight, over many seeds.
 test "many seeds deal the flights that they always have" {
-  var digest = 0
+  var rounds = List<Round>()
   for level in Level.all {
-    for seed in 1..=most_seeds by 9973 {
-      for flight in deal(level, seed).flights {
-        for done in 0..=flight.legs.size {
-          place = flight.waypoint(done)
-          layer = flight.legs.get(done).map(leg => Int(leg.layer)) else 0
-          for number in [place.x, place.y, layer] {
-            digest = (digest * 8191 + number) % 1_000_000_007
-          }
-        }
-      }
+    for seed in 1..=most_seeds by 9973 { rounds.push(deal(level, seed)) }
+  }
+
+  expect digest_of(rounds) == 899_469_507
+}
+
+test "and so do their drills" {
+  var rounds = List<Round>()
+  for level in Level.all {
+    for layer in level.layers() {
+      for seed in 1..=most_seeds by 99_991 { rounds.push(deal(level, seed, layer)) }
     }
   }
 
-  expect digest == 899_469_507
+  expect digest_of(rounds) == 251_901_230
+}
+
+fn digest_of(rounds: [Round]) -> Int {
+  var digest = 0
+  for flight in rounds.flat_map(round => round.flights) {
+    for done in 0..=flight.legs.size {
+      place = flight.waypoint(done)
+      layer = flight.legs.get(done).map(leg => Int(leg.layer)) else 0
+      for number in [place.x, place.y, layer] { digest = (digest * 8191 + number) % 1_000_000_007 }
+    }
+  }
+
+  digest
+}
+
+test "each flight of a drill uses every layer, and its own the longest" (level: Level, seed: Seed) {
+  set_time_limit(2m)
+  for layer in level.layers() {
+    for flight in deal(level, seed, layer).flights {
+      var minutes = List.filled(level.height_count, 0)
+      for leg in flight.legs { minutes[Int(leg.layer)] += leg.minutes }
+      expect not minutes.has(0) and minutes.count(stay => stay >= minutes[Int(layer)]) == 1
+    }
+  }
+}
+
+test "no flight of a sky gives away one of its drills'" (level: Level, seed: Seed) {
+  set_time_limit(2m)
+  flights = level.drills().flat_map(drill => deal(level, seed, drill).flights)
+  expect Set.of(flights.map(flight => flight.winds)).size == 6 * (1 + level.height_count)
 }

@@ -23,3 +23,10 @@ test "a round has six flights, through just the layers of its level" {
   expect Round.of(:student, flights) is none
   expect Round.of(:pilot, square_flights([[2, 4, 6], [8, 2, 4], [6, 8, 2]])) is none
 }
+
+test "a drill is refused unless its layer has more minutes than any other, in every flight" {
+  flights = square_flights([[9, 2, 7, 6], [8, 7, 2, 2], [5, 3, 4, 4]])
+  expect Round.of(:pilot, flights, :puffs) is not none and Round.of(:pilot, flights, :rolls) is none
+  tied = square_flights([[9, 2, 7, 6], [8, 7, 2, 2], [5, 3, 5, 4]])
+  expect Round.of(:pilot, tied) is not none and Round.of(:pilot, tied, :puffs) is none
+}

@@ -139,10 +139,13 @@ fn worst_margin(round: Round) -> F64 {
 }
 
 test "the arrow keys' steps of 100 m can't spoil a perfect reading" (level: Level, seed: Seed) {
-  round = deal(level, seed)
-  (blur, margin) = (worst_blur(round), worst_margin(round))
-  for weight in [1.0 - blur, 1.0 + blur] {
-    expect Reading { layer: :puffs, weight, margin }.verdict() == :about_right
+  set_time_limit(2m)
+  for drill in level.drills() {
+    round = deal(level, seed, drill)
+    (blur, margin) = (worst_blur(round), worst_margin(round))
+    for weight in [1.0 - blur, 1.0 + blur] {
+      expect Reading { layer: :puffs, weight, margin }.verdict() == :about_right
+    }
   }
 }
 
