@@ -100,6 +100,21 @@ dialog h2 { outline: none; }
   .page { --rest-height: 22.5rem; }
 }
 
+/* A short screen hides the line that names the round, so a drill's name takes the title's place. */
+.drill-name { display: none; margin: 0; font: 700 0.95rem / 1.1 var(--font-heading); }
+
+@media (max-width: 40rem) and (max-height: 46rem), (max-height: 34rem) {
+  .drill-name { display: block; }
+
+  h1:has(+ .drill-name) {
+    position: absolute;
+    width: 1px;
+    height: 1px;
+    overflow: hidden;
+    clip-path: inset(50%);
+  }
+}
+
 /* A phone that's held sideways has the map beside the panel, under a single row. */
 @media (max-height: 34rem) and (orientation: landscape) and (min-width: 34rem) {
   :root { --map-zoom: 1.5; }

@@ -46,6 +46,9 @@ view Page() {
   >
     <header class="masthead">
       <h1>"Where the Balloon Comes Down"</h1>
+      if session.challenge.drill is some(layer) {
+        <p class="drill-name" aria-hidden="true">"Drill of the {layer.name}"</p>
+      }
       <Tally/>
       <nav>
         <Opener opens={:help} label="How to play"><Icon name={icons.circle_question_mark}/></Opener>

@@ -45,7 +45,7 @@ fn row_for(entry: Entry) -> Row {
   Row {
     id: entry.challenge.query(),
     finished: entry.finished,
-    level: entry.challenge.level.title,
+    level: entry.challenge.title(),
     points: entry.points,
     puffs: entry.percents.get(0),
     rolls: entry.percents.get(1),
@@ -101,7 +101,7 @@ view Unfinished(on.pick) {
           on.pick()
         }
       >
-        "{round.level.title}, sky {round.seed}: {session.flights_flown(round)} of {flight_count} flown"
+        "{round.title()}, sky {round.seed}: {session.flights_flown(round)} of {flight_count} flown"
       </button>
     }
   </div>

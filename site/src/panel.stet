@@ -12,7 +12,7 @@ pub view Panel() {
     <div class="prompt" role="status">
       <p class="eyebrow">
         <span>"Flight {session.game.number()} of {flight_count}"</span>
-        " · {session.game.level().title}"
+        " · {session.challenge.title()}"
       </p>
       match session.game.stage {
         :watching => <Watching/>

@@ -13,7 +13,7 @@ pub view Report(readings: [Reading], on.again) {
   <main class="board report">
     <section class="findings">
       <div>
-        <p class="eyebrow">"Debrief · {@game.level().title}"</p>
+        <p class="eyebrow">"Debrief · {session.challenge.title()}"</p>
         <h2 tabindex="-1" autofocus>
           <span class="points">"{@game.points()}"</span>
           " of {flight_count * score.most_points} points"

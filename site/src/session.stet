@@ -55,7 +55,7 @@ pub live readings = @game.flown_round().map(round => weights.from_round(round, @
 pub live is_sky_hidden = @winds is none
 
 fn linked_challenge() -> Challenge? {
-  Challenge.parse(try router.query("level"), try router.query("sky"))
+  Challenge.parse(try router.query("level"), try router.query("sky"), router.query("drill"))
 }
 
 fn fresh_challenge(level: Level) -> Challenge {
