@@ -37,6 +37,29 @@ pub view LevelDialog(on.close) {
         </button>
       }
     </div>
+    <h3>"Or drill one layer"</h3>
+    <p class="muted">
+      "In every flight of a drill, the pilot spends the most minutes in its layer."
+    </p>
+    for level in Level.all { <Drills level={level} on.start={on.close()}/> }
     <footer><button on.click={on.close()}>"Cancel"</button></footer>
   </dialog.Dialog>
+}
+
+view Drills(level: Level, on.start) {
+  <div class="drills">
+    <h4>{level.title}</h4>
+    for layer in level.layers() {
+      <button
+        aria-label="{level.title} drill of the {layer.name}"
+        on.click={
+          session.start(level, layer)
+          on.start()
+        }
+      >
+        <Glyph layer={layer}/>
+        {layer.title}
+      </button>
+    }
+  </div>
 }

@@ -1,7 +1,7 @@
 import random
 import test_tabs { css, wait }
 import ./player {
-  is_near, number_at, open_game, place_of, play_flight, read_plan, reckon, walk_flag,
+  is_near, number_at, open_game, place_of, play_flight, read_plan, reckon, screens, walk_flag,
 }
 
 with test_tabs
@@ -126,4 +126,32 @@ test "however an ace uses two tabs, the clouds are gone just from a plan until i
   }
 
   expect launched >= 2.0
+}
+
+test "any level's drill of any of its layers can be picked, and is there after a reload" {
+  set_time_limit(2m)
+  level = each(Level.all)
+  tab = open_game()
+  for layer in level.layers() {
+    name = "{level.title} drill of the {layer.name}"
+    tab.click("New round")
+    expect tab.count(css(".drills button")) == 3 + 4 + 4
+    tab.click(name)
+    expect tab.count(css("dialog")) == 0
+    tab.reload()
+    expect tab.texts(css(".eyebrow")) == ["Flight 1 of 6 · {name}"]
+  }
+}
+
+test "on any phone, the drills fit their dialog and are large enough to tap" {
+  set_time_limit(2m)
+  tab = open_game()
+  tab.click("New round")
+  wait(1s)
+  for (width, height) in screens {
+    tab.resize(width, height)
+    expect not tab.overflows_horizontally(css("html, dialog, .drills, .drills button"))
+    button = tab.bounding_box("Ace drill of the scales")
+    expect button.width >= 44.0 and button.height >= 44.0
+  }
 }

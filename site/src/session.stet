@@ -58,13 +58,13 @@ fn linked_challenge() -> Challenge? {
   Challenge.parse(try router.query("level"), try router.query("sky"), router.query("drill"))
 }
 
-fn fresh_challenge(level: Level) -> Challenge {
-  Challenge { level, seed: 1 + Random.below(most_seeds) }
+fn fresh_challenge(level: Level, drill: Layer? = none) -> Challenge {
+  Challenge { level, seed: 1 + Random.below(most_seeds), drill }
 }
 
 pub fn flights_flown(round: Challenge) -> Int { @saved.value.flags_for(round).size }
 
-pub fn start(level: Level) { take_up(fresh_challenge(level)) }
+pub fn start(level: Level, drill: Layer? = none) { take_up(fresh_challenge(level, drill)) }
 
 // Goes to this round, from where it was left.
 pub fn take_up(round: Challenge) {
