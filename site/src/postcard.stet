@@ -31,7 +31,10 @@ pub view Postcard(outcome: Outcome) {
       <span>
         "Flight {outcome.number} " <small>"{words.distance(outcome.miss().length())} off"</small>
       </span>
-      <strong>"{outcome.points()}" <span class="sr-only">" points"</span></strong>
+      <strong>
+        "{outcome.points()}"
+        <span class="sr-only">if outcome.points() == 1 { " point" } else { " points" }</span>
+      </strong>
     </p>
   </li>
 }

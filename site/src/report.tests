@@ -163,3 +163,16 @@ test "the widest margins fit the narrowest phone" {
   expect tab.has_text(css(".gauges"), "-1100% ± 10097")
   expect not tab.overflows_horizontally(css("html, .gauges"))
 }
+
+test "a picture reads one point in the singular" {
+  // These are 2,575 m, 2,550 m and 2,576 m off, each toward the middle of the map.
+  challenge = Challenge { level: :student, seed: 1 }
+  flights = challenge.round().flights
+  tab = open_debrief(challenge, List.filled_by(6, i => {
+    meters = [2575, 2550, 2576, 0, 0, 0][i]
+    Vector { x: if flights[i].landing().x < 4000 { meters } else { -meters } }
+  }))
+
+  expect tab.texts(css(".postcard strong"))[..4]
+    == ["1 point", "2 points", "0 points", "100 points"]
+}
