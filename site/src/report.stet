@@ -50,10 +50,9 @@ fn advice(readings: [Reading]) -> Text {
     return "On the whole, you gave every layer about the right weight."
   }
 
-  habit = weights.clearest_habit(readings)
-    else return "Your flags show no habit, but they can't rule one out."
+  named = weights.worth_a_remark(readings)
+  habit = named.first() else return "Your flags show no habit, but they can't rule one out."
   opening = if habit.verdict().is_sure { "You gave" } else { "You may have given" }
-  amount = if habit.percent() > 100 { "too much" } else { "too little" }
   minutes = (habit.weight * 10.0).round().to_int_clamped()
   effect = if minutes > 0 {
     "as if ten minutes in them were {minutes}"
@@ -63,5 +62,13 @@ fn advice(readings: [Reading]) -> Text {
     "as if they blew the other way"
   }
 
-  "{opening} the {habit.layer.name} {amount} weight, {effect}."
+  first = "{opening} {fault(habit)}, {effect}."
+  var others = named[1..].map(fault)
+  last = others.pop() else return first
+  if others.is_empty() { return "{first} You also gave {last}." }
+  "{first} You also gave {others.join(", ")} and {last}."
+}
+
+fn fault(habit: Reading) -> Text {
+  "the {habit.layer.name} {if habit.percent() > 100 { "too much" } else { "too little" }} weight"
 }

@@ -20,8 +20,9 @@ test "the debrief finds the habits of a player who goes only by what the page sh
   // The arrow keys move the flag in steps of 100 m, which blurs the weights a little.
   for i, percent in [60.0, 100.0, 130.0] { expect gauges.values()[i].is_near(percent, 2.0) }
   expect tab.texts(css(".verdict")) == ["too little", "about right", "too much"]
-  expect tab.texts(css(".advice"))
-    == ["You gave the scales too little weight, as if ten minutes in them were 6."]
+  expect tab.texts(css(".advice")) == [
+    "You gave the scales too little weight, as if ten minutes in them were 6. You also gave the puffs too much weight.",
+  ]
 
   points = tab.texts(css(".postcard strong")).map(text => numbers_in(text)[0])
   expect points == tab.texts(css(".tally li")).map(text => numbers_in(text)[0])
@@ -110,6 +111,28 @@ test "a steady habit is still told flatly" {
   expect number_at(tab, ".points") == 543.0
   expect tab.texts(css(".figure")) == ["100% ± 0", "100% ± 0", "70% ± 0"]
   expect tab.texts(css(".verdict")) == ["about right", "about right", "too little"]
+}
+
+test "the advice names every layer that's flatly off, the furthest first and then the lowest" {
+  tab = open_flags(:student, 77, [
+    (2617, 4599), (1219, 3857), (2735, 2028), (6087, 2664), (6154, 1205), (4477, 914),
+  ])
+
+  expect tab.texts(css(".figure")) == ["130% ± 0", "80% ± 0", "70% ± 0"]
+  expect tab.texts(css(".advice")) == [
+    "You gave the puffs too little weight, as if ten minutes in them were 7. You also gave the scales too much weight and the rolls too little weight.",
+  ]
+}
+
+test "the advice can name all four layers, and a tie goes by the percents that are shown" {
+  readings = List.filled_by(4, i => {
+    Reading { layer: Layer.all[i], weight: [0.8, 1.296, 0.696, 1.5][i], margin: 0.05 }
+  })
+
+  expect advice(readings)
+    == "You gave the wisps too much weight, as if ten minutes in them were 15. You also gave the rolls too much weight, the scales too little weight and the puffs too little weight."
+  expect advice(readings[..3].map(reading => Reading { ..reading, margin: 0.9 }))
+    == "You may have given the rolls too much weight, as if ten minutes in them were 13."
 }
 
 test "six flags in the middle of the map earn no flat praise" {

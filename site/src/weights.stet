@@ -89,11 +89,36 @@ fn judge(percent: Int, margin: Int?) -> Verdict {
   }
 }
 
-// The reading that's most worth a remark: the furthest from the truth, but a sure one if there is
-// one. It's none if they're all about right, or maybe so.
-pub fn clearest_habit(readings: [Reading]) -> Reading? {
-  habits = readings.filter(reading => reading.verdict().is_habit)
-  habits.max_by(reading => (reading.verdict().is_sure, (reading.percent() - 100).abs()))
+fn Reading.is_flatly_off(self) -> Bool { @verdict() is :too_much | :too_little }
+fn Reading.percent_off(self) -> Int { (@percent() - 100).abs() }
+
+spec fn goes_before(a: Reading, b: Reading) -> Bool {
+  spec (a_off, b_off) = ((a.percent() - 100).abs(), (b.percent() - 100).abs())
+  a_off > b_off or (a_off == b_off and Int(a.layer) <= Int(b.layer))
+}
+
+// The readings that the advice names, in order. Those are all that are flatly off, or else the
+// furthest that may be. It's empty if they're all about right, or maybe so.
+pub fn worth_a_remark(readings: [Reading]) -> List<Reading> {
+  spec flat = readings.filter(reading => reading.verdict() is :too_much | :too_little)
+  claim result.is_empty() == every reading in readings { 90 <= reading.percent() <= 110 }
+  claim every i in 1..result.size { goes_before(result[i - 1], result[i]) }
+  claim if not flat.is_empty() { is_permutation(result, flat) } else { result.size <= 1 }
+  claim if flat.is_empty() and result.first() is some(furthest) {
+    every reading in readings { goes_before(furthest, reading) }
+  }
+
+  // No layer is blamed that she weighs about right.
+  claim every blamed in result {
+    blamed.verdict().is_habit and any reading in readings { identical(reading, blamed) }
+  }
+
+  var named = readings.filter(reading => reading.is_flatly_off())
+  is_sure = not named.is_empty()
+  if not is_sure { named = readings.filter(reading => reading.verdict().is_habit) }
+  named.sort_by(reading => (-reading.percent_off(), Int(reading.layer)))
+  if not is_sure { named.truncate(1) }
+  named
 }
 
 // One flag is two numbers, which can't settle three or four weights. Of all the weights that lead
