@@ -9,5 +9,6 @@ limits site
   only site/src/session may use site/src/progress.Progress.game_for
   only site/src/progress may use site/src/game.Game.resume
   only site/src/session, site/src/progress may use site/src/game.Game.recall
+  only site/src/habits may use site/src/progress.Progress.flown_for
 
 ui site/

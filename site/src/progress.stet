@@ -3,6 +3,9 @@
 import json { Json }
 import ./challenge { Challenge }
 import ./game { Flags, Game }
+import ./logbook { Entry }
+import ./round { flight_count }
+import ./weights { Flown }
 
 // `challenge` and `flags` are the latest round's. The others' flags are kept too, or else playing
 // one round would give back the flags of another.
@@ -83,4 +86,21 @@ pub fn Progress.game_for(self, challenge: Challenge) -> Game {
   var game = Game.resume(challenge.round(), @flags_for(challenge))
   game.recall(@plans_seen_for(challenge))
   game
+}
+
+// The round and the flags that this entry was logged for, or none if those flags have been lost.
+// Its round can then be flown again by someone who has seen the landings, so any flags that are
+// saved for it have to score what was logged.
+pub fn Progress.flown_for(self, entry: Entry) -> Flown? {
+  claim (result is not none) == (@flags_for(entry.challenge).size == 6
+    and @game_for(entry.challenge).points() == entry.points)
+  claim if result is some(flown) {
+    flown.round == entry.challenge.round() and flown.flags == @flags_for(entry.challenge)
+  }
+
+  // This saves dealing the round.
+  if @flags_for(entry.challenge).size < flight_count { return none }
+  game = @game_for(entry.challenge)
+  if game.points() != entry.points { return none }
+  Flown { round: try game.flown_round(), flags: game.flags }
 }

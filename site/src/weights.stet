@@ -4,7 +4,7 @@ import math
 import ./flight { Flight }
 import ./ground { Vector, map_height, map_width }
 import ./layers { Layer }
-import ./round { Round }
+import ./round { Level, Round }
 
 // A weight that's within this many percent of the truth is about right.
 pub const tolerance = 10
@@ -18,7 +18,7 @@ const edge_meters = 250
 // How many standard errors make a margin that holds 39 times in 40, by Student's t. A round has at
 // most four margins, so they hold all together at least nine times in ten. Twelve coordinates less
 // three or four weights leave nine or eight degrees of freedom, and both get the value for eight,
-// which is a little the wider.
+// which is a little the wider. So do several rounds, however many they leave.
 table t_for_39_in_40(freedom: Int) -> F64 {
   1    => 25.45
   2    => 6.21
@@ -29,6 +29,8 @@ table t_for_39_in_40(freedom: Int) -> F64 {
   7    => 2.84
   else => 2.75
 }
+
+claim every freedom: Int { t_for_39_in_40(freedom) >= 2.75 }
 
 // The player's own weight is within `margin` of `weight` 39 times in 40. A reading from too few
 // flags has no margin, since there's no telling how far off it is.
@@ -115,7 +117,10 @@ pub fn worth_a_remark(readings: [Reading]) -> List<Reading> {
 
   var named = readings.filter(reading => reading.is_flatly_off())
   is_sure = not named.is_empty()
-  if not is_sure { named = readings.filter(reading => reading.verdict().is_habit) }
+  if not is_sure {
+    named = readings.filter(reading => reading.verdict().is_habit)
+  }
+
   named.sort_by(reading => (-reading.percent_off(), Int(reading.layer)))
   if not is_sure { named.truncate(1) }
   named
@@ -149,8 +154,20 @@ data Clue { drifts: List<F64>, aim: F64, is_at_edge: Bool }
 pub fn from_round(round: Round, flags: [Vector]) -> List<Reading> {
   require flags.size == round.flights.size
 
-  layers = round.level.layers()
-  clues = clues_from(round, flags)
+  best_fit(round.level.layers(), clues_from(round, flags))
+}
+
+// A round, with the flag that was launched for each of its flights.
+pub data Flown { round: Round, flags: List<Vector> } where flags.size == round.flights.size
+
+// The same for several rounds at one level, with all their flags fitted together.
+pub fn from_rounds(level: Level, rounds: [Flown]) -> List<Reading> {
+  require not rounds.is_empty() and rounds.all(flown => flown.round.level == level)
+
+  best_fit(level.layers(), rounds.flat_map(flown => clues_from(flown.round, flown.flags)))
+}
+
+fn best_fit(layers: [Layer], clues: [Clue]) -> List<Reading> {
   if fit(layers, clues.filter(clue => not clue.is_at_edge)) is some(readings) { return readings }
 
   // Too few flags are clear of the edge, so these are only a hunch.

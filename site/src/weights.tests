@@ -1,6 +1,5 @@
 import random
 import ./dealer { Seed, deal }
-import ./round { Level }
 import ./samples { middle, square_flight, square_round }
 
 type Percent = Int where 0 <= it <= 250
@@ -270,4 +269,63 @@ test "a margin holds 39 times in 40, however few coordinates count" {
 
   // One in 40 would be 1,000 of these 40,000 readings.
   expect 850 <= missed <= 1150
+}
+
+// A few thousand players draw their rounds from a few hundred, which are slow to deal.
+fn some_rounds(level: Level, drills: [Layer?]) -> List<Round> {
+  List.filled_by(300, i => deal(level, i + 1, drills[i % drills.size]))
+}
+
+// Five different rounds, flown by a player who gives the puffs this percent.
+fn five_rounds(edit rng: random.Rng, rounds: [Round], puffs: Percent, meters: F64) -> List<Flown> {
+  habit = Habit { puffs, rolls: 100, scales: 100, wisps: 100 }
+  first = rng.below(rounds.size - 4)
+  rounds[first..first + 5].map(round => Flown {
+    round,
+    flags: round.flights.map(
+      flight => planted(flag_for(habit, flight).plus(scatter(edit rng, meters)))
+    ),
+  })
+}
+
+test "a player with no habit is told flatly of one in at most one in ten, over one to five rounds" {
+  set_time_limit(5m)
+  level = each(Level.all)
+  var rng = random.new(4)
+
+  // She plays only plain rounds, only one layer's drills, or a mix of them all.
+  for drills in level.drills().map(drill => List.filled(1, drill)) + [level.drills()] {
+    rounds = some_rounds(level, drills)
+    for meters in [300.0, 600.0] {
+      players = List.filled_by(3000, _ => five_rounds(edit rng, rounds, 100, meters))
+      for count in 1..=5 {
+        accused = players.count(flown => {
+          from_rounds(level, flown[..count])
+            .any(reading => reading.verdict() is :too_much | :too_little)
+        })
+
+        expect accused <= 300
+      }
+    }
+  }
+}
+
+test "seven in ten who give the puffs 75% are told so flatly, after five rounds" {
+  set_time_limit(2m)
+  level = each(Level.all)
+  rounds = some_rounds(level, [none])
+  var rng = random.new(5)
+  players = List.filled_by(3000, _ => five_rounds(edit rng, rounds, 75, 600.0))
+  expect players.count(flown => from_rounds(level, flown)[0].verdict() == :too_little) >= 2100
+}
+
+test "a margin is 2.75 standard errors, however many flags there are" {
+  // This is the slip above, five times over. The puffs' signal and what's unexplained both grow
+  // fivefold, so their margin is 2.75 * sqrt(520,000 / 56 / 2,080,000), which is 0.1837.
+  round = square_round()
+  var flags = round.flights.map(flight => flight.landing())
+  flags[0].x += 520
+  flags[1].x += 520
+  puffs = from_rounds(:pilot, List.filled(5, Flown { round, flags }))[0]
+  expect puffs.percent() == 110 and (puffs.margin else 0.0).is_near(0.1837, 0.0001)
 }

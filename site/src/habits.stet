@@ -1,0 +1,72 @@
+// A player's habits at one level: the weights that her latest rounds there show, all together.
+import ./logbook { Entry, Logbook }
+import ./progress { Progress }
+import ./round { Level }
+import ./weights { Flown, Reading }
+
+const most_rounds = 5
+
+// `earlier` is from the five rounds before those of `readings`, once there are that many.
+pub data Habits {
+  round_count: Int,
+  readings: List<Reading>,
+  earlier: List<Reading>?,
+  has_flag_at_edge: Bool,
+}
+
+fn counted(level: Level, entry: Entry, progress: Progress) -> Flown? {
+  claim result == if entry.challenge.level == level { progress.flown_for(entry) } else { none }
+
+  if entry.challenge.level != level { return none }
+  progress.flown_for(entry)
+}
+
+// Every round that counts, latest first. The logbook is in the order of finishing, whatever the
+// clock said.
+spec fn all_that_count(level: Level, logbook: Logbook, progress: Progress) -> [Flown] {
+  logbook.entries.reversed().filter_map(entry => counted(level, entry, progress))
+}
+
+// This stops at ten, since each has to be dealt again.
+fn latest_that_count(level: Level, logbook: Logbook, progress: Progress) -> List<Flown> {
+  spec all = all_that_count(level, logbook, progress)
+  claim result == all[..min(all.size, 10)]
+  claim every flown in result { flown.round.level == level }
+
+  var rounds = List<Flown>()
+  for entry in logbook.entries.reversed() {
+    if rounds.size == 2 * most_rounds { break }
+    if counted(level, entry, progress) is some(flown) { rounds.push(flown) }
+  }
+
+  rounds
+}
+
+// This is none until a round counts.
+pub fn Habits.at(level: Level, logbook: Logbook, progress: Progress) -> Habits? {
+  spec all = all_that_count(level, logbook, progress)
+  claim (result is none) == all.is_empty()
+  claim if result is some(habits) {
+    habits.round_count == min(all.size, 5)
+      and identical(habits.readings, weights.from_rounds(level, all[..habits.round_count]))
+      and identical(
+        habits.earlier,
+        if all.size >= 10 { some(weights.from_rounds(level, all[5..10])) } else { none },
+      )
+  }
+
+  rounds = latest_that_count(level, logbook, progress)
+  if rounds.is_empty() { return none }
+  latest = rounds[..min(rounds.size, most_rounds)]
+  before = rounds[latest.size..]
+  Habits {
+    round_count: latest.size,
+    readings: weights.from_rounds(level, latest),
+    earlier: if before.size == most_rounds {
+      some(weights.from_rounds(level, before))
+    } else {
+      none
+    },
+    has_flag_at_edge: latest.any(flown => flown.flags.any(weights.is_at_edge)),
+  }
+}
