@@ -58,6 +58,7 @@ test "a drill is named, saved, resumed, logged and shared apart from its plain s
   expect (tab.copied() else "").ends_with(drill_link)
   tab.click("Logbook")
   expect tab.texts(css("tbody td:nth-child(2)")) == ["Pilot drill of the puffs", "Pilot"]
+  expect tab.texts(css("dialog .basis")) == ["These rest on 2 rounds."]
 }
 
 test "a link whose drill isn't a layer of its level opens what any bad link does" {

@@ -18,6 +18,8 @@ li {
 .name { display: flex; align-items: center; gap: 0.4rem; font-weight: 600; }
 .figure { font-variant-numeric: tabular-nums; line-height: 1.1; text-align: right; }
 .figure small { color: var(--muted-foreground); white-space: nowrap; }
+.earlier { grid-column: 1 / -1; font-size: 0.8rem; text-align: right; color: var(--muted-foreground); }
+.earlier small { font-size: inherit; white-space: nowrap; }
 .verdict { font-size: 0.85rem; line-height: 1.1; color: var(--muted-foreground); }
 .about_right { color: var(--flag); }
 .too_much, .too_little { font-weight: 700; color: #ffb199; }
@@ -50,4 +52,11 @@ li {
   translate: -50% -50%;
   border-radius: 2px;
   background: currentColor;
+}
+
+/* Habits are in a box, which on a phone leaves no room for a gauge beside its figures. */
+@container habits (max-width: 24rem) {
+  .gauges { grid-template-columns: auto 1fr auto; }
+  li { row-gap: 0.25rem; }
+  .gauge { grid-area: 2 / 1 / 3 / -1; }
 }

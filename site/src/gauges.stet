@@ -2,21 +2,26 @@
 import ./clouds { Glyph }
 import ./weights { Reading }
 
-// The highest layer goes on top, as it does on the strip.
-pub view Gauges(readings: [Reading]) {
+// The highest layer goes on top, as it does on the strip. `earlier` is for habits.
+pub view Gauges(readings: [Reading], earlier: List<Reading> = []) {
   <ul class="gauges" aria-label="The weight that you gave each layer">
     for reading in readings.reversed() {
       <li>
         <span class="name"><Glyph layer={reading.layer}/> {reading.layer.title}</span>
         <Gauge reading={reading}/>
-        <span class="figure">
-          <strong>"{reading.percent()}%"</strong>
-          if reading.margin_percent() is some(margin) { " " <small>"± {margin}"</small> }
-        </span>
+        <span class="figure"><Figure reading={reading}/></span>
         <span class="verdict {reading.verdict().name}">{reading.verdict().words}</span>
+        if earlier.first_where(other => other.layer == reading.layer) is some(before) {
+          <span class="earlier">"The five rounds before: " <Figure reading={before}/></span>
+        }
       </li>
     }
   </ul>
+}
+
+view Figure(reading: Reading) {
+  <strong>"{reading.percent()}%"</strong>
+  if reading.margin_percent() is some(margin) { " " <small>"± {margin}"</small> }
 }
 
 // A gauge runs from 0% to 200%, and a weight beyond either end is drawn at that end.

@@ -4,9 +4,12 @@ import locale
 import storage
 import extra/data_table
 import widgets/dialog
+import widgets/tabs
+import ./habit_card { HabitCard }
+import ./habits { Habits }
 import ./layers { Layer }
 import ./logbook { Entry, Logbook }
-import ./round { flight_count }
+import ./round { Level, flight_count }
 import ./session
 
 live saved = storage.slot("balloon.logbook", Logbook())
@@ -27,6 +30,8 @@ task log_round {
 }
 
 fn log(take entry: Entry) { @saved.change(it => it.add(entry)) }
+
+pub fn habits_at(level: Level) -> Habits? { session.habits_at(level, @saved.value) }
 
 data Row {
   id: Text,
@@ -65,6 +70,8 @@ pub view LogbookDialog(on.close) {
 
   <dialog.Dialog class="logbook" aria-label="Logbook" on.close={on.close()}>
     <h2 tabindex="-1" autofocus>"Logbook"</h2>
+    <HabitTabs on.drill={on.close()}/>
+    <h3>"Your rounds"</h3>
     <p class="muted">
       "Your first finish of each round, with the weight that you gave each layer."
     </p>
@@ -86,6 +93,24 @@ pub view LogbookDialog(on.close) {
     <Unfinished on.pick={on.close()}/>
     <footer><button on.click={on.close()}>"Close"</button></footer>
   </dialog.Dialog>
+}
+
+view HabitTabs(on.drill) {
+  var level = session.challenge.level
+  live habits = habits_at(@level)
+
+  <tabs.Tabs
+    id="habits"
+    aria-label="Habits by level"
+    items={Level.all}
+    selected={@level}
+    on.select={@level = value}
+  >
+    view label(choice) { {choice.title} }
+  </tabs.Tabs>
+  <tabs.Panel id="habits">
+    <HabitCard level={@level} habits={@habits} on.drill={on.drill()}/>
+  </tabs.Panel>
 }
 
 view Unfinished(on.pick) {

@@ -13,7 +13,7 @@ table blurb(level: Level) -> Str {
 pub view LevelDialog(on.close) {
   <dialog.Dialog aria-label="New round" on.close={on.close()}>
     <h2 tabindex="-1" autofocus>"New round"</h2>
-    if session.game.stage != :finished and not session.game.flags.is_empty() {
+    if session.is_mid_round {
       <p class="alert warning">
         "This leaves the round that you're playing. You can go on with it from the logbook."
       </p>

@@ -5,6 +5,7 @@ import ./challenge { Challenge }
 import ./drawing { Point }
 import ./ground { Vector }
 import ./progress { Progress }
+import ./samples { Career }
 
 // Frames are slow to simulate, and these tests need few.
 pub fn open_game(address: Str = "/?level=student&sky=1", browser: Str = "tab") -> BrowserTab {
@@ -135,6 +136,15 @@ pub fn open_save(challenge: Challenge, flags: [Vector]) -> BrowserTab {
   progress.note(challenge, flags)
   tab = open_blank_tab()
   tab.store(:local, "balloon.round", json.encode(progress))
+  tab.visit("/")
+  tab
+}
+
+// Opens the latest round of a browser that has saved all this.
+pub fn open_career(career: Career) -> BrowserTab {
+  tab = open_blank_tab()
+  tab.store(:local, "balloon.round", json.encode(career.progress))
+  tab.store(:local, "balloon.logbook", json.encode(career.logbook))
   tab.visit("/")
   tab
 }

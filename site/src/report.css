@@ -22,6 +22,12 @@
 
 .board.report { grid-template-columns: 30rem minmax(0, 1fr); gap: 2rem; }
 
+/* The pictures stand beside both the findings and the habits under them. */
+@media not (max-width: 68rem) {
+  .report:has(> :global(.habits)) { grid-template-rows: auto 1fr; }
+  .report:has(> :global(.habits)) .postcards { grid-area: 1 / 2 / 3; }
+}
+
 @media (max-width: 68rem) {
   .board.report { grid-template-columns: minmax(0, 1fr); }
 }

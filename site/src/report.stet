@@ -1,6 +1,9 @@
 // The debrief of a whole round.
 import ./gauges { Gauges }
+import ./habit_card { HabitCard }
+import ./history
 import ./postcard { Postcard }
+import ./remarks { advice, edge_note }
 import ./round { flight_count }
 import ./score
 import ./session
@@ -9,6 +12,7 @@ import ./weights { Reading }
 
 pub view Report(readings: [Reading], on.again) {
   live game = session.game
+  live habits = history.habits_at(@game.level())
 
   <main class="board report">
     <section class="findings">
@@ -31,44 +35,12 @@ pub view Report(readings: [Reading], on.again) {
         <ShareButton/>
       </div>
     </section>
+    // One round's habits would only repeat its findings.
+    if @habits is some(found) and found.round_count >= 2 {
+      <HabitCard level={@game.level()} habits={found}/>
+    }
     <ol class="postcards" aria-label="Your flights">
       for outcome in @game.outcomes() { <Postcard outcome={outcome}/> }
     </ol>
   </main>
-}
-
-fn edge_note(readings: [Reading]) -> Str {
-  if readings.any(reading => reading.margin is none) {
-    "Too many of your flags were at the map's edge for that, so these weights are only a hunch."
-  } else {
-    "A flag at the map's edge may have been meant to go further, so it only counts along that edge."
-  }
-}
-
-fn advice(readings: [Reading]) -> Text {
-  if readings.all(reading => reading.verdict() == :about_right) {
-    return "On the whole, you gave every layer about the right weight."
-  }
-
-  named = weights.worth_a_remark(readings)
-  habit = named.first() else return "Your flags show no habit, but they can't rule one out."
-  opening = if habit.verdict().is_sure { "You gave" } else { "You may have given" }
-  minutes = (habit.weight * 10.0).round().to_int_clamped()
-  effect = if minutes > 0 {
-    "as if ten minutes in them were {minutes}"
-  } else if minutes == 0 {
-    "as if they stood still"
-  } else {
-    "as if they blew the other way"
-  }
-
-  first = "{opening} {fault(habit)}, {effect}."
-  var others = named[1..].map(fault)
-  last = others.pop() else return first
-  if others.is_empty() { return "{first} You also gave {last}." }
-  "{first} You also gave {others.join(", ")} and {last}."
-}
-
-fn fault(habit: Reading) -> Text {
-  "the {habit.layer.name} {if habit.percent() > 100 { "too much" } else { "too little" }} weight"
 }

@@ -6,7 +6,9 @@ import ./challenge { Challenge }
 import ./dealer { most_seeds }
 import ./game { Flags, Game }
 import ./ground { Vector }
+import ./habits { Habits }
 import ./layers { Layer }
+import ./logbook { Logbook }
 import ./progress { Progress }
 import ./round { Level }
 import ./timeline
@@ -51,6 +53,8 @@ pub live hunch = if @game.stage == :landed
 // What all six flags say about them, once the last balloon has landed.
 pub live readings = @game.flown_round().map(round => weights.from_round(round, @game.flags))
 
+pub live is_mid_round = @game.stage != :finished and not @game.flags.is_empty()
+
 // At the hardest level, the clouds are gone while the flag is being planted.
 pub live is_sky_hidden = @winds is none
 
@@ -63,6 +67,8 @@ fn fresh_challenge(level: Level, drill: Layer? = none) -> Challenge {
 }
 
 pub fn flights_flown(round: Challenge) -> Int { @saved.value.flags_for(round).size }
+
+pub fn habits_at(level: Level, logbook: Logbook) -> Habits? { Habits.at(level, logbook, @saved.value) }
 
 pub fn start(level: Level, drill: Layer? = none) { take_up(fresh_challenge(level, drill)) }
 

@@ -1,0 +1,40 @@
+// A level's habits, with their advice and the drill that it calls for.
+import ./gauges { Gauges }
+import ./habits { Habits }
+import ./remarks { advice, edge_note }
+import ./round { Level }
+import ./session
+import ./weights
+
+pub view HabitCard(level: Level, habits: Habits?, on.drill) {
+  <section class="habits" aria-label="Your {level.title} habits">
+    <h3>"Your {level.title} habits"</h3>
+    if habits is some(found) {
+      <p class="basis">"These rest on {found.round_count.with_noun("round", "rounds")}."</p>
+      <p class="advice">{advice(found.readings)}</p>
+      <Gauges readings={found.readings} earlier={found.earlier else []}/>
+      <p class="key">
+        "These weights best fit all the flags of your latest rounds at this level, up to five. Each whisker shows how far off that fit could be, 39 times in 40."
+        if found.has_flag_at_edge { " " {edge_note(found.readings)} }
+      </p>
+      if weights.worth_a_remark(found.readings).first() is some(weakest) {
+        <button
+          class="drill"
+          on.click={
+            session.start(level, weakest.layer)
+            on.drill()
+          }
+        >
+          "Drill the {weakest.layer.name}"
+        </button>
+        if session.is_mid_round {
+          <p class="key">
+            "A drill leaves the round that you're playing. You can go on with it from the logbook."
+          </p>
+        }
+      }
+    } else {
+      <p class="basis">"There are none yet. Finish a round at this level to see them."</p>
+    }
+  </section>
+}
