@@ -78,7 +78,6 @@ pub view LogbookDialog(on.close) {
     <data_table.Table
       table={@table}
       label="Finished rounds"
-      cards={false}
       empty="Finish six flights, and they'll be logged here."
     >
       view cell(row, field) {

@@ -4,7 +4,10 @@ import ./challenge { Challenge }
 import ./ground { Vector }
 import ./progress { Progress }
 import ./round { Level }
-import ./player { open_debrief, open_game, play_flight, read_gauges, reckon, walk_flag }
+import ./player {
+  open_career, open_debrief, open_game, play_flight, read_gauges, reckon, screens, walk_flag,
+}
+import ./samples { Career, shaky_flags }
 
 with test_tabs
 
@@ -102,4 +105,38 @@ test "the logbook leads back to every round that was left with a flag in it" (
   tab.visit("/")
   tab.click("Logbook")
   expect tab.texts(css(".unfinished button")).sorted() == left.sorted()
+}
+
+test "on any screen, a long logbook shows every percent with no sideways scrolling" {
+  set_time_limit(3m)
+  var career = Career {}
+  flags = [(0, 6000), (8000, 1000), (0, 6000), (1000, 6000), (0, 4000), (7000, 3000)]
+  career.finish(Challenge { level: :ace, seed: 67 }, flags.map(((x, y)) => Vector { x, y }))
+  for seed in 999_900..=999_999 {
+    drill = Challenge { level: :student, seed, drill: :scales }
+    if seed == 999_900 {
+      career.progress.note(drill, shaky_flags(drill)[..2])
+    } else {
+      career.finish(drill, shaky_flags(drill))
+    }
+  }
+
+  tab = open_career(career)
+  tab.click("Logbook")
+  wait(1s)
+  expect tab.texts(css("tbody tr:first-child td")).has("-1100")
+  expect tab.is_visible("Student drill of the scales, sky 999900: 2 of 6 flown")
+
+  // The last two are the narrowest window that has a table rather than cards, and a desktop's.
+  for (width, height) in screens[..] + [(769, 700), (1280, 800)] {
+    tab.resize(width, height)
+    expect not tab.overflows_horizontally(css("html, dialog, tbody td, .unfinished button"))
+    dialog = tab.bounding_box(css("dialog"))
+    cells =
+      List.filled_by(7, i => tab.bounding_box(css("tbody tr:first-child td:nth-child({i + 1})")))
+    for i, cell in cells {
+      expect cell.width >= 40.0 and cell.x + cell.width <= dialog.x + dialog.width - 12.0
+      expect cells[..i].all(other => not other.overlaps(cell))
+    }
+  }
 }
