@@ -1,6 +1,5 @@
 import test_tabs { BrowserTab, css, open_blank_tab, role, wait }
 import ./challenge { Challenge }
-import ./drawing { point }
 import ./ground { Vector }
 import ./player { land_with_flag, open_career, open_game, open_save, play_flight, screens }
 import ./samples { Career, shaky_flags }

@@ -55,7 +55,10 @@ pub fn Habits.at(level: Level, logbook: Logbook, progress: Progress) -> Habits? 
       )
   }
 
-  rounds = latest_that_count(level, logbook, progress)
+  Habits.from_rounds(level, latest_that_count(level, logbook, progress))
+}
+
+fn Habits.from_rounds(level: Level, rounds: [Flown]) -> Habits? {
   if rounds.is_empty() { return none }
   latest = rounds[..min(rounds.size, most_rounds)]
   before = rounds[latest.size..]
@@ -69,4 +72,49 @@ pub fn Habits.at(level: Level, logbook: Logbook, progress: Progress) -> Habits? 
     },
     has_flag_at_edge: latest.any(flown => flown.flags.any(weights.is_at_edge)),
   }
+}
+
+// No flag moves her habits unless its round is logged, and is at their level.
+pub proof fn other_flags_never_move_them(
+  level: Level,
+  logbook: Logbook,
+  was: Progress,
+  now: Progress,
+) {
+  require every entry in logbook.entries {
+    entry.challenge.level != level
+      or now.flags_for(entry.challenge) == was.flags_for(entry.challenge)
+  }
+
+  claim if Habits.at(level, logbook, was) returns before {
+    if Habits.at(level, logbook, now) returns after { identical(after, before) }
+  }
+
+  prove every entry in logbook.entries {
+    counted(level, entry, now) == counted(level, entry, was)
+  } by {
+    if entry.challenge.level == level {
+      prove now.game_for(entry.challenge).outcomes() == was.game_for(entry.challenge).outcomes()
+    }
+  }
+
+  prove all_that_count(level, logbook, now) == all_that_count(level, logbook, was)
+}
+
+// Nor does logging a round at another level, or one that's short of a flag.
+pub proof fn other_entries_never_move_them(
+  level: Level,
+  was: Logbook,
+  now: Logbook,
+  entry: Entry,
+  progress: Progress,
+) {
+  require now.entries == was.entries + [entry]
+  require entry.challenge.level != level or progress.flags_for(entry.challenge).size < 6
+  claim if Habits.at(level, was, progress) returns before {
+    if Habits.at(level, now, progress) returns after { identical(after, before) }
+  }
+
+  prove now.entries.reversed() == [entry] + was.entries.reversed()
+  prove all_that_count(level, now, progress) == all_that_count(level, was, progress)
 }

@@ -33,7 +33,9 @@ pub view Postcard(outcome: Outcome) {
       </span>
       <strong>
         "{outcome.points()}"
-        <span class="sr-only">if outcome.points() == 1 { " point" } else { " points" }</span>
+        <span class="sr-only">
+          if outcome.points() == 1 { " point" } else { " points" }
+        </span>
       </strong>
     </p>
   </li>

@@ -92,8 +92,9 @@ pub fn Progress.game_for(self, challenge: Challenge) -> Game {
 // Its round can then be flown again by someone who has seen the landings, so any flags that are
 // saved for it have to score what was logged.
 pub fn Progress.flown_for(self, entry: Entry) -> Flown? {
-  claim (result is not none) == (@flags_for(entry.challenge).size == 6
-    and @game_for(entry.challenge).points() == entry.points)
+  claim (result is not none)
+    == (@flags_for(entry.challenge).size == 6
+      and @game_for(entry.challenge).points() == entry.points)
   claim if result is some(flown) {
     flown.round == entry.challenge.round() and flown.flags == @flags_for(entry.challenge)
   }

@@ -71,7 +71,8 @@ pub fn Career.finish(edit self, challenge: Challenge, flags: [Vector]) {
 // The clock runs backward, since nothing but the table's order should go by it.
 pub fn Career.log(edit self, challenge: Challenge, flags: [Vector]) {
   round = challenge.round()
-  outcomes = List.filled_by(6, i => Outcome { number: i + 1, flight: round.flights[i], flag: flags[i] })
+  outcomes =
+    List.filled_by(6, i => Outcome { number: i + 1, flight: round.flights[i], flag: flags[i] })
   start = Moment.checked_from_ms(1_800_000_000_000) else panic("it's in 2027")
   @logbook.add(Entry {
     challenge,

@@ -68,7 +68,9 @@ fn fresh_challenge(level: Level, drill: Layer? = none) -> Challenge {
 
 pub fn flights_flown(round: Challenge) -> Int { @saved.value.flags_for(round).size }
 
-pub fn habits_at(level: Level, logbook: Logbook) -> Habits? { Habits.at(level, logbook, @saved.value) }
+pub fn habits_at(level: Level, logbook: Logbook) -> Habits? {
+  Habits.at(level, logbook, @saved.value)
+}
 
 pub fn start(level: Level, drill: Layer? = none) { take_up(fresh_challenge(level, drill)) }
 
