@@ -1,17 +1,15 @@
-import ./dealer { Seed, deal }
-import ./round { Level }
+import ./challenge { Challenge }
 
 // route.tests checks some flights against what's really drawn. This tries far more of them, with
 // the flag beside each turn of the track.
 type Offset = Int where -600 <= it <= 600
 
 test "every sign finds room, on its leg or a short way off" (
-  level: Level,
-  seed: Seed,
+  challenge: Challenge,
   x: Offset,
   y: Offset,
 ) {
-  for flight in deal(level, seed).flights {
+  for flight in challenge.round().flights {
     for done in 0..=flight.legs.size {
       flag = flight.waypoint(done).plus(Vector { x, y })
       markers = [balloon_patch(point(flight.landing())), flag_patch(point(flag))]

@@ -1,4 +1,5 @@
 import random
+import ./challenge { Challenge }
 import ./dealer { Seed, deal }
 import ./samples { middle, square_flight, square_round }
 
@@ -18,8 +19,8 @@ fn flag_for(habit: Habit, flight: Flight) -> Vector {
   flight.launch.plus(Vector { x: hundredths.x / 100, y: hundredths.y / 100 })
 }
 
-test "any steady habit is read back from any round" (level: Level, seed: Seed, habit: Habit) {
-  round = deal(level, seed)
+test "any steady habit is read back from any round" (challenge: Challenge, habit: Habit) {
+  (level, round) = (challenge.level, challenge.round())
   readings = from_round(round, round.flights.map(flight => flag_for(habit, flight)))
   expect readings.map(reading => reading.layer) == level.layers()
   expect readings.map(reading => reading.percent()) == habit.percents()[..level.height_count]
