@@ -52,6 +52,14 @@ pub view HelpDialog(on.close) {
         <strong>"Learn. "</strong>
         "After six flights, the debrief shows which layers you give too much or too little weight."
       </li>
+      <li>
+        <strong>"Look back. "</strong>
+        "One round is little to go on, so the logbook shows your habits at each level, from your latest five rounds there."
+      </li>
+      <li>
+        <strong>"Drill. "</strong>
+        "In a drill, the pilot spends the most minutes in one layer. Start one from your habits, or from “New round”."
+      </li>
     </ol>
     <p class="muted">
       "A flag within {bullseye_meters} m scores {most_points} points, and each further {meters_per_point} m costs one."
