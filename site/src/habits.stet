@@ -90,13 +90,7 @@ pub proof fn other_flags_never_move_them(
     if Habits.at(level, logbook, now) returns after { identical(after, before) }
   }
 
-  prove every entry in logbook.entries {
-    counted(level, entry, now) == counted(level, entry, was)
-  } by {
-    if entry.challenge.level == level {
-      prove now.game_for(entry.challenge).outcomes() == was.game_for(entry.challenge).outcomes()
-    }
-  }
+  prove every entry in logbook.entries { counted(level, entry, now) == counted(level, entry, was) }
 
   prove all_that_count(level, logbook, now) == all_that_count(level, logbook, was)
 }
@@ -115,6 +109,5 @@ pub proof fn other_entries_never_move_them(
     if Habits.at(level, now, progress) returns after { identical(after, before) }
   }
 
-  prove now.entries.reversed() == [entry] + was.entries.reversed()
   prove all_that_count(level, now, progress) == all_that_count(level, was, progress)
 }
