@@ -1,5 +1,5 @@
 // Deals every round that a link can name, and checks what the tests only try on some. It takes
-// over an hour: `stet build slow/every_round.stet && tmp/every_round`. A seed that the dealer can't
+// two hours: `stet build slow/every_round.stet && tmp/every_round`. A seed that the dealer can't
 // finish would make it hang.
 import math
 import parallel
