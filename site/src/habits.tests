@@ -7,7 +7,9 @@ fn figures(readings: [Reading]) -> List<(Int, Int?)> {
   readings.map(reading => (reading.percent(), reading.margin_percent()))
 }
 
-fn Career.habits(self, level: Level) -> Habits? { Habits.at(level, @logbook, @progress) }
+fn Career.habits(self, level: Level) -> Habits? {
+  Habits.at(level, @logbook.without(@removed), @progress)
+}
 
 test "five rounds flatly show a habit that each alone only hints at" {
   var career = Career {}
@@ -56,7 +58,7 @@ test "flags at the map's edge are treated over many rounds as they are in one" {
   expect figures(career.habits(:pilot)?.readings else []) == [(80, 0), (100, 0), (100, 0), (100, 0)]
 }
 
-type Fate = finished | left | in_the_air | lost
+type Fate = finished | left | in_the_air | lost | removed
 
 // A round is a Student's, unless it has wisps to drill.
 test "habits match a plain model, whatever became of each round" (
@@ -80,6 +82,10 @@ test "habits match a plain model, whatever became of each round" (
       :left => career.progress.note(challenge, flags[..5])
       :in_the_air => career.progress.note(challenge, flags)
       :lost => career.log(challenge, flags)
+      :removed => {
+        career.finish(challenge, flags)
+        career.removed.add(challenge)
+      }
     }
   }
 

@@ -8,11 +8,16 @@ import widgets/tabs
 import ./habit_card { HabitCard }
 import ./habits { Habits }
 import ./layers { Layer }
-import ./logbook { Entry, Logbook }
+import ./logbook { Entry, Logbook, Removed }
 import ./round { Level, flight_count }
 import ./session
 
 live saved = storage.slot("balloon.logbook", Logbook())
+
+// This has a key of its own, since a tab that's still running an older page would drop it from the
+// logbook at its next save, and the rounds would come back.
+live removed = storage.slot("balloon.removed", Removed())
+live kept = @saved.value.without(@removed.value)
 
 task log_round {
   run while session.readings is not none
@@ -31,7 +36,7 @@ task log_round {
 
 fn log(take entry: Entry) { @saved.change(it => it.add(entry)) }
 
-pub fn habits_at(level: Level) -> Habits? { session.habits_at(level, @saved.value) }
+pub fn habits_at(level: Level) -> Habits? { session.habits_at(level, @kept) }
 
 data Row {
   id: Text,
@@ -65,7 +70,7 @@ pub view LogbookDialog(on.close) {
     data_table.column("level", "Level"),
     data_table.column("points", "Points", numeric: true),
   ] + Layer.all.map(layer => data_table.column(layer.name, "{layer.title} %", numeric: true))
-  live rows = @saved.value.entries.map(row_for)
+  live rows = @kept.entries.map(row_for)
   live table = data_table.table(@rows, row => row.id, @columns, default_sort: "-finished")
 
   <dialog.Dialog class="logbook" aria-label="Logbook" on.close={on.close()}>
@@ -113,7 +118,7 @@ view HabitTabs(on.drill) {
 }
 
 view Unfinished(on.pick) {
-  live rounds = @saved.value.unfinished(session.other_rounds).reversed()
+  live rounds = @kept.unfinished(session.other_rounds, @removed.value).reversed()
 
   if @rounds.is_empty() { return }
   <h3>"Go on with a round that you left"</h3>

@@ -87,6 +87,24 @@ test "such a round is logged even if it's picked up from another round's debrief
   expect tab.texts(css("tbody td:nth-child(2)")) == ["Student", "Student"]
 }
 
+test "a removed round is neither finished nor unfinished, even if its entry has been lost" {
+  var career = Career {}
+  for seed in 1..=2 {
+    challenge = Challenge { level: :student, seed }
+    career.finish(challenge, shaky_flags(challenge))
+  }
+
+  career.removed.add(Challenge { level: :student, seed: 1 })
+  if each(true, false) { career.logbook = Logbook() }
+  tab = open_career(career)
+  for address in ["/", "/?level=student&sky=1"] {
+    tab.visit(address)
+    tab.click("Logbook")
+    expect tab.count(css("tbody tr")) == 1 and tab.count(css(".unfinished button")) == 0
+    expect tab.is_visible("These rest on 1 round.")
+  }
+}
+
 type FlagCount = Int where 0 <= it <= 6
 
 // Round i is sky i + 1. The last is the one that the page opens, and those before it were left.

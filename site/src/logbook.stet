@@ -1,4 +1,4 @@
-// The rounds that have been finished in this browser.
+// The rounds that have been finished in this browser, and those that she has removed.
 import json { Json }
 import ./challenge { Challenge }
 
@@ -13,14 +13,21 @@ pub Logbook is Json
 
 pub fn Logbook.new() -> Logbook { Logbook {} }
 
-// Those of these rounds that have no entry.
-pub fn Logbook.unfinished(self, rounds: [Challenge]) -> List<Challenge> {
+// The logbook as it would be if the removed rounds had never been finished.
+pub fn Logbook.without(self, removed: Removed) -> Logbook {
+  claim result.entries == @entries.filter(entry => not removed.has(entry.challenge))
+
+  Logbook { entries: @entries.filter(entry => not removed.has(entry.challenge)) }
+}
+
+// Those of these rounds that have no entry, and haven't been removed.
+pub fn Logbook.unfinished(self, rounds: [Challenge], removed: Removed) -> List<Challenge> {
   claim every round: Challenge {
     result.has(round)
-      == (rounds.has(round) and every entry in @entries { entry.challenge != round })
+      == (rounds.has(round) and not removed.has(round) and every entry in @entries { entry.challenge != round })
   }
 
-  rounds.filter(round => not @entries.any(entry => entry.challenge == round))
+  rounds.filter(round => not removed.has(round) and not @entries.any(entry => entry.challenge == round))
 }
 
 // Only the first finish of a round counts, since after that the player has seen where they all
@@ -33,4 +40,21 @@ pub fn Logbook.add(edit self, entry: Entry) {
   }
 
   if not @entries.any(it => it.challenge == entry.challenge) { @entries.push(entry) }
+}
+
+// A removed round keeps its flags, so that it can't be replayed. It has to be remembered, then, or
+// it would look unfinished, and be logged again when it's next opened.
+pub type Removed { rounds: Set<Challenge> = Set() }
+  claim every method { every round in old @rounds { @rounds.has(round) } }
+
+pub Removed is Json
+
+pub fn Removed.new() -> Removed { Removed {} }
+
+pub fn Removed.has(self, round: Challenge) -> Bool { @rounds.has(round) }
+
+pub fn Removed.add(edit self, round: Challenge) {
+  claim every other: Challenge { @has(other) == (other == round or old @has(other)) }
+
+  @rounds.add(round)
 }

@@ -145,6 +145,7 @@ pub fn open_career(career: Career) -> BrowserTab {
   tab = open_blank_tab()
   tab.store(:local, "balloon.round", json.encode(career.progress))
   tab.store(:local, "balloon.logbook", json.encode(career.logbook))
+  tab.store(:local, "balloon.removed", json.encode(career.removed))
   tab.visit("/")
   tab
 }

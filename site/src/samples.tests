@@ -3,7 +3,7 @@ import ./challenge { Challenge }
 import ./flight { Flight, Leg, Minutes, Winds }
 import ./ground { Vector }
 import ./layers
-import ./logbook { Entry, Logbook }
+import ./logbook { Entry, Logbook, Removed }
 import ./progress { Progress }
 import ./round { Round }
 import ./score { Outcome }
@@ -61,7 +61,7 @@ pub fn shaky_flags(challenge: Challenge, puffs: F64 = 1.0) -> List<Vector> {
 }
 
 // All that a browser has saved.
-pub data Career { progress: Progress = Progress(), logbook: Logbook = Logbook() }
+pub data Career { progress: Progress = Progress(), logbook: Logbook = Logbook(), removed: Removed = Removed() }
 
 pub fn Career.finish(edit self, challenge: Challenge, flags: [Vector]) {
   @progress.note(challenge, flags)
