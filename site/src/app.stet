@@ -1,5 +1,6 @@
 // A game in which the player adds up the winds, and says where a balloon will land.
 import icons { Icon }
+import widgets/dialog
 import widgets/toasts
 import ./dealer
 import ./game { Game }
@@ -29,7 +30,7 @@ claim before Game.play(game, move) {
 }
 
 // Nothing else is saved, and these only add to what's there.
-claim never uses Storage.set except [session.save, session.save_plan, history.log]
+claim never uses Storage.set except [session.save, session.save_plan, history.log, history.remove]
 
 // Nothing deals the round a second time, to look at what the game holds back.
 claim never uses dealer.deal except [Progress.game_for]
@@ -70,6 +71,7 @@ view Page() {
       some(:levels) => <LevelDialog on.close={@sheet = none}/>
       none => {}
     }
+    <dialog.ConfirmDialog/>
     <Furrows/>
     <toasts.ToastList/>
   </div>

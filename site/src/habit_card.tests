@@ -1,29 +1,13 @@
 import test_tabs { BrowserTab, css, open_blank_tab, role, wait }
 import ./challenge { Challenge }
 import ./ground { Vector }
-import ./player { land_with_flag, open_career, open_game, open_save, play_flight, screens }
-import ./samples { Career, shaky_flags }
+import ./player { land_with_flag, open_career, open_game, open_save, play_flight, screens, shown }
+import ./samples { Career, shaky_career, shaky_flags }
 
 with test_tabs
 
 const five_rounds: List<Text> = ["76% ± 19", "104% ± 15", "100% ± 19", "102% ± 13"]
 const none_yet = "There are none yet. Finish a round at this level to see them."
-
-// A shaky Pilot who has finished skies 21 to `last`, and gave the puffs 75% in the first five.
-fn shaky_career(last: Int) -> Career {
-  var career = Career {}
-  for seed in 21..=last {
-    challenge = Challenge { level: :pilot, seed }
-    career.finish(challenge, shaky_flags(challenge, puffs: if seed <= 25 { 0.75 } else { 1.0 }))
-  }
-
-  career
-}
-
-// The texts of one part of the habits in the debrief or in the dialog, from the lowest layer up.
-fn shown(tab: BrowserTab, place: Str, part: Str) -> List<Text> {
-  tab.texts(css("{place} .habits {part}")).reversed()
-}
 
 fn expect_five_rounds(tab: BrowserTab, place: Str) {
   expect shown(tab, place, "h3") == ["Your Pilot habits"]

@@ -5,6 +5,7 @@ import storage
 import extra/data_table
 import widgets/dialog
 import widgets/tabs
+import ./challenge { Challenge }
 import ./habit_card { HabitCard }
 import ./habits { Habits }
 import ./layers { Layer }
@@ -36,10 +37,12 @@ task log_round {
 
 fn log(take entry: Entry) { @saved.change(it => it.add(entry)) }
 
+fn remove(round: Challenge) { @removed.change(it => it.add(round)) }
+
 pub fn habits_at(level: Level) -> Habits? { session.habits_at(level, @kept) }
 
 data Row {
-  id: Text,
+  challenge: Challenge,
   finished: Moment,
   level: Text,
   points: Int,
@@ -53,7 +56,7 @@ Row is fields.Fields
 
 fn row_for(entry: Entry) -> Row {
   Row {
-    id: entry.challenge.query(),
+    challenge: entry.challenge,
     finished: entry.finished,
     level: entry.challenge.title(),
     points: entry.points,
@@ -64,14 +67,35 @@ fn row_for(entry: Entry) -> Row {
   }
 }
 
+// Such as "Pilot, sky 40, 145 points".
+fn Row.name(self) -> Text {
+  "{@level}, sky {@challenge.seed}, {@points.with_noun("point", "points")}"
+}
+
 pub view LogbookDialog(on.close) {
   live columns = [
     data_table.column("finished", "Date"),
     data_table.column("level", "Level"),
     data_table.column("points", "Points", numeric: true),
-  ] + Layer.all.map(layer => data_table.column(layer.name, "{layer.title} %", numeric: true))
+  ]
+    + Layer.all.map(layer => data_table.column(layer.name, "{layer.title} %", numeric: true))
+    + [data_table.actions_column("Remove", width: 96)]
   live rows = @kept.entries.map(row_for)
-  live table = data_table.table(@rows, row => row.id, @columns, default_sort: "-finished")
+  live table =
+    data_table.table(@rows, row => row.challenge.query(), @columns, default_sort: "-finished")
+
+  action ask_to_remove(row: Row) {
+    skip if running
+
+    is_sure = await dialog.confirm(
+      "Remove this round?",
+      detail: "{row.name()}. It will leave your logbook, and won't count toward your habits. This can't be undone.",
+      accept: "Remove",
+      decline: "Keep it",
+      is_destructive: true,
+    )
+    if is_sure { remove(row.challenge) }
+  }
 
   <dialog.Dialog class="logbook" aria-label="Logbook" on.close={on.close()}>
     <h2 tabindex="-1" autofocus>"Logbook"</h2>
@@ -86,10 +110,16 @@ pub view LogbookDialog(on.close) {
       empty="Finish six flights, and they'll be logged here."
     >
       view cell(row, field) {
-        if field == "finished" {
-          {locale.moment_date(row.finished)}
-        } else {
-          {@table.cell_text(row, field)}
+        match field {
+          "finished" => "{locale.moment_date(row.finished)}"
+          "actions" => <button
+            class="small"
+            aria-label="Remove {row.name()}"
+            on.click={ask_to_remove(row)}
+          >
+            "Remove"
+          </button>
+          else => "{@table.cell_text(row, field)}"
         }
       }
     </data_table.Table>

@@ -34,7 +34,7 @@ test "the logbook has the debrief's figures, once, and a second try doesn't repl
   again = open_debrief(challenge, List.filled(6, Vector {}))
   again.click("Logbook")
   expect again.texts(css("tbody td"))[1..3] == ["Pilot", "504"]
-  expect again.texts(css("tbody td"))[3..] == percents
+  expect again.texts(css("tbody td"))[3..] == percents + ["Remove"]
 }
 
 test "the latest round comes first" {
@@ -125,7 +125,7 @@ test "the logbook leads back to every round that was left with a flag in it" (
   expect tab.texts(css(".unfinished button")).sorted() == left.sorted()
 }
 
-test "on any screen, a long logbook shows every percent with no sideways scrolling" {
+test "on any screen, a long logbook shows every percent and its buttons with no sideways scrolling" {
   set_time_limit(3m)
   var career = Career {}
   flags = [(0, 6000), (8000, 1000), (0, 6000), (1000, 6000), (0, 4000), (7000, 3000)]
@@ -149,12 +149,16 @@ test "on any screen, a long logbook shows every percent with no sideways scrolli
   for (width, height) in screens[..] + [(769, 700), (1280, 800)] {
     tab.resize(width, height)
     expect not tab.overflows_horizontally(css("html, dialog, tbody td, .unfinished button"))
+    expect not tab.overflows_horizontally(css("dialog div:has(> table)"))
     dialog = tab.bounding_box(css("dialog"))
     cells =
-      List.filled_by(7, i => tab.bounding_box(css("tbody tr:first-child td:nth-child({i + 1})")))
+      List.filled_by(8, i => tab.bounding_box(css("tbody tr:first-child td:nth-child({i + 1})")))
     for i, cell in cells {
       expect cell.width >= 40.0 and cell.x + cell.width <= dialog.x + dialog.width - 12.0
       expect cells[..i].all(other => not other.overlaps(cell))
     }
+
+    button = tab.bounding_box(css("tbody tr:first-child button"))
+    expect button.height >= 24.0 and cells[..7].all(cell => not cell.overlaps(button))
   }
 }

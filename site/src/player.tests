@@ -97,6 +97,11 @@ pub fn read_gauges(tab: BrowserTab) -> Map<Text, F64> {
   gauges
 }
 
+// The texts of one part of the habits in the debrief or in the dialog, from the lowest layer up.
+pub fn shown(tab: BrowserTab, place: Str, part: Str) -> List<Text> {
+  tab.texts(css("{place} .habits {part}")).reversed()
+}
+
 // Plays a flight with these weights, and goes on to what comes after it.
 pub fn play_flight(tab: BrowserTab, weights: [(Str, F64)] = []) {
   walk_flag(tab, reckon(tab, weights))

@@ -81,3 +81,14 @@ pub fn Career.log(edit self, challenge: Challenge, flags: [Vector]) {
     percents: weights.from_round(round, flags).map(reading => reading.percent()),
   })
 }
+
+// A shaky Pilot who has finished skies 21 to `last`, and gave the puffs 75% in the first five.
+pub fn shaky_career(last: Int) -> Career {
+  var career = Career {}
+  for seed in 21..=last {
+    challenge = Challenge { level: :pilot, seed }
+    career.finish(challenge, shaky_flags(challenge, puffs: if seed <= 25 { 0.75 } else { 1.0 }))
+  }
+
+  career
+}

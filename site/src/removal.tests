@@ -1,0 +1,144 @@
+// Removing a round from the logbook, which history.stet does.
+import test_tabs { BrowserTab, css, role }
+import ./challenge { Challenge }
+import ./drawing { Point }
+import ./player { open_career, open_game, place_of, play_flight, shown, walk_flag }
+import ./samples { Career, middle, shaky_career, shaky_flags }
+
+with test_tabs
+
+const five_rounds: List<Text> = ["76% ± 19", "104% ± 15", "100% ± 19", "102% ± 13"]
+const with_friend: List<Text> = ["74% ± 30", "92% ± 25", "81% ± 28", "93% ± 22"]
+const none_yet = "There are none yet. Finish a round at this level to see them."
+const friends_round = Challenge { level: :pilot, seed: 40 }
+
+// Her five rounds, and then a friend's.
+fn shared_career() -> Career {
+  var career = shaky_career(25)
+  career.finish(friends_round, List.filled(6, middle))
+  career
+}
+
+// Starts a new Pilot round, and opens the logbook.
+fn open_logbook(career: Career) -> BrowserTab {
+  tab = open_career(career)
+  tab.set_frame_rate(4)
+  for step in ["New round", "Pilot", "Logbook"] { tab.click(step) }
+  tab
+}
+
+// `round` is such as "Pilot, sky 40".
+fn button_for(round: Str) -> Text { css("button[aria-label^='Remove {round},']") }
+
+fn remove(tab: BrowserTab, round: Str) {
+  tab.click(button_for(round))
+  tab.click(role(:button, "Remove"))
+}
+
+fn question(tab: BrowserTab) -> List<Text> { tab.texts(css("dialog:not(.logbook) :is(h2, p)")) }
+fn rows(tab: BrowserTab) -> List<Text> { tab.texts(css("tbody tr")) }
+fn figures(tab: BrowserTab) -> List<Text> { shown(tab, "dialog", ".figure") }
+
+test "the button asks first, and neither \"Keep it\" nor Escape changes anything" {
+  tab = open_logbook(shared_career())
+  tab.click("Points")
+  before = rows(tab)
+  for is_escape in [false, true] {
+    tab.click("Remove Pilot, sky 40, 145 points")
+    expect question(tab) == [
+      "Remove this round?",
+      "Pilot, sky 40, 145 points. It will leave your logbook, and won't count toward your habits. This can't be undone.",
+    ]
+    if is_escape { tab.press("escape") } else { tab.click("Keep it") }
+    expect question(tab).is_empty() and rows(tab) == before and before.size == 6
+    expect figures(tab) == with_friend
+    expect shown(tab, "dialog", ".verdict").count(verdict => verdict.starts_with("maybe")) == 4
+  }
+}
+
+test "a friend's round leaves her logbook and her habits, in every tab" {
+  tab = open_logbook(shared_career())
+  other = open_game("/")
+  other.click("Logbook")
+  before = rows(tab)
+  expect figures(other) == with_friend
+  remove(tab, "Pilot, sky 40")
+  for either in [tab, other] {
+    expect rows(either) == before[..5] and either.count(css(".unfinished button")) == 0
+    expect figures(either) == five_rounds
+    expect shown(either, "dialog", ".verdict")
+      == ["too little", "about right", "about right", "about right"]
+    expect shown(either, "dialog", ".advice")
+      == ["You gave the puffs too little weight, as if ten minutes in them were 8."]
+    expect shown(either, "dialog", "button") == ["Drill the puffs"]
+  }
+}
+
+test "older rounds move up to fill the five, and the five before" {
+  tab = open_logbook(shaky_career(31))
+  latest: List<Text> = ["98% ± 14", "106% ± 13", "94% ± 16", "94% ± 12"]
+  remove(tab, "Pilot, sky 28")
+  expect figures(tab) == latest
+  expect shown(tab, "dialog", ".earlier") == five_rounds.map(it => "The five rounds before: {it}")
+  remove(tab, "Pilot, sky 23")
+  expect figures(tab) == latest and shown(tab, "dialog", ".earlier").is_empty()
+}
+
+test "another level's habits stay as they were, until the logbook is empty" {
+  var career = shaky_career(25)
+  ace = Challenge { level: :ace, seed: 67 }
+  career.finish(ace, shaky_flags(ace))
+  tab = open_logbook(career)
+  remove(tab, "Ace, sky 67")
+  expect figures(tab) == five_rounds
+  tab.click(role(:tab, "Ace"))
+  expect shown(tab, "dialog", ".basis") == [none_yet]
+  for seed in 21..=25 { remove(tab, "Pilot, sky {seed}") }
+  expect rows(tab).is_empty() and tab.is_visible("Finish six flights, and they'll be logged here.")
+  expect tab.count(css(".unfinished button")) == 0
+  for level in ["Student", "Pilot", "Ace"] {
+    tab.click(role(:tab, level))
+    expect shown(tab, "dialog", ".basis") == [none_yet]
+  }
+}
+
+test "a drill is named as one, and its sky's plain round stays" {
+  var career = Career {}
+  plain = Challenge { level: :pilot, seed: 77 }
+  for round in [plain, Challenge { ..plain, drill: :puffs }] {
+    career.finish(round, shaky_flags(round))
+  }
+
+  tab = open_logbook(career)
+  before = rows(tab)
+  tab.click(button_for("Pilot drill of the puffs, sky 77"))
+  expect question(tab)[1].starts_with("Pilot drill of the puffs, sky 77, ")
+  tab.click(role(:button, "Remove"))
+  expect rows(tab) == before[..1] and tab.texts(css("tbody td:nth-child(2)")) == ["Pilot"]
+  expect shown(tab, "dialog", ".basis") == ["These rest on 1 round."]
+}
+
+test "the round that she's playing goes on from where it was" {
+  tab = open_logbook(shaky_career(25))
+  tab.click("Close")
+  for _ in 0..2 { play_flight(tab) }
+  tab.click("See the pilot's plan")
+  walk_flag(tab, Point { x: 400.0, y: 300.0 })
+  flag = place_of(tab, ".flag")
+  tab.click("Logbook")
+  remove(tab, "Pilot, sky 21")
+  expect figures(tab) == ["78% ± 21", "101% ± 17", "95% ± 20", "106% ± 14"]
+  tab.click("Close")
+  expect tab.texts(css(".eyebrow, .total")) == ["Total 200", "Flight 3 of 6 · Pilot"]
+  expect place_of(tab, ".flag") == flag and tab.is_enabled("Launch")
+}
+
+test "a round whose flags have been lost can be removed, and an unfinished one can't" {
+  var career = Career { logbook: shaky_career(22).logbook }
+  career.progress.note(friends_round, [middle])
+  tab = open_logbook(career)
+  expect tab.count(css("button", showing: "Remove")) == 2
+  remove(tab, "Pilot, sky 21")
+  expect tab.texts(css("tbody td:nth-child(3)")) == ["445"]
+  expect tab.texts(css(".unfinished button")) == ["Pilot, sky 40: 1 of 6 flown"]
+}
