@@ -72,6 +72,8 @@ fn Row.name(self) -> Text {
   "{@level}, sky {@challenge.seed}, {@points.with_noun("point", "points")}"
 }
 
+fn Row.button_id(self) -> HtmlName { "remove-{@challenge.level.name}-{@challenge.seed}-{@challenge.drill?.name else "plain"}" }
+
 pub view LogbookDialog(on.close) {
   live columns = [
     data_table.column("finished", "Date"),
@@ -87,6 +89,7 @@ pub view LogbookDialog(on.close) {
   action ask_to_remove(row: Row) {
     skip if running
 
+    place = @table.matching_rows().find(row) else return
     is_sure = await dialog.confirm(
       "Remove this round?",
       detail: "{row.name()}. It will leave your logbook, and won't count toward your habits. This can't be undone.",
@@ -94,13 +97,18 @@ pub view LogbookDialog(on.close) {
       decline: "Keep it",
       is_destructive: true,
     )
-    if is_sure { remove(row.challenge) }
+    if not is_sure { return }
+    remove(row.challenge)
+
+    // Its button goes with it, so the focus moves to the row that takes its place, or the last.
+    left = @table.matching_rows()
+    Window.focus((left.get(place) else left.last())?.button_id() else "your-rounds")
   }
 
   <dialog.Dialog class="logbook" aria-label="Logbook" on.close={on.close()}>
     <h2 tabindex="-1" autofocus>"Logbook"</h2>
     <HabitTabs on.drill={on.close()}/>
-    <h3>"Your rounds"</h3>
+    <h3 id="your-rounds" tabindex="-1">"Your rounds"</h3>
     <p class="muted">
       "Your first finish of each round, with the weight that you gave each layer."
     </p>
@@ -113,6 +121,7 @@ pub view LogbookDialog(on.close) {
         match field {
           "finished" => "{locale.moment_date(row.finished)}"
           "actions" => <button
+            id={row.button_id()}
             class="small"
             aria-label="Remove {row.name()}"
             on.click={ask_to_remove(row)}

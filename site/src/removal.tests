@@ -1,8 +1,10 @@
 // Removing a round from the logbook, which history.stet does.
-import test_tabs { BrowserTab, css, role }
+import test_tabs { BrowserTab, css, role, wait }
 import ./challenge { Challenge }
 import ./drawing { Point }
-import ./player { open_career, open_game, place_of, play_flight, shown, walk_flag }
+import ./player {
+  expect_in_sight, screens, open_career, open_game, place_of, play_flight, shown, walk_flag,
+}
 import ./samples { Career, middle, shaky_career, shaky_flags }
 
 with test_tabs
@@ -141,4 +143,54 @@ test "a round whose flags have been lost can be removed, and an unfinished one c
   remove(tab, "Pilot, sky 21")
   expect tab.texts(css("tbody td:nth-child(3)")) == ["445"]
   expect tab.texts(css(".unfinished button")) == ["Pilot, sky 40: 1 of 6 flown"]
+}
+
+// Presses Tab until this has the focus.
+fn tab_to(tab: BrowserTab, target: Str) {
+  for _ in 0..40 {
+    if tab.is_focused(target) { return }
+    tab.press("tab")
+  }
+
+  panic("Tab never reaches {target}")
+}
+
+test "she sorts the table and removes a round by the keys alone, and keeps her place" {
+  tab = open_logbook(shaky_career(25))
+  tab.resize(1280, 600)
+  tab_to(tab, role(:button, "Points"))
+  tab.press("enter")
+  button = "Remove Pilot, sky 23, 451 points"
+  tab_to(tab, button)
+
+  // A second Enter keeps the round.
+  for key in ["enter", "escape"] {
+    tab.press("enter")
+    expect tab.is_focused("Keep it")
+    tab.press(key)
+    expect tab.is_focused(button) and rows(tab).size == 5
+  }
+
+  for key in ["enter", "tab", "enter"] { tab.press(key) }
+  expect tab.texts(css("tbody td:nth-child(3)")) == ["436", "438", "445", "454"]
+  expect shown(tab, "dialog", ".basis") == ["These rest on 4 rounds."]
+  expect figures(tab) == ["75% ± 22", "102% ± 16", "102% ± 21", "95% ± 16"]
+  for seed in [24, 22, 25, 21] {
+    expect tab.is_focused(button_for("Pilot, sky {seed}"))
+    expect_in_sight(tab, ["button:focus"], (1280, 600))
+    for key in ["enter", "tab", "enter"] { tab.press(key) }
+  }
+
+  expect rows(tab).is_empty() and tab.is_focused(role(:heading, "Your rounds"))
+  tab.press("escape")
+  expect tab.count(css("dialog")) == 0
+}
+
+test "removing the only round on the last page goes back a page" {
+  tab = open_logbook(shaky_career(46))
+  first_page = rows(tab)
+  tab.click("Next page")
+  expect rows(tab).size == 1
+  remove(tab, "Pilot, sky 46")
+  expect rows(tab) == first_page and tab.is_focused(button_for("Pilot, sky 45"))
 }
