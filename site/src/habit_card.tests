@@ -71,13 +71,16 @@ const old_logbook = """
       "points":438,"percents":[73,95,91,91]}]}
   """
 
-test "rounds that were finished before there were habits count" {
+test "rounds that were finished before there were habits count, and can be removed" {
   tab = open_blank_tab()
   tab.store(:local, "balloon.round", old_save)
   tab.store(:local, "balloon.logbook", old_logbook)
   tab.visit("/")
   tab.click("Logbook")
   for place in ["main", "dialog"] { expect_five_rounds(tab, place) }
+  tab.click("Remove Pilot, sky 21, 436 points")
+  tab.click(role(:button, "Remove"))
+  expect shown(tab, "dialog", ".figure") == ["78% ± 21", "101% ± 17", "95% ± 20", "106% ± 14"]
 }
 
 test "neither an unfinished round nor one at another level moves her habits" {

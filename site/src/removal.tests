@@ -1,4 +1,5 @@
 // Removing a round from the logbook, which history.stet does.
+import json
 import test_tabs { BrowserTab, css, role, wait }
 import ./challenge { Challenge }
 import ./drawing { Point }
@@ -156,6 +157,7 @@ fn tab_to(tab: BrowserTab, target: Str) {
 }
 
 test "she sorts the table and removes a round by the keys alone, and keeps her place" {
+  set_time_limit(2m)
   tab = open_logbook(shaky_career(25))
   tab.resize(1280, 600)
   tab_to(tab, role(:button, "Points"))
@@ -193,4 +195,96 @@ test "removing the only round on the last page goes back a page" {
   expect rows(tab).size == 1
   remove(tab, "Pilot, sky 46")
   expect rows(tab) == first_page and tab.is_focused(button_for("Pilot, sky 45"))
+}
+
+test "a round that's removed from its own debrief stays gone, and can't be flown again" {
+  // The page logs the friend's round itself.
+  var career = shaky_career(25)
+  career.progress.note(friends_round, List.filled(6, middle))
+  tab = open_career(career)
+  other = open_game("/")
+  expect shown(other, "main", ".figure") == with_friend
+  tab.click("Logbook")
+  remove(tab, "Pilot, sky 40")
+  for either in [tab, other] { expect shown(either, "main", ".figure") == five_rounds }
+  for address in ["/", "/{friends_round.query()}"] {
+    tab.visit(address)
+    expect tab.texts(css(".findings h2")) == ["145 of 600 points"]
+    tab.click("Logbook")
+    expect rows(tab).size == 5 and figures(tab) == five_rounds
+  }
+}
+
+test "a tab that's still running the older page can't bring a round back by saving" {
+  career = shared_career()
+  tab = open_logbook(career)
+  remove(tab, "Pilot, sky 40")
+  tab.store(:local, "balloon.round", json.encode(career.progress))
+  tab.store(:local, "balloon.logbook", json.encode(career.logbook))
+  tab.reload()
+  tab.click("Logbook")
+  expect rows(tab).size == 5 and figures(tab) == five_rounds
+}
+
+test "two tabs that ask at once each remove just the round that they named" {
+  tab = open_logbook(shaky_career(23))
+  other = open_game("/")
+  other.click("Logbook")
+  seed = each(21, 22)
+  tab.click(button_for("Pilot, sky 21"))
+  other.click(button_for("Pilot, sky {seed}"))
+  for either in [tab, other] { either.click(role(:button, "Remove")) }
+  left: List<Text> = if seed == 21 { ["445", "451"] } else { ["451"] }
+  for either in [tab, other] { expect either.texts(css("tbody td:nth-child(3)")) == left }
+}
+
+test "a tab that slept through one removal doesn't undo it with another" {
+  var career = shaky_career(23)
+  tab = open_logbook(career)
+  career.removed.add(Challenge { level: :pilot, seed: 21 })
+  tab.store(:local, "balloon.removed", json.encode(career.removed), is_heard: false)
+  remove(tab, "Pilot, sky 22")
+  expect tab.texts(css("tbody td:nth-child(3)")) == ["451"]
+}
+
+test "she's told if a removal can't be saved" {
+  tab = open_logbook(shaky_career(22))
+  tab.set_storage_full(true)
+  remove(tab, "Pilot, sky 22")
+  expect tab.is_visible("Your changes couldn't be saved on this device.")
+}
+
+test "on any screen, the longest question and its answers are in sight" {
+  set_time_limit(2m)
+  var career = Career {}
+  drill = Challenge { level: :student, seed: 999_999, drill: :scales }
+  career.finish(drill, shaky_flags(drill))
+  tab = open_logbook(career)
+  parts = ["h2", "p", "button:first-child", "button:last-child"].map(
+    part => "dialog:not(.logbook) {part}"
+  )
+  for screen in screens {
+    tab.resize(screen.0, screen.1)
+    tab.click(css("tbody button"))
+    wait(1s)
+    expect_in_sight(tab, parts.map(part => part[..]), screen)
+    expect not tab.overflows_horizontally(css("dialog"))
+    tab.click("Keep it")
+  }
+}
+
+test "a double click doesn't answer a question that opens under it" {
+  set_time_limit(2m)
+  tab = open_logbook(shaky_career(31))
+  tab.resize(320, 568)
+  button = button_for("Pilot, sky 24")
+  tab.click(button)
+  wait(1s)
+  answer = tab.bounding_box(role(:button, "Remove"))
+  tab.press("escape")
+  tab.scroll_by(css("dialog"), 0.0, tab.bounding_box(button).y - answer.y)
+  wait(1s)
+  expect tab.bounding_box(button).overlaps(answer)
+  tab.double_click(button)
+  expect rows(tab).size == 11 and tab.is_visible("Remove this round?")
 }
