@@ -60,6 +60,10 @@ pub view HelpDialog(on.close) {
         <strong>"Drill. "</strong>
         "In a drill, the pilot spends the most minutes in one layer. Start one from your habits, or from “New round”."
       </li>
+      <li>
+        <strong>"Remove. "</strong>
+        "If a friend had a go, remove that round from the logbook, and it won't count toward your habits. That can't be undone."
+      </li>
     </ol>
     <p class="muted">
       "A flag within {bullseye_meters} m scores {most_points} points, and each further {meters_per_point} m costs one."
