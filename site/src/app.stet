@@ -29,6 +29,9 @@ claim before Game.play(game, move) {
   }
 }
 
+// No round is removed without a question that she said yes to.
+claim before history.remove(_) { dialog.confirm returned true }
+
 // Nothing else is saved, and these only add to what's there.
 claim never uses Storage.set except [session.save, session.save_plan, history.log, history.remove]
 

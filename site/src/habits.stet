@@ -1,5 +1,6 @@
 // A player's habits at one level: the weights that her latest rounds there show, all together.
-import ./logbook { Entry, Logbook }
+import ./challenge { Challenge }
+import ./logbook { Entry, Logbook, Removed }
 import ./progress { Progress }
 import ./round { Level }
 import ./weights { Flown, Reading }
@@ -110,4 +111,64 @@ pub proof fn other_entries_never_move_them(
   }
 
   prove all_that_count(level, now, progress) == all_that_count(level, was, progress)
+}
+
+// A removed round never counts: her habits are the same whether or not she finished it, wherever
+// its entry stands and however it was flown.
+pub proof fn a_removed_round_never_counts(
+  level: Level,
+  finished: Logbook,
+  never_finished: Logbook,
+  at: Int,
+  removed: Removed,
+  progress: Progress,
+) {
+  require 0 <= at < finished.entries.size and removed.has(finished.entries[at].challenge)
+  require never_finished.entries == finished.entries[..at] + finished.entries[at + 1..]
+  claim if Habits.at(level, finished.without(removed), progress) returns habits {
+    if Habits.at(level, never_finished.without(removed), progress) returns others {
+      identical(habits, others)
+    }
+  }
+}
+
+// Removing a round moves no other level's habits.
+pub proof fn removing_leaves_other_levels(
+  level: Level,
+  logbook: Logbook,
+  was: Removed,
+  now: Removed,
+  progress: Progress,
+) {
+  require every round: Challenge { round.level != level or now.has(round) == was.has(round) }
+  claim if Habits.at(level, logbook.without(was), progress) returns before {
+    if Habits.at(level, logbook.without(now), progress) returns after { identical(after, before) }
+  }
+
+  proof the_same_rounds_count(level, logbook.entries, was, now, progress)
+  prove all_that_count(level, logbook.without(now), progress)
+    == all_that_count(level, logbook.without(was), progress)
+}
+
+proof fn the_same_rounds_count(
+  level: Level,
+  entries: [Entry],
+  was: Removed,
+  now: Removed,
+  progress: Progress,
+) {
+  require every round: Challenge { round.level != level or now.has(round) == was.has(round) }
+  claim entries
+      .filter(entry => not now.has(entry.challenge))
+      .reversed()
+      .filter_map(entry => counted(level, entry, progress))
+    == entries
+      .filter(entry => not was.has(entry.challenge))
+      .reversed()
+      .filter_map(entry => counted(level, entry, progress))
+
+  if entries.size > 0 {
+    the_same_rounds_count(level, entries[..entries.size - 1], was, now, progress)
+    prove entries == entries[..entries.size - 1] + [entries[entries.size - 1]]
+  }
 }

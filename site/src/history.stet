@@ -72,7 +72,9 @@ fn Row.name(self) -> Text {
   "{@level}, sky {@challenge.seed}, {@points.with_noun("point", "points")}"
 }
 
-fn Row.button_id(self) -> HtmlName { "remove-{@challenge.level.name}-{@challenge.seed}-{@challenge.drill?.name else "plain"}" }
+fn Row.button_id(self) -> HtmlName {
+  "remove-{@challenge.level.name}-{@challenge.seed}-{@challenge.drill?.name else "plain"}"
+}
 
 pub view LogbookDialog(on.close) {
   live columns = [

@@ -24,10 +24,14 @@ pub fn Logbook.without(self, removed: Removed) -> Logbook {
 pub fn Logbook.unfinished(self, rounds: [Challenge], removed: Removed) -> List<Challenge> {
   claim every round: Challenge {
     result.has(round)
-      == (rounds.has(round) and not removed.has(round) and every entry in @entries { entry.challenge != round })
+      == (rounds.has(round)
+        and not removed.has(round)
+        and every entry in @entries { entry.challenge != round })
   }
 
-  rounds.filter(round => not removed.has(round) and not @entries.any(entry => entry.challenge == round))
+  rounds.filter(
+    round => not removed.has(round) and not @entries.any(entry => entry.challenge == round)
+  )
 }
 
 // Only the first finish of a round counts, since after that the player has seen where they all
@@ -45,7 +49,9 @@ pub fn Logbook.add(edit self, entry: Entry) {
 // A removed round keeps its flags, so that it can't be replayed. It has to be remembered, then, or
 // it would look unfinished, and be logged again when it's next opened.
 pub type Removed { rounds: Set<Challenge> = Set() }
-  claim every method { every round in old @rounds { @rounds.has(round) } }
+  claim every method {
+    every round in old @rounds { @rounds.has(round) }
+  }
 
 pub Removed is Json
 

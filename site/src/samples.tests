@@ -61,7 +61,11 @@ pub fn shaky_flags(challenge: Challenge, puffs: F64 = 1.0) -> List<Vector> {
 }
 
 // All that a browser has saved.
-pub data Career { progress: Progress = Progress(), logbook: Logbook = Logbook(), removed: Removed = Removed() }
+pub data Career {
+  progress: Progress = Progress(),
+  logbook: Logbook = Logbook(),
+  removed: Removed = Removed(),
+}
 
 pub fn Career.finish(edit self, challenge: Challenge, flags: [Vector]) {
   @progress.note(challenge, flags)
