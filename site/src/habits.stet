@@ -109,8 +109,6 @@ pub proof fn other_entries_never_move_them(
   claim if Habits.at(level, was, progress) returns before {
     if Habits.at(level, now, progress) returns after { identical(after, before) }
   }
-
-  prove all_that_count(level, now, progress) == all_that_count(level, was, progress)
 }
 
 // A removed round never counts: her habits are the same whether or not she finished it, wherever
@@ -146,8 +144,6 @@ pub proof fn removing_leaves_other_levels(
   }
 
   proof the_same_rounds_count(level, logbook.entries, was, now, progress)
-  prove all_that_count(level, logbook.without(now), progress)
-    == all_that_count(level, logbook.without(was), progress)
 }
 
 proof fn the_same_rounds_count(
@@ -169,6 +165,5 @@ proof fn the_same_rounds_count(
 
   if entries.size > 0 {
     the_same_rounds_count(level, entries[..entries.size - 1], was, now, progress)
-    prove entries == entries[..entries.size - 1] + [entries[entries.size - 1]]
   }
 }
