@@ -46,8 +46,8 @@ pub fn Logbook.add(edit self, entry: Entry) {
   if not @entries.any(it => it.challenge == entry.challenge) { @entries.push(entry) }
 }
 
-// A removed round keeps its flags, so that it can't be replayed. It has to be remembered, then, or
-// it would look unfinished, and be logged again when it's next opened.
+// A removed round keeps its flags, so that it can't be replayed. So just deleting its entry would
+// make it look unfinished, and have it logged again when it's next opened. It's named here instead.
 pub type Removed { rounds: Set<Challenge> = Set() }
   claim every method {
     every round in old @rounds { @rounds.has(round) }
