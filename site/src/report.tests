@@ -4,10 +4,12 @@ import ./challenge { Challenge }
 import ./ground { Vector }
 import ./layers { Layer }
 import ./player {
-  number_at, numbers_in, open_debrief, open_game, open_save, place_of, play_flight, read_gauges,
+  number_at, numbers_in, open_career, open_debrief, open_game, open_save, place_of, play_flight,
+  read_gauges, shown,
 }
 import ./round { Level }
 import ./dealer { Seed }
+import ./samples { shaky_career }
 
 with test_tabs
 
@@ -101,6 +103,34 @@ test "a player whose flags only scatter isn't told flatly of a habit" {
     == ["about right", "maybe about right", "about right", "maybe too little"]
   expect tab.texts(css(".advice"))[0].starts_with("You may have given the puffs too little weight")
   expect tab.has_text(css(".key"), "39 times in 40")
+}
+
+test "a flat verdict from one round comes with a warning, and the odds with their condition" {
+  // She has no habit, and only misjudged the winds' speeds.
+  tab = open_flags(:pilot, 13, [
+    (5972, 5368), (2365, 2931), (5887, 5566), (6780, 3176), (3983, 1469), (6176, 1913),
+  ])
+
+  expect number_at(tab, ".points") == 477.0
+  expect tab.texts(css(".figure")).reversed() == ["119% ± 38", "93% ± 25", "125% ± 23", "100% ± 27"]
+  expect tab.texts(css(".verdict"))[1] == "too much"
+  expect tab.texts(css(".advice"))
+    == ["You gave the scales too much weight, as if ten minutes in them were 12."]
+  expect tab.is_visible("One round can mislead. Your habits over five rounds are surer.")
+  expect tab.has_text(css(".key"), "These odds are for misses that scatter evenly.")
+}
+
+test "flat habits add no warning to a round of maybes, and both notes give the condition" {
+  tab = open_career(shaky_career(25))
+  expect tab.texts(css(".findings .figure")).reversed()
+    == ["73% ± 46", "95% ± 39", "91% ± 44", "91% ± 39"]
+  expect tab.texts(css(".findings .verdict")).all(verdict => verdict.starts_with("maybe"))
+  expect shown(tab, "main", ".figure")[0] == "76% ± 19"
+  expect shown(tab, "main", ".verdict")[0] == "too little"
+  expect not tab.has_text(css("main"), "can mislead")
+  for note in [".findings .key", ".habits .key"] {
+    expect tab.has_text(css(note), "These odds are for misses that scatter evenly.")
+  }
 }
 
 test "a steady habit is still told flatly" {
