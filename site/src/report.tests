@@ -9,7 +9,7 @@ import ./player {
 }
 import ./round { Level }
 import ./dealer { Seed }
-import ./samples { shaky_career }
+import ./samples { Career, aim_of, shaky_career, shaky_flags }
 
 with test_tabs
 
@@ -228,4 +228,40 @@ test "a picture reads one point in the singular" {
 
   expect tab.texts(css(".postcard strong"))[..4]
     == ["1 point", "2 points", "0 points", "100 points"]
+}
+
+// This looks at all the page's words, so it covers a note that's added later.
+fn expect_odds_with_their_condition(tab: BrowserTab) {
+  pieces = tab.texts(css("p, li, figcaption")).filter(text => text.contains(" times in "))
+  expect not pieces.is_empty()
+  expect pieces.all(text => text.contains("for misses that scatter evenly"))
+}
+
+type Tenths = Int where 4 <= it <= 16
+type Slip = Int where 0 <= it <= 1500
+
+test "whatever her flags, no odds lack their condition, and just a flat habit has the warning" (
+  challenge: Challenge,
+  puffs_tenths: Tenths,
+  slips: [(Slip, Slip); 6],
+) {
+  set_time_limit(5m)
+  flights = challenge.round().flights
+  var career = Career {}
+  earlier = Challenge { level: challenge.level, seed: challenge.seed % 1000 + 1 }
+  career.finish(earlier, shaky_flags(earlier, puffs: 0.5))
+  career.finish(challenge, List.filled_by(6, i => {
+    aim = aim_of(flights[i], F64(puffs_tenths) / 10.0)
+    Vector { x: (aim.x + slips[i].0).clamp(0, 8000), y: (aim.y - slips[i].1).clamp(0, 6000) }
+  }))
+
+  tab = open_career(career)
+  verdicts = tab.texts(css(".findings .verdict"))
+  expect tab.has_text(css("main"), "One round can mislead")
+    == (verdicts.has("too much") or verdicts.has("too little"))
+  for opener in ["Logbook", "How to play", "New round"] {
+    tab.click(opener)
+    expect_odds_with_their_condition(tab)
+    tab.press("escape")
+  }
 }

@@ -1,6 +1,7 @@
 import random
 import ./challenge { Challenge }
 import ./dealer { Seed, deal }
+import ./drawing { point, polar }
 import ./samples { middle, square_flight, square_round }
 
 type Percent = Int where 0 <= it <= 250
@@ -309,6 +310,38 @@ test "a player with no habit is told flatly of one in at most one in ten, over o
       }
     }
   }
+}
+
+// She weighs every layer truly on average, but misjudges each one's speed afresh by 20% and its
+// heading by 5°, and her flag then slips 100 m on each axis.
+fn misjudged(edit rng: random.Rng, round: Round) -> Flown {
+  flags = round.flights.map(flight => {
+    var aim = point(flight.launch.plus(scatter(edit rng, 100.0)))
+    for layer in round.level.layers() {
+      drift = point(flight.drift(layer))
+      heading = drift.y.atan2(drift.x) + 5.0.to_radians() * rng.normal()
+      aim += polar(drift.length() * (1.0 + 0.2 * rng.normal()), heading)
+    }
+
+    planted(drawing.meters(aim))
+  })
+
+  Flown { round, flags }
+}
+
+test "errors of speed mislead one round as often as README.md says, but not five rounds" {
+  set_time_limit(5m)
+  (level, percent) = each((Level.student, 11), (Level.pilot, 15), (Level.ace, 14))
+  rounds = List.filled_by(3004, i => deal(level, i + 1))
+  var rng = random.new(6), by_one = 0, by_five = 0
+  for first in 0..3000 {
+    flown = rounds[first..first + 5].map(round => misjudged(edit rng, round))
+    by_one += flown.count(it => from_round(it.round, it.flags).any(Reading.is_flatly_off))
+    if from_rounds(level, flown).any(Reading.is_flatly_off) { by_five += 1 }
+  }
+
+  expect (F64(by_one) / 150.0).is_near(F64(percent), 1.0)
+  expect by_five <= 300
 }
 
 test "seven in ten who give the puffs 75% are told so flatly, after five rounds" {
