@@ -1,7 +1,7 @@
 // A level's habits, with their advice and the drill that it calls for.
 import ./gauges { Gauges }
 import ./habits { Habits }
-import ./remarks { advice, edge_note }
+import ./remarks { advice, edge_note, odds_condition }
 import ./round { Level }
 import ./session
 import ./weights
@@ -14,7 +14,7 @@ pub view HabitCard(level: Level, habits: Habits?, on.drill) {
       <p class="advice">{advice(found.readings)}</p>
       <Gauges readings={found.readings} earlier={found.earlier else []}/>
       <p class="key">
-        "These weights best fit all the flags of your latest rounds at this level, up to five. Each whisker shows how far off that fit could be, 39 times in 40."
+        "These weights best fit all the flags of your latest rounds at this level, up to five. Each whisker shows how far off that fit could be, 39 times in 40. {odds_condition}"
         if found.has_flag_at_edge { " " {edge_note(found.readings)} }
       </p>
       if weights.worth_a_remark(found.readings).first() is some(weakest) {

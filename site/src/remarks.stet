@@ -1,6 +1,10 @@
 // What the page says of some weights, whether they're from one round or several.
 import ./weights { Reading }
 
+// The margins take every flag to be as shaky as any other, in every direction. Misjudged speeds
+// aren't like that, and six flags can't tell which kind she makes. So this follows any odds.
+pub const odds_condition = "These odds are for misses that scatter evenly."
+
 pub fn edge_note(readings: [Reading]) -> Str {
   if readings.any(reading => reading.margin is none) {
     "Too many of your flags were at the map's edge for that, so these weights are only a hunch."

@@ -7,6 +7,7 @@
 .eyebrow, .key { color: var(--muted-foreground); }
 .points { font-size: 3.5rem; line-height: 1.1; color: var(--flag); }
 .findings .advice { margin-top: 0.5rem; font: italic 1.35rem / 1.3 var(--font-heading); }
+.findings .caution { margin-top: 0.5rem; }
 .key { font-size: 0.8rem; }
 .actions { display: flex; flex-wrap: wrap; gap: 0.6rem; }
 .actions > :global(button) { flex: 1; min-height: 3rem; }

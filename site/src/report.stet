@@ -3,7 +3,7 @@ import ./gauges { Gauges }
 import ./habit_card { HabitCard }
 import ./history
 import ./postcard { Postcard }
-import ./remarks { advice, edge_note }
+import ./remarks { advice, edge_note, odds_condition }
 import ./round { flight_count }
 import ./score
 import ./session
@@ -23,11 +23,14 @@ pub view Report(readings: [Reading], on.again) {
           " of {flight_count * score.most_points} points"
         </h2>
         <p class="advice">{advice(readings)}</p>
+        if readings.any(reading => reading.is_flatly_off()) {
+          <p class="caution">"One round can mislead. Your habits over five rounds are surer."</p>
+        }
       </div>
       <h3>"The weight that you gave each layer"</h3>
       <Gauges readings={readings}/>
       <p class="key">
-        "100% is the layer's true drift. These weights fit your six flags best, and each whisker shows how far off that fit could be, 39 times in 40. So all the whiskers hold together at least nine times in ten."
+        "100% is the layer's true drift. These weights fit your six flags best, and each whisker shows how far off that fit could be, 39 times in 40. So all the whiskers hold together at least nine times in ten. {odds_condition}"
         if @game.flags.any(weights.is_at_edge) { " " {edge_note(readings)} }
       </p>
       <div class="actions">

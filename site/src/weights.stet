@@ -32,8 +32,8 @@ table t_for_39_in_40(freedom: Int) -> F64 {
 
 claim every freedom: Int { t_for_39_in_40(freedom) >= 2.75 }
 
-// The player's own weight is within `margin` of `weight` 39 times in 40. A reading from too few
-// flags has no margin, since there's no telling how far off it is.
+// If her misses scatter evenly, the player's own weight is within `margin` of `weight` 39 times in
+// 40. A reading from too few flags has no margin, since there's no telling how far off it is.
 pub data Reading { key layer: Layer, weight: F64, margin: F64? = none }
 
 pub table Verdict   | words: Str          | is_sure: Bool | is_habit: Bool {
@@ -91,7 +91,7 @@ fn judge(percent: Int, margin: Int?) -> Verdict {
   }
 }
 
-fn Reading.is_flatly_off(self) -> Bool { @verdict() is :too_much | :too_little }
+pub fn Reading.is_flatly_off(self) -> Bool { @verdict() is :too_much | :too_little }
 fn Reading.percent_off(self) -> Int { (@percent() - 100).abs() }
 
 spec fn goes_before(a: Reading, b: Reading) -> Bool {
