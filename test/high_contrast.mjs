@@ -95,11 +95,61 @@ async function checkDebrief(tab, theme) {
   }
 }
 
+// Marks every part of the screen that has no words, and gives a selector for each kind. That leaves
+// out the land's pictures, which keep their own colors.
+function markWordlessParts() {
+  for (const part of document.querySelectorAll("[data-kind-of-part]")) delete part.dataset.kindOfPart;
+  const screen = document.querySelector("dialog") ?? document.querySelector("main");
+  const kinds = new Set();
+  for (const part of screen.querySelectorAll(":not(svg *, .map *, .picture *, table *, input)")) {
+    const isDrawn = part.tagName === "svg" || part.childNodes.length === 0;
+    const { width, height } = part.getBoundingClientRect();
+    if (!isDrawn || width < 4 || height < 4) continue;
+    part.dataset.kindOfPart = part.classList[0] ?? part.tagName;
+    kinds.add(`[data-kind-of-part=${part.dataset.kindOfPart}]`);
+  }
+
+  return [...kinds];
+}
+
+// Nothing that speaks by its paint alone is lost, including any part that's added later.
+async function checkScreen(tab, where) {
+  const kinds = await tab.run(markWordlessParts);
+  expect(kinds.length > 0, `${where}: nothing was looked at`);
+  for (const selector of kinds) {
+    const { boxes, share } = await lookAt(tab, selector);
+    const lost = boxes.filter((box) => share(box) * box.width < 1);
+    expect(lost.length === 0, `${where}: ${lost.length} of ${boxes.length} ${selector} don't show`);
+  }
+}
+
+async function checkEveryScreen(tab, theme) {
+  await tab.open("/?level=ace&sky=5", fiveRounds);
+  await tab.click("Puffs");
+  await checkScreen(tab, `${theme}, with the puffs picked`);
+  await tab.hover(".lane[aria-pressed=true]");
+  await checkScreen(tab, `${theme}, with the pointer on them`);
+  await tab.click("See the pilot's plan");
+  await checkScreen(tab, `${theme}, with an Ace's lanes disabled`);
+  await tab.plant(4000, 3000);
+  for (const step of ["Launch", "Skip to the landing"]) await tab.click(step);
+  await checkScreen(tab, `${theme}, after a landing`);
+  await tab.open("/", fiveRounds);
+  await checkScreen(tab, `${theme}, in the debrief`);
+  const dialogs = [["How to play", "Got it"], ["Logbook", "Close"], ["New round", "Cancel"]];
+  for (const [opener, closer] of dialogs) {
+    await tab.click(opener);
+    await checkScreen(tab, `${theme}, in "${opener}"`);
+    await tab.click(closer);
+  }
+}
+
 await withTab(async (tab) => {
   await tab.resize(1280, 1200);
   for (const theme of ["light", "dark"]) {
     await tab.emulate({ "forced-colors": "active", "prefers-color-scheme": theme });
     await checkPlan(tab, theme);
     await checkDebrief(tab, theme);
+    await checkEveryScreen(tab, theme);
   }
 });

@@ -136,6 +136,29 @@ class Tab {
     await this.settle();
   }
 
+  boxOf(selector) {
+    return this.run((it) => document.querySelector(it).getBoundingClientRect().toJSON(), selector);
+  }
+
+  async hover(selector) {
+    const { x, y, width, height } = await this.boxOf(selector);
+    await this.mouse("mouseMoved", x + width / 2, y + height / 2);
+  }
+
+  // Drags the flag to a place in meters, since the map's very edge can't be pressed.
+  async plant(east, south) {
+    const { x, y, width } = await this.boxOf("#sky");
+    const at = (meters) => (meters * width) / 8000;
+    await this.mouse("mousePressed", x + at(2000), y + at(2000), "left");
+    await this.mouse("mouseMoved", x + at(east), y + at(south), "left");
+    await this.mouse("mouseReleased", x + at(east), y + at(south), "left");
+  }
+
+  async mouse(type, x, y, button = "none") {
+    await this.send("Input.dispatchMouseEvent", { type, x, y, button, clickCount: 1 });
+    await this.settle();
+  }
+
   // Waits for the page to be drawn, with nothing still fading in.
   settle() {
     return this.run(async () => {
