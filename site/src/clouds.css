@@ -13,3 +13,8 @@
 .clouds { transition: opacity 400ms; }
 .faint { opacity: 0.16; }
 .glyph { width: 2.1rem; height: 1.4rem; flex: none; }
+
+/* Forced colors may put a pale shape on white, so it takes the color of the words beside it. */
+@media (forced-colors: active) {
+  .glyph path { fill: currentColor; }
+}

@@ -60,3 +60,24 @@ li {
   li { row-gap: 0.25rem; }
   .gauge { grid-area: 2 / 1 / 3 / -1; }
 }
+
+/* Forced colors would drop these backgrounds, so they're painted in the theme's own colors. */
+@media (forced-colors: active) {
+  .gauge { forced-color-adjust: none; background: none; outline: 1px solid CanvasText; }
+  .lean { height: 75%; background: color-mix(in srgb, CanvasText 55%, Canvas); opacity: 1; }
+  .needle { width: 5px; background: CanvasText; }
+
+  .whisker {
+    border-color: CanvasText;
+    background-image: linear-gradient(CanvasText 0 0);
+    background-size: 100% 2px;
+  }
+
+  /* The mark at 100% is now the needle's color, so it stands out past it. */
+  .fair {
+    height: 150%;
+    background:
+      linear-gradient(CanvasText 0 0) center / 2px 100% no-repeat,
+      linear-gradient(color-mix(in srgb, CanvasText 15%, Canvas) 0 0) center / 100% 66% no-repeat;
+  }
+}

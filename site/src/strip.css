@@ -33,9 +33,10 @@
 }
 
 .track {
+  --lane-line: rgb(255 255 255 / 13%);
   position: relative;
   margin: 0 0.9rem 0 0.4rem;
-  background: linear-gradient(rgb(255 255 255 / 13%) 1px, transparent 0) 0 calc(var(--lane) / 2) / 100% var(--lane);
+  background: linear-gradient(var(--lane-line) 1px, transparent 0) 0 calc(var(--lane) / 2) / 100% var(--lane);
 }
 
 .sealed {
@@ -95,4 +96,16 @@ ol { margin: 0; padding: 0; list-style: none; }
   .strip { --lane: 1.8rem; }
   .lane { min-height: 0; font-size: 0.8rem; line-height: 1.05; }
   .caption { padding-block: 0.1rem; font-size: 0.75rem; }
+}
+
+/* Forced colors would drop these backgrounds, so they're painted in the theme's own colors. */
+@media (forced-colors: active) {
+  .track { forced-color-adjust: none; --lane-line: CanvasText; }
+  .sealed { background: Canvas; color: CanvasText; }
+  .profile path { fill: none; stroke: CanvasText; }
+  .leg { outline: 1px solid Canvas; background-color: CanvasText !important; color: Canvas; }
+
+  /* The look gives a pressed button's words, and so its shape, the color that goes on this one. */
+  .lane[aria-pressed="true"], .lane[aria-pressed="true"]:hover { background: Highlight; }
+  .lane[aria-pressed="true"] small { color: inherit; }
 }

@@ -15,3 +15,8 @@ li {
 li[aria-current] { box-shadow: inset 0 0 0 1.5px var(--balloon); }
 .total { margin: 0; color: var(--muted-foreground); white-space: nowrap; }
 .total strong { color: var(--foreground); }
+
+/* Forced colors drop a shadow. */
+@media (forced-colors: active) {
+  li[aria-current] { outline: 1.5px solid; outline-offset: -1.5px; }
+}
