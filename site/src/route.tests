@@ -94,6 +94,19 @@ test "nor does the balloon hide one in a small picture" {
   expect_signs_in_sight(tab, ".postcard:nth-child(4) .picture")
 }
 
+test "a flag at the north edge is whole on the map, clear of the signs, and scores as it did" {
+  tab = open_game("/?level=pilot&sky=21")
+  land_with_flag(tab, Point { x: 400.0, y: 6.0 })
+  expect place_of(tab, ".flag") == Point { x: 400.0, y: 6.0 }
+  expect tab.texts(css(".points, .miss")) == ["29 points", "1,863 m"]
+  for (width, height) in both_sizes {
+    tab.resize(width, height)
+    expect_signs_in_sight(tab, ".map")
+    map = tab.bounding_box(css(".map"))
+    expect tab.bounding_boxes(css(".pole, .cloth")).all(part => is_inside(part, map))
+  }
+}
+
 // A flag is most in the way when it's near the track, so half of them are drawn there.
 type Percent = Int where 0 <= it <= 100
 type Spot = anywhere(Percent, Percent) | by_track(Percent, Percent, Percent)
