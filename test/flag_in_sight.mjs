@@ -2,6 +2,12 @@
 // A flag's box says nothing of what clips or covers it, so this looks at its pixels.
 import { expect, withTab } from "./support/chromium.mjs";
 
+// These are player.tests' fifteen.
+const screens = [
+  [320, 568], [360, 640], [360, 740], [375, 553], [375, 600], [375, 700], [390, 664], [390, 844],
+  [412, 720], [430, 739], [568, 320], [667, 340], [844, 390], [932, 430], [768, 954],
+];
+
 const corners = [[0, 0], [8000, 0], [0, 6000], [8000, 6000]];
 const [white, green] = [[255, 255, 255], [185, 255, 102]];
 
@@ -67,5 +73,11 @@ await withTab(async (tab) => {
   await tab.emulate({});
   for (const screen of [[375, 600], [1280, 800]]) {
     await check(tab, screen, [[4000, 3000], ...corners, [7940, 3000], [4000, 60]]);
+  }
+
+  // The scale bar is at the last of these. Each screen launches from a different one.
+  const places = [...corners, [4000, 0], [8000, 3000], [4000, 6000], [0, 3000], [700, 5950]];
+  for (const [i, screen] of screens.entries()) {
+    await check(tab, screen, [...places, places[i % places.length]]);
   }
 });
