@@ -18,7 +18,14 @@ const scale = 8;
 // cloth.
 function findFlag() {
   const [pole, cloth] = [".pole", ".cloth"].map((it) => document.querySelector(`.map ${it}`));
-  const inWindow = (part, x, y) => new DOMPoint(x, y).matrixTransform(part.getScreenCTM()).toJSON();
+
+  // The browser paints an <svg> from a whole pixel, wherever its box says that it starts.
+  const { left, top } = pole.ownerSVGElement.getBoundingClientRect();
+  const inWindow = (part, x, y) => {
+    const at = new DOMPoint(x, y).matrixTransform(part.getScreenCTM());
+    return { x: at.x - left + Math.round(left), y: at.y - top + Math.round(top) };
+  };
+
   const found = { foot: inWindow(pole, 0, 0), pole: [], cloth: [] };
   for (let y = -36; y <= 0; y += 2) {
     for (const x of [-0.5, 0.2]) found.pole.push(inWindow(pole, x, y));

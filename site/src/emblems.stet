@@ -81,8 +81,22 @@ fn balloon_patch(foot: Point) -> Patch {
   Patch { least: foot - Point { x: 22.0, y: 60.0 }, most: foot + Point { x: 22.0, y: 7.0 } }
 }
 
+const flag_reach = Point { x: 37.0, y: -49.0 }
+
 fn flag_patch(foot: Point) -> Patch {
-  Patch { least: foot - Point { x: 8.0, y: 49.0 }, most: foot + Point { x: 37.0, y: 8.0 } }
+  mirror = flag_mirror(foot)
+  (heel, tip) = (foot + Point { x: -8.0, y: 8.0 } * mirror, foot + flag_reach * mirror)
+  Patch { least: heel.min(tip), most: heel.max(tip) }
+}
+
+// A flag stands up and flies east, unless that would take it off the map. This is -1 along each
+// axis on which it's mirrored, and otherwise 1.
+pub fn flag_mirror(foot: Point) -> Point {
+  tip = foot + flag_reach
+  Point {
+    x: if tip.x > drawing.width { -1.0 } else { 1.0 },
+    y: if tip.y < 0.0 { -1.0 } else { 1.0 },
+  }
 }
 
 // How far a place is outside the patch, which is negative for one that's inside.

@@ -1,7 +1,7 @@
 import ./challenge { Challenge }
 
 // route.tests checks some flights against what's really drawn. This tries far more of them, with
-// the flag beside each turn of the track.
+// the flag beside each turn of the track, or as near to it as a flag that's mirrored can be.
 type Offset = Int where -600 <= it <= 600
 
 test "every sign finds room, on its leg or a short way off" (
@@ -10,8 +10,10 @@ test "every sign finds room, on its leg or a short way off" (
   y: Offset,
 ) {
   for flight in challenge.round().flights {
-    for done in 0..=flight.legs.size {
-      flag = flight.waypoint(done).plus(Vector { x, y })
+    turns =
+      List.filled_by(flight.legs.size + 1, done => flight.waypoint(done).plus(Vector { x, y }))
+    mirrored = turns.flat_map(turn => [Vector { ..turn, y: 489 }, Vector { ..turn, x: 7631 }])
+    for flag in turns + mirrored {
       markers = [balloon_patch(point(flight.landing())), flag_patch(point(flag))]
       emblems = emblems_for(flight, flag)
       expect emblems.size == flight.legs.size

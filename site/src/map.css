@@ -23,4 +23,7 @@
 /* What's drawn comes and goes, so the pointer always deals with the map itself. */
 #sky :global(g) { pointer-events: none; }
 
+/* The sky would cut off a pole that's on its very edge, or in one of its round corners. */
+.over-sky { overflow: visible; pointer-events: none; }
+
 .scale path { fill: none; stroke: white; stroke-width: 2; }

@@ -49,9 +49,11 @@ pub view MapView() {
         <Route flight={flight} minute={session.pose.minute} flag={session.game.flag()}/>
       }
       <Balloon at={session.pose.place} height={session.pose.height}/>
-      if session.game.flag() is some(flag) { <Flag at={point(flag)}/> }
       <ScaleBar/>
     </svg>
+    if session.game.flag() is some(flag) {
+      <svg class="over-sky" viewBox={@frame} aria-hidden="true"><Flag at={point(flag)}/></svg>
+    }
     <WindReport/>
   </div>
 }

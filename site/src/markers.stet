@@ -1,6 +1,7 @@
 // The things that stand on the map. Each is drawn with its foot at the place that it marks.
 // emblems.stet has the room that the balloon and the flag take up.
-import ./drawing { Point, translate }
+import ./drawing { Point, pair, translate }
+import ./emblems { flag_mirror }
 import ./score
 
 // A balloon that's higher is drawn larger, and further above its shadow.
@@ -69,7 +70,7 @@ fn toward_labels(at: Point, ahead: Point) -> Point {
 }
 
 pub view Flag(at: Point) {
-  <g class="flag" transform={translate(at)}>
+  <g class="flag" transform="{translate(at)} scale({pair(flag_mirror(at))})">
     <g class="sign">
       <circle class="foot" r="4"/>
       <path class="pole-edge" d="M 0 0 V -36"/>
