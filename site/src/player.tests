@@ -145,12 +145,16 @@ pub fn open_save(challenge: Challenge, flags: [Vector]) -> BrowserTab {
   tab
 }
 
-// Opens the latest round of a browser that has saved all this.
-pub fn open_career(career: Career) -> BrowserTab {
-  tab = open_blank_tab()
+pub fn save_career(tab: BrowserTab, career: Career) {
   tab.store(:local, "balloon.round", json.encode(career.progress))
   tab.store(:local, "balloon.logbook", json.encode(career.logbook))
   tab.store(:local, "balloon.removed", json.encode(career.removed))
+}
+
+// Opens the latest round of a browser that has saved all this.
+pub fn open_career(career: Career) -> BrowserTab {
+  tab = open_blank_tab()
+  save_career(tab, career)
   tab.visit("/")
   tab
 }
