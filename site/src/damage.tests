@@ -1,7 +1,8 @@
 // The notice of a save that couldn't be read.
-import test_tabs { BrowserTab, css, open_blank_tab }
+import test_tabs { BrowserTab, css, open_blank_tab, role }
 import ./challenge { Challenge }
-import ./player { open_game, save_career }
+import ./drawing { Point }
+import ./player { expect_in_sight, land_with_flag, open_career, open_game, save_career, screens }
 import ./samples { Career, shaky_career }
 
 with test_tabs
@@ -91,4 +92,106 @@ test "there's no notice on a first visit, or for saves that are whole, older or 
     tab.reload()
     expect notices(tab).is_empty()
   }
+}
+
+test "whatever the page saves of her rounds, she's told if it's damaged" {
+  tab = open_career(shaky_career(22))
+  tab.click("Logbook")
+  tab.click("Remove Pilot, sky 21, 436 points")
+  tab.click(role(:button, "Remove"))
+  keys = tab.stored_keys(:local)
+  expect keys.size == 3
+  tab.store(:local, keys[each(0..3)], each("", "null", "7", "[]", "\{", "\{}}"))
+  tab.reload()
+  expect notices(tab).size == 1
+}
+
+table Kept | key: Str          | notice: Str {
+  flags    | "balloon.round"   | of_flags
+  logbook  | "balloon.logbook" | of_logbook
+  removed  | "balloon.removed" | of_removed
+}
+
+// There are few lengths to cut a save to, so the same damage is often done twice.
+type Quarters = Int where 0 <= it <= 3
+type Step = cut_and_open(Kept, Quarters) | put_back(Kept) | reload | play | dismiss
+
+test "however two tabs take turns, each new damage is told in both until she dismisses it" (
+  steps: [(Step, Bool); 12],
+) {
+  set_time_limit(5m)
+  tabs = [before_opening(career_with_removal()), open_blank_tab()]
+  whole = Map.of(Kept.all, kept => (kept, saved_under(tabs[0], kept.key)))
+  for tab in tabs { tab.visit("/") }
+  var untold = Set<Kept>()
+  for (step, is_first) in steps {
+    tab = tabs[if is_first { 0 } else { 1 }]
+    match step {
+      :cut_and_open(kept, quarters) => {
+        text = whole.get(kept) else panic("all were saved")
+        damaged = text.first_bytes(text.size * quarters / 4)
+        if damaged != saved_under(tab, kept.key) { untold.add(kept) }
+        tab.store(:local, kept.key, damaged, is_heard: false)
+        tab.reload()
+      }
+      :put_back(kept) => tab.store(:local, kept.key, whole.get(kept) else panic("all were saved"))
+      :reload => tab.reload()
+      :play => for button in ["New round", "Student"] { tab.click(button) }
+      :dismiss => if untold.size > 0 {
+        tab.click("Dismiss")
+        untold = Set()
+      }
+    }
+
+    expected = Kept.all.filter(kept => untold.has(kept)).map(kept => Text(kept.notice))
+    for either in tabs { expect notices(either) == expected }
+  }
+}
+
+test "a save that's damaged under an open page loses nothing, so there's nothing to tell" {
+  tab = open_career(shaky_career(25))
+  tab.store(:local, "balloon.round", "[", is_heard: each(true, false))
+  for step in ["New round", "Pilot"] { tab.click(step) }
+  tab.reload()
+  tab.click("Logbook")
+  expect tab.is_visible("These rest on 5 rounds.") and notices(tab).is_empty()
+}
+
+test "she's told even if nothing can be saved, and can dismiss that" {
+  tab = before_opening(shaky_career(25))
+  cut_short(tab, "balloon.round")
+  tab.set_storage_full(true)
+  tab.visit("/")
+  expect notices(tab) == [of_flags]
+  tab.click("Dismiss")
+  expect notices(tab).is_empty()
+}
+
+test "on any screen, the longest notice is in sight, covers nothing, and stays while she plays" {
+  set_time_limit(2m)
+  screen = each(screens)
+  tab = before_opening(career_with_removal())
+  tab.set_reduced_motion(true)
+  tab.resize(screen.0, screen.1)
+  for kept in Kept.all { cut_short(tab, kept.key) }
+  tab.visit("/")
+  expect_in_sight(tab, [".masthead", ".damage"], screen)
+  expect not tab.bounding_box(css(".damage")).overlaps(tab.bounding_box(css("main")))
+  land_with_flag(tab, Point { x: 400.0, y: 300.0 })
+  expect tab.count(css(".miss")) == 1 and notices(tab) == [of_flags, of_logbook, of_removed]
+}
+
+test "dismissing the notice by the keys takes her to the game" {
+  tab = before_opening(shaky_career(25))
+  cut_short(tab, "balloon.logbook")
+  (address, steps, focused) = each(
+    ("/", 0, ".findings h2"),
+    ("/?level=ace&sky=5", 0, "#advance"),
+    ("/?level=ace&sky=5", 1, "#sky"),
+  )
+
+  tab.visit(address)
+  for _ in 0..steps { tab.click(css("#advance")) }
+  tab.press_in("Dismiss", "enter")
+  expect notices(tab).is_empty() and tab.is_focused(css(focused))
 }
