@@ -2,6 +2,7 @@
 import icons { Icon }
 import widgets/dialog
 import widgets/toasts
+import ./damage { DamageNotice }
 import ./dealer
 import ./game { Game }
 import ./help { HelpDialog }
@@ -32,8 +33,15 @@ claim before Game.play(game, move) {
 // No round is removed without a question that she said yes to.
 claim before history.remove(_) { dialog.confirm returned true }
 
-// Nothing else is saved, and these only add to what's there.
-claim never uses Storage.set except [session.save, session.save_plan, history.log, history.remove]
+// Nothing else is saved. The first four only add to what's there, and the last two save notices.
+claim never uses Storage.set except [
+  session.save,
+  session.save_plan,
+  history.log,
+  history.remove,
+  damage.note,
+  damage.dismiss,
+]
 
 // Nothing deals the round a second time, to look at what the game holds back.
 claim never uses dealer.deal except [Progress.game_for]
@@ -60,6 +68,7 @@ view Page() {
         <Opener opens={:levels} label="New round"><Icon name={icons.wind}/></Opener>
       </nav>
     </header>
+    <DamageNotice/>
     if session.game.stage == :finished and session.readings is some(readings) {
       <Report readings={readings} on.again={@sheet = :levels}/>
     } else {

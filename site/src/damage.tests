@@ -1,4 +1,4 @@
-// The notice of a save that couldn't be read.
+import random
 import test_tabs { BrowserTab, css, open_blank_tab, role }
 import ./challenge { Challenge }
 import ./drawing { Point }
@@ -112,29 +112,30 @@ table Kept | key: Str          | notice: Str {
   removed  | "balloon.removed" | of_removed
 }
 
-// There are few lengths to cut a save to, so the same damage is often done twice.
-type Quarters = Int where 0 <= it <= 3
-type Step = cut_and_open(Kept, Quarters) | put_back(Kept) | reload | play | dismiss
+type Step = cut_and_open | put_back | reload | play | dismiss
 
-test "however two tabs take turns, each new damage is told in both until she dismisses it" (
-  steps: [(Step, Bool); 12],
-) {
+test "however two tabs take turns, each new damage is told in both until she dismisses it" {
   set_time_limit(5m)
-  tabs = [before_opening(career_with_removal()), open_blank_tab()]
+  tabs = [before_opening(shaky_career(21)), open_blank_tab()]
   whole = Map.of(Kept.all, kept => (kept, saved_under(tabs[0], kept.key)))
-  for tab in tabs { tab.visit("/") }
-  var untold = Set<Kept>()
-  for (step, is_first) in steps {
-    tab = tabs[if is_first { 0 } else { 1 }]
-    match step {
-      :cut_and_open(kept, quarters) => {
-        text = whole.get(kept) else panic("all were saved")
-        damaged = text.first_bytes(text.size * quarters / 4)
+  for tab in tabs {
+    tab.set_frame_rate(4)
+    tab.visit("/")
+  }
+
+  var rng = random.new(each(1..=8)), untold = Set<Kept>()
+  for _ in 0..80 {
+    (tab, kept) = (tabs[rng.below(2)], Kept.all[rng.below(3)])
+    text = whole.get(kept) else panic("all were saved")
+    match Step.all[rng.below(5)] {
+      :cut_and_open => {
+        // There are only two lengths, so the same damage is often done twice.
+        damaged = text.first_bytes(text.size * (1 + rng.below(2)) / 3)
         if damaged != saved_under(tab, kept.key) { untold.add(kept) }
         tab.store(:local, kept.key, damaged, is_heard: false)
         tab.reload()
       }
-      :put_back(kept) => tab.store(:local, kept.key, whole.get(kept) else panic("all were saved"))
+      :put_back => tab.store(:local, kept.key, text)
       :reload => tab.reload()
       :play => for button in ["New round", "Student"] { tab.click(button) }
       :dismiss => if untold.size > 0 {
@@ -143,7 +144,7 @@ test "however two tabs take turns, each new damage is told in both until she dis
       }
     }
 
-    expected = Kept.all.filter(kept => untold.has(kept)).map(kept => Text(kept.notice))
+    expected = Kept.all.filter(it => untold.has(it)).map(it => Text(it.notice))
     for either in tabs { expect notices(either) == expected }
   }
 }

@@ -6,6 +6,7 @@ import extra/data_table
 import widgets/dialog
 import widgets/tabs
 import ./challenge { Challenge }
+import ./damage
 import ./habit_card { HabitCard }
 import ./habits { Habits }
 import ./layers { Layer }
@@ -13,11 +14,17 @@ import ./logbook { Entry, Logbook, Removed }
 import ./round { Level, flight_count }
 import ./session
 
-live saved = storage.slot("balloon.logbook", Logbook())
+const logbook_key = "balloon.logbook"
+const removed_key = "balloon.removed"
+
+live saved = storage.slot(logbook_key, Logbook())
+live saved_damage = damage.watch(:logbook, logbook_key, @saved.is_unreadable)
 
 // This has a key of its own, since a tab that's still running an older page would drop it from the
 // logbook at its next save, and the rounds would come back.
-live removed = storage.slot("balloon.removed", Removed())
+live removed = storage.slot(removed_key, Removed())
+live removed_damage = damage.watch(:removed, removed_key, @removed.is_unreadable)
+
 live kept = @saved.value.without(@removed.value)
 
 task log_round {

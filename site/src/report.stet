@@ -18,7 +18,7 @@ pub view Report(readings: [Reading], on.again) {
     <section class="findings">
       <div>
         <p class="eyebrow">"Debrief · {session.challenge.title()}"</p>
-        <h2 tabindex="-1" autofocus>
+        <h2 id="score" tabindex="-1" autofocus>
           <span class="points">"{@game.points()}"</span>
           " of {flight_count * score.most_points} points"
         </h2>

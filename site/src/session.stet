@@ -3,6 +3,7 @@ import router
 import storage
 import widgets/toasts
 import ./challenge { Challenge }
+import ./damage
 import ./dealer { most_seeds }
 import ./game { Flags, Game }
 import ./ground { Vector }
@@ -14,7 +15,10 @@ import ./round { Level }
 import ./timeline
 import ./weights
 
-live saved = storage.slot("balloon.round", Progress(), on.outside_change: follow_other_tabs())
+const flags_key = "balloon.round"
+
+live saved = storage.slot(flags_key, Progress(), on.outside_change: follow_other_tabs())
+live saved_damage = damage.watch(:flags, flags_key, @saved.is_unreadable)
 
 pub var challenge = linked_challenge() else @saved.value.challenge else fresh_challenge(:student)
 pub var game = @saved.value.game_for(@challenge)
