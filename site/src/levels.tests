@@ -1,8 +1,12 @@
 import random
 import test_tabs { css, wait }
+import ./challenge { Challenge }
+import ./drawing { Point }
 import ./player {
-  is_near, number_at, open_game, place_of, play_flight, read_plan, reckon, screens, walk_flag,
+  fly_with_flag, is_near, number_at, open_career, open_game, place_of, play_flight, read_plan,
+  reckon, screens, walk_flag,
 }
+import ./samples { Career, shaky_career }
 
 with test_tabs
 
@@ -154,4 +158,25 @@ test "on any phone, the drills fit their dialog and are large enough to tap" {
     button = tab.bounding_box("Ace drill of the scales")
     expect button.width >= 44.0 and button.height >= 44.0
   }
+}
+
+const link_warning =
+  "This leaves the round that you're playing. Only the round's link leads back to it."
+
+test "a round that's flown again is promised only its link, and a new one the logbook" {
+  link = "/?level=pilot&sky=21"
+  (is_logged, is_removed) = each((true, false), (true, true), (false, false))
+  var career = Career {}
+  if is_logged { career.logbook = shaky_career(21).logbook }
+  if is_removed { career.removed.add(Challenge { level: :pilot, seed: 21 }) }
+  tab = open_career(career)
+  tab.set_frame_rate(4)
+  tab.visit(link)
+  for _ in 0..2 { fly_with_flag(tab, Point { x: 400.0, y: 300.0 }) }
+  tab.click("New round")
+  expect tab.texts(css(".warning")) == [if is_logged { link_warning } else { warning }]
+  for step in ["Student", "Logbook"] { tab.click(step) }
+  expect tab.is_visible("Pilot, sky 21: 2 of 6 flown") == not is_logged
+  tab.visit(link)
+  expect tab.is_visible("Flight 3 of 6")
 }
