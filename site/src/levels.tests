@@ -1,3 +1,4 @@
+import json
 import random
 import test_tabs { css, wait }
 import ./challenge { Challenge }
@@ -6,7 +7,7 @@ import ./player {
   fly_with_flag, is_near, number_at, open_career, open_game, place_of, play_flight, read_plan,
   reckon, screens, walk_flag,
 }
-import ./samples { Career, shaky_career }
+import ./samples { Career, shaky_career, shaky_flags }
 
 with test_tabs
 
@@ -179,4 +180,32 @@ test "a round that's flown again is promised only its link, and a new one the lo
   expect tab.is_visible("Pilot, sky 21: 2 of 6 flown") == not is_logged
   tab.visit(link)
   expect tab.is_visible("Flight 3 of 6")
+}
+
+// She has launched one flag or five, and then takes this many steps into the next flight.
+test "however she leaves a round, she's promised the logbook just when it then has a button" {
+  set_time_limit(5m)
+  (playing, other) = (Challenge { level: :pilot, seed: 21 }, Challenge { level: :pilot, seed: 22 })
+  var career = Career {}
+  career.finish(other, shaky_flags(other, puffs: 0.5))
+  without_its_flags = json.encode(career.progress)
+  fate = each("new", "logged", "removed", "flags lost meanwhile")
+  if fate == "logged" { career.log(playing, shaky_flags(playing)) }
+  if fate == "removed" { career.removed.add(playing) }
+  career.progress.note(playing, shaky_flags(playing, puffs: 2.0)[..each(1, 5)])
+  tab = open_career(career)
+  tab.set_frame_rate(4)
+  tab.click("See the pilot's plan")
+  tab.press("up")
+  for step in ["Launch", "Skip to the landing"][..each(0..=2)] { tab.click(step) }
+  if fate == "flags lost meanwhile" { tab.store(:local, "balloon.round", without_its_flags) }
+
+  (opener, exit) = each(("New round", "Student"), ("Logbook", "Drill the puffs"))
+  tab.click(opener)
+  [said] = tab.texts(css("dialog p")).filter(text => text.contains("leaves the round"))
+    else panic("she isn't warned once")
+  for step in [exit, "Logbook"] { tab.click(step) }
+  has_button = tab.texts(css(".unfinished button")).any(text => text.starts_with("Pilot, sky 21:"))
+  expect said.contains("from the logbook") == has_button
+  expect said.contains("Only the round's link leads back to it.") == not has_button
 }
