@@ -1,6 +1,7 @@
 // A level's habits, with their advice and the drill that it calls for.
 import ./gauges { Gauges }
 import ./habits { Habits }
+import ./history
 import ./remarks { advice, edge_note, odds_condition }
 import ./round { Level }
 import ./session
@@ -28,9 +29,7 @@ pub view HabitCard(level: Level, habits: Habits?, on.drill) {
           "Drill the {weakest.layer.name}"
         </button>
         if session.is_mid_round {
-          <p class="key">
-            "A drill leaves the round that you're playing. You can go on with it from the logbook."
-          </p>
+          <p class="key">"A drill leaves the round that you're playing. {history.way_back()}"</p>
         }
       }
     } else {

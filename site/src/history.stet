@@ -48,6 +48,20 @@ fn remove(round: Challenge) { @removed.change(it => it.add(round)) }
 
 pub fn habits_at(level: Level) -> Habits? { session.habits_at(level, @kept) }
 
+// Those of these rounds that the logbook has a button for, when she isn't playing them.
+fn offered(rounds: [Challenge]) -> List<Challenge> {
+  @kept.unfinished(rounds.filter(round => session.flights_flown(round) > 0), @removed.value)
+}
+
+// How she could get back to the round that she's playing, if she left it now.
+pub fn way_back() -> Str {
+  if offered([session.challenge]).is_empty() {
+    "Only the round's link leads back to it."
+  } else {
+    "You can go on with it from the logbook."
+  }
+}
+
 data Row {
   challenge: Challenge,
   finished: Moment,
@@ -166,7 +180,7 @@ view HabitTabs(on.drill) {
 }
 
 view Unfinished(on.pick) {
-  live rounds = @kept.unfinished(session.other_rounds, @removed.value).reversed()
+  live rounds = offered(session.other_rounds).reversed()
 
   if @rounds.is_empty() { return }
   <h3>"Go on with a round that you left"</h3>

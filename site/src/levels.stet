@@ -1,6 +1,7 @@
 // The dialog that starts a new round.
 import widgets/dialog
 import ./clouds { Glyph }
+import ./history
 import ./round { Level }
 import ./session
 
@@ -14,9 +15,7 @@ pub view LevelDialog(on.close) {
   <dialog.Dialog aria-label="New round" on.close={on.close()}>
     <h2 tabindex="-1" autofocus>"New round"</h2>
     if session.is_mid_round {
-      <p class="alert warning">
-        "This leaves the round that you're playing. You can go on with it from the logbook."
-      </p>
+      <p class="alert warning">"This leaves the round that you're playing. {history.way_back()}"</p>
     }
     <div class="levels">
       for level in Level.all {

@@ -1,6 +1,6 @@
 import json
 import random
-import test_tabs { css, wait }
+import test_tabs { css, role, wait }
 import ./challenge { Challenge }
 import ./drawing { Point }
 import ./player {
@@ -192,7 +192,7 @@ test "however she leaves a round, she's promised the logbook just when it then h
   fate = each("new", "logged", "removed", "flags lost meanwhile")
   if fate == "logged" { career.log(playing, shaky_flags(playing)) }
   if fate == "removed" { career.removed.add(playing) }
-  career.progress.note(playing, shaky_flags(playing, puffs: 2.0)[..each(1, 5)])
+  career.progress.note(playing, shaky_flags(playing, puffs: 0.5)[..each(1, 5)])
   tab = open_career(career)
   tab.set_frame_rate(4)
   tab.click("See the pilot's plan")
@@ -200,11 +200,12 @@ test "however she leaves a round, she's promised the logbook just when it then h
   for step in ["Launch", "Skip to the landing"][..each(0..=2)] { tab.click(step) }
   if fate == "flags lost meanwhile" { tab.store(:local, "balloon.round", without_its_flags) }
 
-  (opener, exit) = each(("New round", "Student"), ("Logbook", "Drill the puffs"))
+  (opener, exit) = each(("New round", role(:button, "Student")), ("Logbook", css("button.drill")))
   tab.click(opener)
   [said] = tab.texts(css("dialog p")).filter(text => text.contains("leaves the round"))
     else panic("she isn't warned once")
-  for step in [exit, "Logbook"] { tab.click(step) }
+  tab.click(exit)
+  tab.click("Logbook")
   has_button = tab.texts(css(".unfinished button")).any(text => text.starts_with("Pilot, sky 21:"))
   expect said.contains("from the logbook") == has_button
   expect said.contains("Only the round's link leads back to it.") == not has_button
