@@ -14,8 +14,8 @@ const [white, green] = [[255, 255, 255], [185, 255, 102]];
 // The pole is under a pixel wide on the smallest map, so the picture is enlarged this many times.
 const scale = 8;
 
-// Where in the window the flag has its foot, and points down both sides of its pole and all over its
-// cloth.
+// Where in the window the flag has its foot, and points down both sides of its pole and all over
+// its cloth.
 function findFlag() {
   const [pole, cloth] = [".pole", ".cloth"].map((it) => document.querySelector(`.map ${it}`));
 

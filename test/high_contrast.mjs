@@ -28,7 +28,7 @@ function boxesOf(tab, selector) {
   }, selector);
 }
 
-// Gives the boxes of these parts, and a function that says along how much of a box's width they show.
+// Gives these parts' boxes, and a function that says along how much of a box's width they show.
 async function lookAt(tab, selector) {
   const setVisibility = (value) => tab.run((it, visibility) => {
     for (const part of document.querySelectorAll(it)) part.style.visibility = visibility;
@@ -86,7 +86,7 @@ async function checkDebrief(tab, theme) {
   await expectShown(tab, where, ".gauges .glyph path", 8, 0.7);
   await expectShown(tab, where, ".needle", 8, 0.5);
   await expectShown(tab, where, ".whisker", 8, 0.7);
-  const mark = (box) => ({ x: middleOf(box).x - 1, y: box.y - 6, width: 2, height: box.height + 12 });
+  const mark = (it) => ({ x: middleOf(it).x - 1, y: it.y - 6, width: 2, height: it.height + 12 });
   const bands = await expectShown(tab, where, ".fair", 8, 0.3, mark);
   const bars = await expectShown(tab, where, ".gauges li:last-child .lean", 2, 0.8);
   for (const [i, bar] of bars.entries()) {
@@ -98,7 +98,7 @@ async function checkDebrief(tab, theme) {
 // Marks every part of the screen that has no words, and gives a selector for each kind. That leaves
 // out the land's pictures, which keep their own colors.
 function markWordlessParts() {
-  for (const part of document.querySelectorAll("[data-kind-of-part]")) delete part.dataset.kindOfPart;
+  for (const part of document.querySelectorAll("*")) delete part.dataset.kindOfPart;
   const screen = document.querySelector("dialog") ?? document.querySelector("main");
   const kinds = new Set();
   for (const part of screen.querySelectorAll(":not(svg *, .map *, .picture *, table *, input)")) {

@@ -174,6 +174,15 @@ test "a flag by any edge is on the map and in sight, on any screen, and the sign
   screen_number: u8,
 ) {
   set_time_limit(5m)
+  fly_by_edge(challenge, edge, inset, screens[Int(screen_number) % screens.size])
+}
+
+// Few flights come this near to a flag that hangs down, and there a sign would lie under it.
+test "a sign makes way for a mirrored flag" {
+  fly_by_edge(Challenge { level: :ace, seed: 31 }, :north, 350, (568, 320))
+}
+
+fn fly_by_edge(challenge: Challenge, edge: Edge, inset: Inset, screen: (Int, Int)) {
   flight = challenge.round().flights[0]
   foot = List
       .filled_by(flight.legs.size, leg => {
@@ -182,7 +191,6 @@ test "a flag by any edge is on the map and in sight, on any screen, and the sign
       })
       .min_by(((middle, flag)) => (flag - middle).length().to_int_clamped())?.1
     else panic("a flight has legs")
-  screen = screens[Int(screen_number) % screens.size]
   tab = open_game("/{challenge.query()}")
   tab.click("See the pilot's plan")
   drag_flag(tab, foot)
