@@ -53,3 +53,11 @@ test "the arrow keys walk the flag out from the launch field" {
   expect is_near(place_of(tab, ".flag") - place_of(tab, ".launch"), Point { x: 10.0, y: -40.0 })
   expect tab.has_text(css(".prompt"), "Your flag is 100 m east and 400 m north of the launch.")
 }
+
+test "an arrow key with Ctrl, Alt or Meta held plants nothing" {
+  tab = open_plan()
+  for held in ["ctrl", "alt", "meta"] { tab.press("{held}+up") }
+  expect tab.count(css(".flag")) == 0
+  tab.press("up")
+  expect is_near(place_of(tab, ".flag") - place_of(tab, ".launch"), Point { x: 0.0, y: -10.0 })
+}

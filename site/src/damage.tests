@@ -2,6 +2,7 @@ import random
 import test_tabs { BrowserTab, css, open_blank_tab, role }
 import ./challenge { Challenge }
 import ./drawing { Point }
+import ./ground { Vector }
 import ./player { expect_in_sight, land_with_flag, open_career, open_game, save_career, screens }
 import ./samples { Career, shaky_career }
 
@@ -195,4 +196,29 @@ test "dismissing the notice by the keys takes her to the game" {
   for _ in 0..steps { tab.click(css("#advance")) }
   tab.press_in("Dismiss", "enter")
   expect notices(tab).is_empty() and tab.is_focused(css(focused))
+}
+
+test "a dismissed notice comes back only if the record of notices is damaged too" {
+  tab = open_blank_tab()
+  tab.store(:local, "balloon.removed", "[")
+  tab.visit("/")
+  expect notices(tab) == [of_removed]
+  expect saved_under(tab, "balloon.notices")
+    == `{"showing":["removed"],"checksums":[["removed",784033777]]}`
+  tab.click("Dismiss")
+  tab.reload()
+  expect notices(tab).is_empty()
+  tab.store(:local, "balloon.notices", "[")
+  tab.reload()
+  expect notices(tab) == [of_removed]
+}
+
+test "damage to the record of notices alone gets no notice, and costs her nothing" {
+  flags = [(3212, 5261), (1204, 5306), (1899, 2699), (5178, 3167), (6497, 431), (2691, 631)]
+  var career = Career {}
+  career.finish(Challenge { level: :student, seed: 77 }, flags.map(((x, y)) => Vector { x, y }))
+  tab = before_opening(career)
+  tab.store(:local, "balloon.notices", "[")
+  tab.visit("/")
+  expect tab.texts(css(".findings h2")) == ["230 of 600 points"] and notices(tab).is_empty()
 }

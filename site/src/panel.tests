@@ -54,3 +54,22 @@ test "one flag earns no flat praise, and the words for that fit the narrowest ph
   row = [".name", ".gauge", ".figure", ".verdict"].map(part => ".gauges li:last-child {part}")
   expect_in_sight(tab, row + ["#advance"], (320, 568))
 }
+
+test "each band of points has its own praise, to the meter" {
+  (meters, points, praise) = each(
+    (100, 100, "Right on the flag!"),
+    (101, 99, "Within a stroll"),
+    (475, 85, "Within a stroll"),
+    (476, 84, "A few fields away"),
+    (975, 65, "A few fields away"),
+    (976, 64, "A long walk"),
+    (1725, 35, "A long walk"),
+    (1726, 34, "Send the truck"),
+  )
+
+  landing = Point { x: 276.5, y: 264.5 }
+  tab = open_game("/?level=student&sky=1")
+  land_with_flag(tab, landing + Point { x: F64(meters) / 10.0, y: 0.0 })
+  expect place_of(tab, ".balloon") == landing and number_at(tab, ".miss") == F64(meters)
+  expect tab.texts(css(".headline > *")) == [praise, "{points} points"]
+}

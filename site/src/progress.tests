@@ -230,3 +230,25 @@ test "a tab whose save has failed never saves over another's flags, and says tha
   tab.reload()
   expect tab.texts(css(".tally li"))[..2] == ["0", "–"]
 }
+
+test "a tab that slept through the launch of the very same flag is told, and still sees it fly" {
+  tab = open_game()
+  tab.click("See the pilot's plan")
+  tab.press("up")
+  flag = drawing.meters(place_of(tab, ".flag"))
+  var progress = Progress()
+  progress.note(Challenge { level: :student, seed: 1 }, [flag])
+  tab.store(:local, "balloon.round", json.encode(progress), is_heard: false)
+  tab.click("Launch")
+  expect tab.is_visible(overtaken) and tab.is_visible("Skip to the landing")
+}
+
+test "a tab that slept through a save of another round launches with no notice" {
+  tab = open_game()
+  tab.click("See the pilot's plan")
+  tab.press("up")
+  saved = `{"challenge":{"level":"ace","seed":5},"flags":[]}`
+  tab.store(:local, "balloon.round", saved, is_heard: false)
+  tab.click("Launch")
+  expect tab.count(css(".toast")) == 0 and tab.is_visible("Skip to the landing")
+}

@@ -265,3 +265,26 @@ test "whatever her flags, no odds lack their condition, and just a flat habit ha
     tab.press("escape")
   }
 }
+
+test "a layer that she leaves out is said to have stood still" {
+  tab = open_flags(:student, 77, [
+    (2519, 4953), (1591, 3634), (3146, 2811), (4775, 1860), (6257, 1128), (3298, 865),
+  ])
+
+  expect number_at(tab, ".points") == 362.0
+  expect tab.texts(css(".figure")).reversed() == ["0% ± 0", "100% ± 0", "100% ± 0"]
+  expect tab.texts(css(".advice"))
+    == ["You gave the puffs too little weight, as if they stood still."]
+}
+
+test "a needle stops at the end of its gauge" {
+  tab = open_flags(:student, 77, [
+    (3212, 5261), (1204, 5306), (1899, 2699), (5178, 3167), (6497, 431), (2691, 631),
+  ])
+
+  expect number_at(tab, ".points") == 230.0
+  expect tab.texts(css(".figure")).reversed() == ["0% ± 0", "100% ± 0", "210% ± 0"]
+  (gauges, needles) = (tab.bounding_boxes(css(".gauge")), tab.bounding_boxes(css(".needle")))
+  expect (needles[2].x + needles[2].width / 2.0).is_near(gauges[2].x, 1.0)
+  expect (needles[0].x + needles[0].width / 2.0).is_near(gauges[0].x + gauges[0].width, 1.0)
+}
