@@ -11,4 +11,9 @@ limits site
   only site/src/session, site/src/progress may use site/src/game.Game.recall
   only site/src/habits may use site/src/progress.Progress.flown_for
 
+  // Each save is written for just one part of the page.
+  only site/src/session may use site/src/saves.add_flags, site/src/saves.note_plan
+  only site/src/history may use site/src/saves.log, site/src/saves.remove
+  only site/src/damage may use site/src/saves.dismiss
+
 ui site/

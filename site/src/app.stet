@@ -12,6 +12,7 @@ import ./map { MapView }
 import ./panel { Panel }
 import ./progress { Progress }
 import ./report { Report }
+import ./saves
 import ./scenery { Furrows }
 import ./separation  // Nothing calls this proof, so it's imported to have it checked.
 import ./session
@@ -23,7 +24,7 @@ import ./tally { Tally }
 // that another tab has launched that flight.
 claim before Game.play(game, move) {
   if move == :launch and game.draft is some(flag) {
-    any session.save(flags) returned kept {
+    any saves.add_flags(_, flags) returned kept {
       flags == game.flags + [flag]
         and (kept.size < flags.size or (kept.size == flags.size and kept.last() == flag))
     }
@@ -31,16 +32,16 @@ claim before Game.play(game, move) {
 }
 
 // No round is removed without a question that she said yes to.
-claim before history.remove(_) { dialog.confirm returned true }
+claim before saves.remove(_) { dialog.confirm returned true }
 
 // Nothing else is saved. The first four only add to what's there, and the last two save notices.
 claim never uses Storage.set except [
-  session.save,
-  session.save_plan,
-  history.log,
-  history.remove,
-  damage.note,
-  damage.dismiss,
+  saves.add_flags,
+  saves.note_plan,
+  saves.log,
+  saves.remove,
+  saves.note_damage,
+  saves.dismiss,
 ]
 
 // Nothing deals the round a second time, to look at what the game holds back.

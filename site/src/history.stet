@@ -1,31 +1,19 @@
 // Writes each finished round in the logbook, and shows that, with a way back to the unfinished.
 import fields
 import locale
-import storage
 import extra/data_table
 import widgets/dialog
 import widgets/tabs
 import ./challenge { Challenge }
-import ./damage
 import ./habit_card { HabitCard }
 import ./habits { Habits }
 import ./layers { Layer }
-import ./logbook { Entry, Logbook, Removed }
+import ./logbook { Entry }
 import ./round { Level, flight_count }
+import ./saves
 import ./session
 
-const logbook_key = "balloon.logbook"
-const removed_key = "balloon.removed"
-
-live saved = storage.slot(logbook_key, Logbook())
-live saved_damage = damage.watch(:logbook, logbook_key, @saved.is_unreadable)
-
-// This has a key of its own, since a tab that's still running an older page would drop it from the
-// logbook at its next save, and the rounds would come back.
-live removed = storage.slot(removed_key, Removed())
-live removed_damage = damage.watch(:removed, removed_key, @removed.is_unreadable)
-
-live kept = @saved.value.without(@removed.value)
+live kept = saves.logbook.without(saves.removed)
 
 task log_round {
   run while session.readings is not none
@@ -39,18 +27,16 @@ task log_round {
     percents: readings.map(reading => reading.percent()),
   }
 
-  log(entry)
+  saves.log(entry)
 }
 
-fn log(take entry: Entry) { @saved.change(it => it.add(entry)) }
+pub fn habits_at(level: Level) -> Habits? { Habits.at(level, @kept, saves.progress) }
 
-fn remove(round: Challenge) { @removed.change(it => it.add(round)) }
-
-pub fn habits_at(level: Level) -> Habits? { session.habits_at(level, @kept) }
+fn flights_flown(round: Challenge) -> Int { saves.progress.flags_for(round).size }
 
 // Those of these rounds that the logbook has a button for, when she isn't playing them.
 fn offered(rounds: [Challenge]) -> List<Challenge> {
-  @kept.unfinished(rounds.filter(round => session.flights_flown(round) > 0), @removed.value)
+  @kept.unfinished(rounds.filter(round => flights_flown(round) > 0), saves.removed)
 }
 
 // How she could get back to the round that she's playing, if she left it now.
@@ -121,7 +107,7 @@ pub view LogbookDialog(on.close) {
       is_destructive: true,
     )
     if not is_sure { return }
-    remove(row.challenge)
+    saves.remove(row.challenge)
 
     // Its button goes with it, so the focus moves to the row that takes its place, or the last.
     left = @table.matching_rows()
@@ -180,7 +166,8 @@ view HabitTabs(on.drill) {
 }
 
 view Unfinished(on.pick) {
-  live rounds = offered(session.other_rounds).reversed()
+  live rounds =
+    offered(saves.progress.begun().filter(round => round != session.challenge)).reversed()
 
   if @rounds.is_empty() { return }
   <h3>"Go on with a round that you left"</h3>
@@ -192,7 +179,7 @@ view Unfinished(on.pick) {
           on.pick()
         }
       >
-        "{round.title()}, sky {round.seed}: {session.flights_flown(round)} of {flight_count} flown"
+        "{round.title()}, sky {round.seed}: {flights_flown(round)} of {flight_count} flown"
       </button>
     }
   </div>

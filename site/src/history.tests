@@ -2,6 +2,7 @@ import json
 import test_tabs { css, open_blank_tab, wait }
 import ./challenge { Challenge }
 import ./ground { Vector }
+import ./logbook { Logbook }
 import ./progress { Progress }
 import ./round { Level }
 import ./player {

@@ -1,30 +1,18 @@
 // What the page knows while it's open: the game, and the clock that the sky runs on.
 import router
-import storage
 import widgets/toasts
 import ./challenge { Challenge }
-import ./damage
 import ./dealer { most_seeds }
-import ./game { Flags, Game }
+import ./game { Game }
 import ./ground { Vector }
-import ./habits { Habits }
 import ./layers { Layer }
-import ./logbook { Logbook }
-import ./progress { Progress }
 import ./round { Level }
+import ./saves
 import ./timeline
 import ./weights
 
-const flags_key = "balloon.round"
-
-live saved = storage.slot(flags_key, Progress(), on.outside_change: follow_other_tabs())
-live saved_damage = damage.watch(:flags, flags_key, @saved.is_unreadable)
-
-pub var challenge = linked_challenge() else @saved.value.challenge else fresh_challenge(:student)
-pub var game = @saved.value.game_for(@challenge)
-
-// The rounds that have a flag, apart from the one that's being played.
-pub live other_rounds = @saved.value.begun().filter(round => round != @challenge)
+pub var challenge = linked_challenge() else saves.progress.challenge else fresh_challenge(:student)
+pub var game = saves.progress.game_for(@challenge)
 
 // How many minutes the clouds have drifted. While the player watches, each takes one second.
 pub var sky_minutes = 0.0
@@ -70,20 +58,16 @@ fn fresh_challenge(level: Level, drill: Layer? = none) -> Challenge {
   Challenge { level, seed: 1 + Random.below(most_seeds), drill }
 }
 
-pub fn flights_flown(round: Challenge) -> Int { @saved.value.flags_for(round).size }
-
-pub fn habits_at(level: Level, logbook: Logbook) -> Habits? {
-  Habits.at(level, logbook, @saved.value)
-}
-
 pub fn start(level: Level, drill: Layer? = none) { take_up(fresh_challenge(level, drill)) }
 
 // Goes to this round, from where it was left.
 pub fn take_up(round: Challenge) {
   @challenge = round
-  @game = @saved.value.game_for(@challenge)
+  @game = saves.progress.game_for(@challenge)
   @spotlight = none
-  _ = save(@game.flags)
+
+  // This adds no flag, but makes it her latest round, which is the one that a reload opens.
+  _ = saves.add_flags(@challenge, @game.flags)
 
   // A friend's link would otherwise bring its round back at the next reload.
   router.replace("/")
@@ -91,25 +75,19 @@ pub fn take_up(round: Challenge) {
   Window.scroll_into_view("sky")
 }
 
-// Returns the flags that are now saved for this round, which may be another tab's.
-fn save(take flags: Flags) -> Flags {
-  playing = @challenge
-  @saved.change(it => it.note(playing, flags))
-  @saved.value.flags_for(playing)
-}
+task follow_save {
+  restart on saves.progress.flags_for(@challenge), saves.progress.plans_seen_for(@challenge)
 
-fn save_plan(number: Int) {
-  playing = @challenge
-  @saved.change(it => it.note_plan(playing, number))
+  follow_other_tabs()
 }
 
 fn follow_other_tabs() {
-  if @game.catch_up(@saved.value.flags_for(@challenge)) {
+  if @game.catch_up(saves.progress.flags_for(@challenge)) {
     @spotlight = none
     toasts.show("That flight was launched in another tab, so its flag stands.")
   }
 
-  @game.recall(@saved.value.plans_seen_for(@challenge))
+  @game.recall(saves.progress.plans_seen_for(@challenge))
 }
 
 // Does what the main button says.
@@ -126,20 +104,22 @@ fn show_plan() {
   @game.play(:show_plan)
 
   // A reload or another tab would otherwise bring an Ace's clouds back.
-  if @game.level().is_from_memory { save_plan(@game.number()) }
+  if @game.level().is_from_memory { saves.note_plan(@challenge, @game.number()) }
   @spotlight = none
   Window.focus("sky")
 }
 
 pub fn launch() {
-  // Saving may run `follow_other_tabs`, so this works on the game as the player saw it.
   var next = @game
   flag = next.draft else return
 
-  // The flag is saved before the flight is seen, so a reload can't take it back. That also finds
-  // out about another tab's launch, if this one was asleep and didn't hear of it.
+  // This tab may have slept through another's launch. `next` stays the game as the player saw it.
+  saves.read_flags_again()
+  follow_other_tabs()
+
+  // The flag is saved before the flight is seen, so a reload can't take it back.
   flags = next.flags + [flag]
-  kept = save(flags)
+  kept = saves.add_flags(@challenge, flags)
   is_overtaken = kept.size > flags.size or (kept.size == flags.size and kept.last() != flag)
   if is_overtaken {
     follow_other_tabs()
