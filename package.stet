@@ -13,7 +13,8 @@ limits site
 
   // Each save is written for just one part of the page.
   only site/src/session may use site/src/saves.add_flags, site/src/saves.note_plan
-  only site/src/history may use site/src/saves.log, site/src/saves.remove
+  only site/src/history may use site/src/saves.log
+  only site/src/logbook_dialog may use site/src/saves.remove
   only site/src/damage may use site/src/saves.dismiss
 
 ui site/

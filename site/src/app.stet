@@ -6,8 +6,8 @@ import ./damage { DamageNotice }
 import ./dealer
 import ./game { Game }
 import ./help { HelpDialog }
-import ./history { LogbookDialog }
 import ./levels { LevelDialog }
+import ./logbook_dialog { LogbookDialog }
 import ./map { MapView }
 import ./panel { Panel }
 import ./progress { Progress }

@@ -1,7 +1,7 @@
 // A level's habits, with their advice and the drill that it calls for.
 import ./gauges { Gauges }
 import ./habits { Habits }
-import ./history
+import ./leaving
 import ./remarks { advice, edge_note, odds_condition }
 import ./round { Level }
 import ./session
@@ -28,8 +28,8 @@ pub view HabitCard(level: Level, habits: Habits?, on.drill) {
         >
           "Drill the {weakest.layer.name}"
         </button>
-        if session.is_mid_round {
-          <p class="key">"A drill leaves the round that you're playing. {history.way_back()}"</p>
+        if leaving.is_mid_round {
+          <p class="key">"A drill leaves the round that you're playing. {leaving.way_back()}"</p>
         }
       }
     } else {

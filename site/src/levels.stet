@@ -1,7 +1,7 @@
 // The dialog that starts a new round.
 import widgets/dialog
 import ./clouds { Glyph }
-import ./history
+import ./leaving
 import ./round { Level }
 import ./session
 
@@ -14,8 +14,8 @@ table blurb(level: Level) -> Str {
 pub view LevelDialog(on.close) {
   <dialog.Dialog aria-label="New round" on.close={on.close()}>
     <h2 tabindex="-1" autofocus>"New round"</h2>
-    if session.is_mid_round {
-      <p class="alert warning">"This leaves the round that you're playing. {history.way_back()}"</p>
+    if leaving.is_mid_round {
+      <p class="alert warning">"This leaves the round that you're playing. {leaving.way_back()}"</p>
     }
     <div class="levels">
       for level in Level.all {

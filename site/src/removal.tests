@@ -1,4 +1,4 @@
-// Removing a round from the logbook, which history.stet does.
+// Removing a round from the logbook, which logbook_dialog.stet does.
 import json
 import test_tabs { BrowserTab, css, role, wait }
 import ./challenge { Challenge }

@@ -45,8 +45,6 @@ pub live hunch = if @game.stage == :landed
 // What all six flags say about them, once the last balloon has landed.
 pub live readings = @game.flown_round().map(round => weights.from_round(round, @game.flags))
 
-pub live is_mid_round = @game.stage != :finished and not @game.flags.is_empty()
-
 // At the hardest level, the clouds are gone while the flag is being planted.
 pub live is_sky_hidden = @winds is none
 
