@@ -1,4 +1,5 @@
 // Tells her of a save that couldn't be read when the page opened.
+import ./focus
 import ./notices { Save }
 import ./saves
 import ./session
@@ -13,11 +14,7 @@ fn dismiss() {
   saves.dismiss(saves.damaged)
 
   // The button goes with the notice, so the focus moves to what she'd use next.
-  Window.focus(match session.game.stage {
-    :planning => "sky"
-    :finished => "score"
-    else => "advance"
-  })
+  focus.move_for(session.game.stage)
 }
 
 // This is part of the page, since a toast that stayed would cover the map on a phone.

@@ -9,6 +9,8 @@ import ./markers { Balloon, Flag, LaunchField, Target }
 import ./route { ImaginedRoute, Route }
 import ./scenery { Scenery }
 import ./session
+import ./sky
+import ./spotlight
 import ./words
 
 pub view MapView() {
@@ -46,9 +48,9 @@ pub view MapView() {
       }
       <LaunchField at={point(session.game.launch_field())}/>
       if session.flown is some(flight) {
-        <Route flight={flight} minute={session.pose.minute} flag={session.game.flag()}/>
+        <Route flight={flight} minute={sky.pose.minute} flag={session.game.flag()}/>
       }
-      <Balloon at={session.pose.place} height={session.pose.height}/>
+      <Balloon at={sky.pose.place} height={sky.pose.height}/>
       <ScaleBar/>
     </svg>
     if session.game.flag() is some(flag) {
@@ -60,17 +62,17 @@ pub view MapView() {
 
 // Once the balloon is up, only the layer that it's riding is drawn in full.
 fn is_faint(layer: Layer) -> Bool {
-  if session.spotlight is some(chosen) { return layer != chosen }
-  session.game.stage is :flying | :landed and layer != session.pose.layer
+  if spotlight.picked is some(chosen) { return layer != chosen }
+  session.game.stage is :flying | :landed and layer != sky.pose.layer
 }
 
 view Clouds(layer: Layer, wind: Vector) {
   <CloudLayer
     layer={layer}
     wind={wind}
-    minutes={session.sky_minutes}
+    minutes={sky.minutes}
     is_faint={is_faint(layer)}
-    has_trails={session.is_still}
+    has_trails={sky.is_still}
   />
 }
 

@@ -3,6 +3,7 @@ import ./gauges { Gauges }
 import ./round { flight_count }
 import ./score
 import ./session
+import ./sky
 import ./strip { Strip }
 import ./weights { Reading }
 import ./words
@@ -59,7 +60,7 @@ view Planning() {
 
 view Flying() {
   <h2>
-    if session.pose.layer is some(layer) { "Riding the {layer.name}" } else { "Coming down" }
+    if sky.pose.layer is some(layer) { "Riding the {layer.name}" } else { "Coming down" }
   </h2>
   <p>
     <span class="lesson">"The balloon keeps pace with the clouds at its own height. "</span>
@@ -119,7 +120,7 @@ view MainButton() {
 view Pace() {
   if session.is_sky_hidden {
     <strong>"The sky has cleared, so go by memory."</strong>
-  } else if session.is_still {
+  } else if sky.is_still {
     <strong>"Each dot behind a cloud is one minute of its drift."</strong>
   } else {
     <strong>"One second of drift is one minute of flight."</strong>
@@ -128,12 +129,7 @@ view Pace() {
 
 view StillSwitch() {
   <label class="still">
-    <input
-      type="checkbox"
-      role="switch"
-      checked={session.is_still}
-      on.change={session.toggle_still()}
-    />
+    <input type="checkbox" role="switch" checked={sky.is_still} on.change={sky.toggle_still()}/>
     "Hold the clouds still"
   </label>
 }

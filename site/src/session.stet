@@ -1,37 +1,22 @@
-// What the page knows while it's open: the game, and the clock that the sky runs on.
+// The round that's being played, and the player's moves in it.
 import router
 import widgets/toasts
 import ./challenge { Challenge }
 import ./dealer { most_seeds }
-import ./game { Game }
+import ./focus
+import ./game { Game, Move }
 import ./ground { Vector }
 import ./layers { Layer }
 import ./round { Level }
 import ./saves
-import ./timeline
+import ./spotlight
 import ./weights
 
 pub var challenge = linked_challenge() else saves.progress.challenge else fresh_challenge(:student)
 pub var game = saves.progress.game_for(@challenge)
 
-// How many minutes the clouds have drifted. While the player watches, each takes one second.
-pub var sky_minutes = 0.0
-pub var is_still = Window.matches_media("(prefers-reduced-motion: reduce)")
-
-// The layer that the player has picked to look at alone.
-pub var spotlight: Layer? = none
-
-// How long the balloon has been in the air, in real seconds.
-var airborne_seconds = 0.0
-
 pub live winds = @game.winds()
 pub live flown = @game.flown()
-
-pub live pose = match @flown {
-  none => timeline.at_launch(@game.launch_field())
-  some(flight) if @game.stage == :flying => timeline.pose_after(flight, @airborne_seconds)
-  some(flight) => timeline.at_landing(flight)
-}
 
 // What the flag suggests about the player's weights, once the balloon has landed.
 pub live hunch = if @game.stage == :landed
@@ -56,23 +41,37 @@ fn fresh_challenge(level: Level, drill: Layer? = none) -> Challenge {
   Challenge { level, seed: 1 + Random.below(most_seeds), drill }
 }
 
+// Puts something new before her, which she first sees with every layer showing.
+fn cut_to(take next: Game) {
+  @game = next
+  spotlight.clear()
+}
+
+fn game_after(move: Move) -> Game {
+  var next = @game
+  next.play(move)
+  next
+}
+
 pub fn start(level: Level, drill: Layer? = none) { take_up(fresh_challenge(level, drill)) }
 
 // Goes to this round, from where it was left.
 pub fn take_up(round: Challenge) {
   @challenge = round
-  @game = saves.progress.game_for(@challenge)
-  @spotlight = none
+  cut_to(saves.progress.game_for(@challenge))
 
   // This adds no flag, but makes it her latest round, which is the one that a reload opens.
   _ = saves.add_flags(@challenge, @game.flags)
 
   // A friend's link would otherwise bring its round back at the next reload.
   router.replace("/")
-  Window.focus("advance")
-  Window.scroll_into_view("sky")
+
+  // The focus moves as it does for a new round, even if this one goes on at a later stage.
+  focus.move_for(:watching)
+  focus.scroll_to_map()
 }
 
+// Another tab may launch this flight, or show its plan.
 task follow_save {
   restart on saves.progress.flags_for(@challenge), saves.progress.plans_seen_for(@challenge)
 
@@ -80,8 +79,9 @@ task follow_save {
 }
 
 fn follow_other_tabs() {
-  if @game.catch_up(saves.progress.flags_for(@challenge)) {
-    @spotlight = none
+  var next = @game
+  if next.catch_up(saves.progress.flags_for(@challenge)) {
+    cut_to(next)
     toasts.show("That flight was launched in another tab, so its flag stands.")
   }
 
@@ -99,13 +99,14 @@ pub fn advance() {
 }
 
 fn show_plan() {
-  @game.play(:show_plan)
+  cut_to(game_after(:show_plan))
 
   // A reload or another tab would otherwise bring an Ace's clouds back.
   if @game.level().is_from_memory { saves.note_plan(@challenge, @game.number()) }
-  @spotlight = none
-  Window.focus("sky")
+  focus.move_for(:planning)
 }
+
+pub fn plant(place: Vector) { @game.play(:plant(place)) }
 
 pub fn launch() {
   var next = @game
@@ -123,59 +124,17 @@ pub fn launch() {
     follow_other_tabs()
   } else {
     next.play(:launch)
-    @game = next
+    cut_to(next)
   }
 
-  @spotlight = none
-  @airborne_seconds = 0.0
-  Window.focus("advance")
-  Window.scroll_into_view("sky")
+  focus.move_for(:flying)
+  focus.scroll_to_map()
 }
 
-fn land() { @game.play(:land) }
+pub fn land() { @game.play(:land) }
 
 fn go_on() {
-  @game.play(:go_on)
+  cut_to(game_after(:go_on))
   follow_other_tabs()
-  @spotlight = none
-  Window.scroll_into_view("sky")
-}
-
-pub fn plant(place: Vector) { @game.play(:plant(place)) }
-
-pub fn toggle_still() { @is_still = not @is_still }
-
-pub fn toggle_spotlight(layer: Layer) {
-  @spotlight = if @spotlight == layer { none } else { layer }
-}
-
-task drift {
-  run while not @is_still and @game.stage is :watching | :planning | :landed
-
-  await each_frame(seconds => @sky_minutes += seconds)
-}
-
-// The sky keeps the flight's clock, so the balloon is seen to travel with the clouds of its layer.
-task fly {
-  run while @game.stage == :flying
-
-  flight = @flown else return
-  await each_frame(seconds => {
-    minute_before = @pose.minute
-    @airborne_seconds += seconds
-    if not @is_still { @sky_minutes += @pose.minute - minute_before }
-    if @airborne_seconds >= timeline.duration(flight) { land() }
-  })
-}
-
-// Calls `step` at every frame, with the seconds since the last one.
-fn each_frame(step: fn(F64)) {
-  var last_frame = await Window.next_frame()
-  loop {
-    now = await Window.next_frame()
-
-    // A hidden tab gets no frames, so a long gap counts as a short one.
-    step(min(now - last_frame, 250.0) / 1000.0)
-    last_frame = now
-  }
+  focus.scroll_to_map()
 }

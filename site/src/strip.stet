@@ -5,6 +5,8 @@ import ./flight { Leg, total_minutes }
 import ./layers { Layer }
 import ./markers { BalloonShape }
 import ./session
+import ./sky
+import ./spotlight
 import ./words
 
 pub view Strip() {
@@ -37,8 +39,8 @@ view Lane(layer: Layer) {
     class="lane plain"
     aria-label={layer.title}
     disabled={session.is_sky_hidden}
-    aria-pressed={session.spotlight == layer}
-    on.click={session.toggle_spotlight(layer)}
+    aria-pressed={spotlight.picked == layer}
+    on.click={spotlight.toggle(layer)}
   >
     <Glyph layer={layer}/>
     <span>{layer.title} <small>{words.distance(layer.meters_up)}</small></span>
@@ -88,8 +90,8 @@ view Progress() {
     class="progress"
     viewBox="-22 -60 44 62"
     aria-hidden="true"
-    style.left="{percent_along(session.pose.minute)}%"
-    style.bottom="{percent_up(session.pose.height)}%"
+    style.left="{percent_along(sky.pose.minute)}%"
+    style.bottom="{percent_up(sky.pose.height)}%"
   >
     <BalloonShape/>
   </svg>
