@@ -1,6 +1,6 @@
 // A gauge for each layer, which leans left for too little weight and right for too much.
 import ./clouds { Glyph }
-import ./weights { Reading }
+import ./verdicts { Reading }
 
 // The highest layer goes on top, as it does on the strip. `earlier` is for habits.
 pub view Gauges(readings: [Reading], earlier: List<Reading> = []) {
@@ -31,7 +31,7 @@ view Gauge(reading: Reading) {
   live percent = reading.percent()
 
   <span class="gauge" aria-hidden="true" style.color={reading.layer.color}>
-    <Stretch class="fair" from={100 - weights.tolerance} to={100 + weights.tolerance}/>
+    <Stretch class="fair" from={100 - verdicts.tolerance} to={100 + verdicts.tolerance}/>
     <Stretch class="lean" from={min(@percent, 100)} to={max(@percent, 100)}/>
     if reading.margin_percent() is some(margin) {
       <Stretch class="whisker" from={@percent - margin} to={@percent + margin}/>

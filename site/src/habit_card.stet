@@ -1,24 +1,21 @@
 // A level's habits, with their advice and the drill that it calls for.
+import ./advice
 import ./gauges { Gauges }
 import ./habits { Habits }
 import ./leaving
-import ./remarks { advice, edge_note, odds_condition }
+import ./odds
 import ./round { Level }
 import ./session
-import ./weights
 
 pub view HabitCard(level: Level, habits: Habits?, on.drill) {
   <section class="habits" aria-label="Your {level.title} habits">
     <h3>"Your {level.title} habits"</h3>
     if habits is some(found) {
       <p class="basis">"These rest on {found.round_count.with_noun("round", "rounds")}."</p>
-      <p class="advice">{advice(found.readings)}</p>
+      <p class="advice">{advice.in_words(found.readings)}</p>
       <Gauges readings={found.readings} earlier={found.earlier else []}/>
-      <p class="key">
-        "These weights best fit all the flags of your latest rounds at this level, up to five. Each whisker shows how far off that fit could be, 39 times in 40. {odds_condition}"
-        if found.has_flag_at_edge { " " {edge_note(found.readings)} }
-      </p>
-      if weights.worth_a_remark(found.readings).first() is some(weakest) {
+      <p class="key">{odds.for_habits(found.readings, found.has_flag_at_edge)}</p>
+      if advice.worth_a_remark(found.readings).first() is some(weakest) {
         <button
           class="drill"
           on.click={

@@ -3,7 +3,8 @@ import ./challenge { Challenge }
 import ./logbook { Entry, Logbook, Removed }
 import ./progress { Progress }
 import ./round { Level }
-import ./weights { Flown, Reading }
+import ./verdicts { Reading }
+import ./weights { Flown }
 
 const most_rounds = 5
 

@@ -5,7 +5,7 @@ import ./score
 import ./session
 import ./sky
 import ./strip { Strip }
-import ./weights { Reading }
+import ./verdicts { Reading }
 import ./words
 
 pub view Panel() {

@@ -1,14 +1,13 @@
 import math
 import test_tabs { BrowserTab, css }
 import ./challenge { Challenge }
+import ./dealer { Seed }
 import ./ground { Vector }
-import ./layers { Layer }
 import ./player {
   number_at, numbers_in, open_career, open_debrief, open_game, open_save, place_of, play_flight,
   read_gauges, shown,
 }
 import ./round { Level }
-import ./dealer { Seed }
 import ./samples { Career, aim_of, shaky_career, shaky_flags }
 
 with test_tabs
@@ -61,17 +60,6 @@ test "each gauge's needle, bar and whisker stand at its figures" {
     expect whisker.x.is_near(scale.x + (figures[0] - figures[1]) * percent, 1.0)
     expect whisker.width.is_near(2.0 * figures[1] * percent, 1.0)
   }
-}
-
-test "the advice is about a sure habit before a larger one that may be chance" {
-  fair = Reading { layer: :puffs, weight: 1.05, margin: 0.01 }
-  sure = Reading { layer: :rolls, weight: 1.2, margin: 0.1 }
-  unsure = Reading { layer: :wisps, weight: -0.4, margin: 2.0 }
-  expect advice([fair]) == "On the whole, you gave every layer about the right weight."
-  expect advice([fair, sure, unsure])
-    == "You gave the rolls too much weight, as if ten minutes in them were 12."
-  expect advice([fair, unsure])
-    == "You may have given the wisps too little weight, as if they blew the other way."
 }
 
 test "the debrief says what it made of flags at the map's edge" {
@@ -154,17 +142,6 @@ test "the advice names every layer that's flatly off, the furthest first and the
   ]
 }
 
-test "the advice can name all four layers, and a tie goes by the percents that are shown" {
-  readings = List.filled_by(4, i => {
-    Reading { layer: Layer.all[i], weight: [0.8, 1.296, 0.696, 1.5][i], margin: 0.05 }
-  })
-
-  expect advice(readings)
-    == "You gave the wisps too much weight, as if ten minutes in them were 15. You also gave the rolls too much weight, the scales too little weight and the puffs too little weight."
-  expect advice(readings[..3].map(reading => Reading { ..reading, margin: 0.9 }))
-    == "You may have given the rolls too much weight, as if ten minutes in them were 13."
-}
-
 test "six flags in the middle of the map earn no flat praise" {
   tab = open_flags(:ace, 67, List.filled(6, (4000, 3000)))
   expect number_at(tab, ".points") == 117.0
@@ -182,28 +159,6 @@ test "weights that are near the truth, but loosely, can't rule out a habit" {
   expect tab.texts(css(".figure")) == ["100% ± 57", "96% ± 40", "103% ± 49"]
   expect tab.texts(css(".verdict")) == List.filled(3, "maybe about right")
   expect tab.texts(css(".advice")) == ["Your flags show no habit, but they can't rule one out."]
-}
-
-// These are on both sides of each limit.
-type Shown = Int where 88 <= it <= 112
-type Margin = Int where 18 <= it <= 23
-
-test "the advice only praises every layer if the figures bear that out for each" (
-  figures: [(Shown, Margin?); 3],
-) {
-  said = advice(List.filled_by(3, i => Reading {
-    layer: Layer.all[i],
-    weight: F64(figures[i].0) / 100.0,
-    margin: figures[i].1.map(margin => F64(margin) / 100.0),
-  }))
-
-  if figures.any(((percent, _)) => percent < 90 or percent > 110) {
-    expect said.starts_with("You may have given")
-  } else if figures.all(((_, margin)) => margin is some(most) and most <= 20) {
-    expect said == "On the whole, you gave every layer about the right weight."
-  } else {
-    expect said == "Your flags show no habit, but they can't rule one out."
-  }
 }
 
 test "the widest margins fit the narrowest phone" {

@@ -3,7 +3,7 @@ import ./drawing { Point, line_through, point, translate }
 import ./emblems { emblem_radius, emblems_for }
 import ./flight { Flight, Leg, total_minutes }
 import ./ground { Vector }
-import ./weights { Reading }
+import ./verdicts { Reading }
 
 // Draws as much of the route as has been flown by this minute. Its signs leave room for the flag,
 // and for the balloon's landing.

@@ -1,16 +1,10 @@
-// Reads from a player's flags how much weight she gave each layer. A weight of 1 is the truth, and
-// 1.3 means that she added 30% too much of that layer's drift.
+// Works out from a player's flags how much weight she gave each layer, by least squares.
 import math
 import ./flight { Flight }
 import ./ground { Vector, map_height, map_width }
 import ./layers { Layer }
 import ./round { Level, Round }
-
-// A weight that's within this many percent of the truth is about right.
-pub const tolerance = 10
-
-// With a margin of more percent than this, it's only maybe about right.
-const widest_sure_margin = 20
+import ./verdicts { Reading }
 
 // A click or a tap can't land right on the map's edge, so a flag this near to it counts as on it.
 const edge_meters = 250
@@ -31,100 +25,6 @@ table t_for_39_in_40(freedom: Int) -> F64 {
 }
 
 claim every freedom: Int { t_for_39_in_40(freedom) >= 2.75 }
-
-// If her misses scatter evenly, the player's own weight is within `margin` of `weight` 39 times in
-// 40. A reading from too few flags has no margin, since there's no telling how far off it is.
-pub data Reading { key layer: Layer, weight: F64, margin: F64? = none }
-
-pub table Verdict   | words: Str          | is_sure: Bool | is_habit: Bool {
-  too_little        | "too little"        | true          | true
-  maybe_too_little  | "maybe too little"  | false         | true
-  about_right       | "about right"       | true          | false
-  maybe_about_right | "maybe about right" | false         | false
-  maybe_too_much    | "maybe too much"    | false         | true
-  too_much          | "too much"          | true          | true
-}
-
-claim every verdict: Verdict {
-  verdict.is_sure == (verdict is :too_much | :too_little | :about_right)
-}
-
-claim every verdict: Verdict { verdict.is_sure != verdict.words.starts_with("maybe") }
-
-pub fn Reading.percent(self) -> Int { to_percent(@weight) }
-pub fn Reading.margin_percent(self) -> Int? { @margin.map(to_percent) }
-
-pub fn Reading.verdict(self) -> Verdict {
-  spec percent = @percent()
-  claim (result is :about_right | :maybe_about_right) == (90 <= percent <= 110)
-  claim result.is_habit == (percent < 90 or percent > 110)
-  claim (result == :about_right)
-    == (90 <= percent <= 110 and @margin_percent() is some(most) and most <= 20)
-  claim (result is :too_much | :maybe_too_much) == (percent > 110)
-
-  // A habit is told flatly just when the truth is outside its margin.
-  spec error = (percent - 100).abs()
-  claim (result is :too_much | :too_little)
-    == (error > 10 and @margin_percent() is some(most) and error > most)
-
-  // With no margin, nothing is said flatly.
-  claim if @margin is none { result.words.starts_with("maybe") }
-
-  judge(@percent(), @margin_percent())
-}
-
-fn to_percent(weight: F64) -> Int { (weight * 100.0).round().to_int_clamped(-99_999, 99_999) }
-
-// This goes by the rounded figures that are shown, so that the words never disagree with them.
-fn judge(percent: Int, margin: Int?) -> Verdict {
-  error = percent - 100
-  if error.abs() <= tolerance {
-    if margin is some(most) and most <= widest_sure_margin {
-      :about_right
-    } else {
-      :maybe_about_right
-    }
-  } else if margin is some(most) and error.abs() > most {
-    if error > 0 { :too_much } else { :too_little }
-  } else {
-    if error > 0 { :maybe_too_much } else { :maybe_too_little }
-  }
-}
-
-pub fn Reading.is_flatly_off(self) -> Bool { @verdict() is :too_much | :too_little }
-fn Reading.percent_off(self) -> Int { (@percent() - 100).abs() }
-
-spec fn goes_before(a: Reading, b: Reading) -> Bool {
-  spec (a_off, b_off) = ((a.percent() - 100).abs(), (b.percent() - 100).abs())
-  a_off > b_off or (a_off == b_off and Int(a.layer) <= Int(b.layer))
-}
-
-// The readings that the advice names, in order. Those are all that are flatly off, or else the
-// furthest that may be. It's empty if they're all about right, or maybe so.
-pub fn worth_a_remark(readings: [Reading]) -> List<Reading> {
-  spec flat = readings.filter(reading => reading.verdict() is :too_much | :too_little)
-  claim result.is_empty() == every reading in readings { 90 <= reading.percent() <= 110 }
-  claim every i in 1..result.size { goes_before(result[i - 1], result[i]) }
-  claim if not flat.is_empty() { is_permutation(result, flat) } else { result.size <= 1 }
-  claim if flat.is_empty() and result.first() is some(furthest) {
-    every reading in readings { goes_before(furthest, reading) }
-  }
-
-  // No layer is blamed that she weighs about right.
-  claim every blamed in result {
-    blamed.verdict().is_habit and any reading in readings { identical(reading, blamed) }
-  }
-
-  var named = readings.filter(reading => reading.is_flatly_off())
-  is_sure = not named.is_empty()
-  if not is_sure {
-    named = readings.filter(reading => reading.verdict().is_habit)
-  }
-
-  named.sort_by(reading => (-reading.percent_off(), Int(reading.layer)))
-  if not is_sure { named.truncate(1) }
-  named
-}
 
 // One flag is two numbers, which can't settle three or four weights. Of all the weights that lead
 // to this flag, these are the nearest to the truth.

@@ -215,11 +215,6 @@ test "the weights from one flag lead back to that flag" (level: Level, seed: See
   expect east.is_near(F64(flag.x), 1.0) and south.is_near(F64(flag.y), 1.0)
 }
 
-expect judge(111, 10) == :too_much and judge(111, 11) == :maybe_too_much
-expect judge(89, 10) == :too_little and judge(89, 11) == :maybe_too_little
-expect judge(300, none) == :maybe_too_much and judge(110, none) == :maybe_about_right
-expect judge(90, 20) == :about_right and judge(90, 21) == :maybe_about_right
-
 test "a coordinate at the edge leaves one fewer to spare, and the margins are wider for it" {
   // This is the slip above, with the last flight's southing lost. The puffs' margin is now
   // 2.84 * sqrt(520,000 / 7 / 2,080,000), which is 0.54.
