@@ -2,7 +2,7 @@
 // A flag's box says nothing of what clips or covers it, so this looks at its pixels.
 import { expect, withTab } from "./support/chromium.mjs";
 
-// These are player.tests' fifteen.
+// These are screens.tests' fifteen.
 const screens = [
   [320, 568], [360, 640], [360, 740], [375, 553], [375, 600], [375, 700], [390, 664], [390, 844],
   [412, 720], [430, 739], [568, 320], [667, 340], [844, 390], [932, 430], [768, 954],

@@ -1,5 +1,6 @@
 import test_tabs { BrowserTab, css }
-import ./player { is_near, open_game, place_of, plant }
+import ./opening { open_game }
+import ./player { is_near, place_of, plant }
 
 with test_tabs
 

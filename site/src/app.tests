@@ -1,12 +1,11 @@
 import codec
-import test_tabs { css, open_blank_tab, wait }
+import test_tabs { css, wait }
 import ./dealer { deal }
 import ./drawing { Point, point }
 import ./layers { Layer }
-import ./player {
-  expect_in_sight, is_near, numbers_in, open_game, place_of, plant, play_flight, screens,
-  watch_layer,
-}
+import ./opening { blank_tab, open_game }
+import ./player { is_near, numbers_in, plant, play_flight, watch_layer }
+import ./screens { expect_in_sight, screens }
 
 with test_tabs
 
@@ -93,7 +92,7 @@ test "on a phone, the map, the plan and the button are all in sight" {
 test "on a phone, the longer words for a still sky leave the button in sight" {
   set_time_limit(2m)
   screen = each(screens)
-  tab = open_blank_tab()
+  tab = blank_tab()
   tab.set_reduced_motion(true)
   tab.resize(screen.0, screen.1)
   tab.visit("/?level=ace&sky=5")

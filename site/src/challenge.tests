@@ -1,10 +1,10 @@
-import test_tabs { BrowserTab, css, open_blank_tab, wait }
+import test_tabs { BrowserTab, css, wait }
+import ./careers { Saves, launched, missed_by }
 import ./drawing { Point }
 import ./ground { Vector }
-import ./player {
-  expect_in_sight, fly_with_flag, open_debrief, open_game, open_save, place_of, play_flight,
-  read_plan, screens,
-}
+import ./opening { open_game, open_saved }
+import ./player { fly_with_flag, place_of, play_flight, read_plan }
+import ./screens { expect_in_sight, screens }
 
 with test_tabs
 
@@ -37,8 +37,7 @@ test "a drill's link gives everyone the same flights, with the most minutes in i
 
 test "a drill is named, saved, resumed, logged and shared apart from its plain sky" {
   set_time_limit(2m)
-  tab = open_debrief(Challenge { level: :pilot, seed: 77 }, List.filled(6, Vector {}))
-  tab.set_frame_rate(4)
+  tab = open_saved(missed_by(Challenge { level: :pilot, seed: 77 }, List.filled(6, Vector {})))
   wait(1m)
   tab.visit(drill_link)
   expect tab.texts(css(".eyebrow")) == ["Flight 1 of 6 · Pilot drill of the puffs"]
@@ -78,9 +77,7 @@ test "a link whose drill isn't a layer of its level opens what any bad link does
 }
 
 test "a save of a drill that its level doesn't have starts afresh" {
-  tab = open_blank_tab()
-  tab.store(:local, "balloon.round", `{"challenge":{"level":"student","seed":1,"drill":"wisps"}}`)
-  tab.visit("/")
+  tab = open_saved(Saves { flags: `{"challenge":{"level":"student","seed":1,"drill":"wisps"}}` })
   expect tab.texts(css(".eyebrow")) == ["Flight 1 of 6 · Student"]
 }
 
@@ -102,8 +99,9 @@ test "on any phone, a drill's name is in sight with the map, the plan and the bu
 
   // A total of three digits leaves the name the least room.
   challenge = Challenge { level: each(Level.all), seed: 77, drill: :scales }
-  tab = open_save(challenge, challenge.round().flights[..5].map(flight => flight.landing()))
-  tab.set_frame_rate(4)
+  tab = open_saved(
+    launched(challenge, challenge.round().flights[..5].map(flight => flight.landing()))
+  )
   for step in ["See the pilot's plan", "Map", "Launch", "Skip to the landing"] {
     for screen in screens {
       tab.resize(screen.0, screen.1)

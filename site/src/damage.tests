@@ -1,10 +1,12 @@
 import random
-import test_tabs { BrowserTab, css, open_blank_tab, role }
+import test_tabs { BrowserTab, css }
+import ./careers { Career, Saves, shaky_career }
 import ./challenge { Challenge }
 import ./drawing { Point }
-import ./ground { Vector }
-import ./player { expect_in_sight, land_with_flag, open_career, open_game, save_career, screens }
-import ./samples { Career, shaky_career }
+import ./opening { blank_tab, open_game, open_saved, store_saves }
+import ./player { land_with_flag, remove_round }
+import ./samples { places }
+import ./screens { expect_in_sight, screens }
 
 with test_tabs
 
@@ -15,13 +17,6 @@ const of_logbook = "Your logbook couldn't be read, so its table and your habits 
 const of_removed = "Your list of removed rounds couldn't be read, so any removed rounds are back."
 
 fn notices(tab: BrowserTab) -> List<Text> { tab.texts(css("[role=alert].damage p")) }
-
-// A tab that hasn't opened the page yet, in a browser that has saved all this.
-fn before_opening(career: Career) -> BrowserTab {
-  tab = open_blank_tab()
-  save_career(tab, career)
-  tab
-}
 
 fn saved_under(tab: BrowserTab, key: Str) -> Text {
   tab.stored(:local, key) else panic("nothing is saved there")
@@ -47,7 +42,7 @@ fn rows_in_logbook(tab: BrowserTab) -> Int {
 }
 
 test "she's told that a flag off the map has cost her habits, and only until she dismisses that" {
-  tab = before_opening(shaky_career(25))
+  tab = blank_tab(shaky_career(25).saves())
   flags = saved_under(tab, "balloon.round")
   tab.store(:local, "balloon.round", flags.replace(`{"x":5240,"y":2663}`, `{"x":8001,"y":3000}`))
   tab.visit("/")
@@ -59,7 +54,7 @@ test "she's told that a flag off the map has cost her habits, and only until she
 }
 
 test "she's told of a damaged logbook, though logging her latest round replaces it at once" {
-  tab = before_opening(shaky_career(25))
+  tab = blank_tab(shaky_career(25).saves())
   cut_short(tab, "balloon.logbook")
   tab.visit("/")
   expect notices(tab) == [of_logbook] and rows_in_logbook(tab) == 1
@@ -68,14 +63,14 @@ test "she's told of a damaged logbook, though logging her latest round replaces 
 }
 
 test "she's told that removed rounds are back" {
-  tab = before_opening(career_with_removal())
+  tab = blank_tab(career_with_removal().saves())
   cut_short(tab, "balloon.removed")
   tab.visit("/")
   expect notices(tab) == [of_removed] and rows_in_logbook(tab) == 5
 }
 
 test "she's told of both, if both are damaged" {
-  tab = before_opening(career_with_removal())
+  tab = blank_tab(career_with_removal().saves())
   for key in ["balloon.logbook", "balloon.removed"] { cut_short(tab, key) }
   tab.visit("/")
   expect notices(tab) == [of_logbook, of_removed]
@@ -84,7 +79,7 @@ test "she's told of both, if both are damaged" {
 test "there's no notice on a first visit, or for saves that are whole, older or missing" {
   tab = open_game("/")
   expect notices(tab).is_empty() and tab.stored_keys(:local).is_empty()
-  save_career(tab, career_with_removal())
+  store_saves(tab, career_with_removal().saves())
   tab.reload()
   expect notices(tab).is_empty()
   tab.store(:local, "balloon.round", `{"challenge":{"level":"pilot","seed":77},"flags":[]}`)
@@ -96,10 +91,9 @@ test "there's no notice on a first visit, or for saves that are whole, older or 
 }
 
 test "whatever the page saves of her rounds, she's told if it's damaged" {
-  tab = open_career(shaky_career(22))
+  tab = open_saved(shaky_career(22).saves())
   tab.click("Logbook")
-  tab.click("Remove Pilot, sky 21, 436 points")
-  tab.click(role(:button, "Remove"))
+  remove_round(tab, "Pilot, sky 21, 436 points")
   keys = tab.stored_keys(:local)
   expect keys.size == 3
   tab.store(:local, keys[each(0..3)], each("", "null", "7", "[]", "\{", "\{}}"))
@@ -117,12 +111,9 @@ type Step = cut_and_open | put_back | reload | play | dismiss
 
 test "however two tabs take turns, each new damage is told in both until she dismisses it" {
   set_time_limit(5m)
-  tabs = [before_opening(shaky_career(21)), open_blank_tab()]
+  tabs = [blank_tab(shaky_career(21).saves()), blank_tab()]
   whole = Map.of(Kept.all, kept => (kept, saved_under(tabs[0], kept.key)))
-  for tab in tabs {
-    tab.set_frame_rate(4)
-    tab.visit("/")
-  }
+  for tab in tabs { tab.visit("/") }
 
   var rng = random.new(each(1..=8)), untold = Set<Kept>()
   for _ in 0..80 {
@@ -151,7 +142,7 @@ test "however two tabs take turns, each new damage is told in both until she dis
 }
 
 test "a save that's damaged under an open page loses nothing, so there's nothing to tell" {
-  tab = open_career(shaky_career(25))
+  tab = open_saved(shaky_career(25).saves())
   tab.store(:local, "balloon.round", "[", is_heard: each(true, false))
   for step in ["New round", "Pilot"] { tab.click(step) }
   tab.reload()
@@ -160,7 +151,7 @@ test "a save that's damaged under an open page loses nothing, so there's nothing
 }
 
 test "she's told even if nothing can be saved, and can dismiss that" {
-  tab = before_opening(shaky_career(25))
+  tab = blank_tab(shaky_career(25).saves())
   cut_short(tab, "balloon.round")
   tab.set_storage_full(true)
   tab.visit("/")
@@ -172,7 +163,7 @@ test "she's told even if nothing can be saved, and can dismiss that" {
 test "on any screen, the longest notice is in sight, covers nothing, and stays while she plays" {
   set_time_limit(2m)
   screen = each(screens)
-  tab = before_opening(career_with_removal())
+  tab = blank_tab(career_with_removal().saves())
   tab.set_reduced_motion(true)
   tab.resize(screen.0, screen.1)
   for kept in Kept.all { cut_short(tab, kept.key) }
@@ -184,7 +175,7 @@ test "on any screen, the longest notice is in sight, covers nothing, and stays w
 }
 
 test "dismissing the notice by the keys takes her to the game" {
-  tab = before_opening(shaky_career(25))
+  tab = blank_tab(shaky_career(25).saves())
   cut_short(tab, "balloon.logbook")
   (address, steps, focused) = each(
     ("/", 0, ".findings h2"),
@@ -199,9 +190,7 @@ test "dismissing the notice by the keys takes her to the game" {
 }
 
 test "a dismissed notice comes back only if the record of notices is damaged too" {
-  tab = open_blank_tab()
-  tab.store(:local, "balloon.removed", "[")
-  tab.visit("/")
+  tab = open_saved(Saves { removed: "[" })
   expect notices(tab) == [of_removed]
   expect saved_under(tab, "balloon.notices")
     == `{"showing":["removed"],"checksums":[["removed",784033777]]}`
@@ -214,10 +203,10 @@ test "a dismissed notice comes back only if the record of notices is damaged too
 }
 
 test "damage to the record of notices alone gets no notice, and costs her nothing" {
-  flags = [(3212, 5261), (1204, 5306), (1899, 2699), (5178, 3167), (6497, 431), (2691, 631)]
+  flags = places([(3212, 5261), (1204, 5306), (1899, 2699), (5178, 3167), (6497, 431), (2691, 631)])
   var career = Career {}
-  career.finish(Challenge { level: :student, seed: 77 }, flags.map(((x, y)) => Vector { x, y }))
-  tab = before_opening(career)
+  career.finish(Challenge { level: :student, seed: 77 }, flags)
+  tab = blank_tab(career.saves())
   tab.store(:local, "balloon.notices", "[")
   tab.visit("/")
   expect tab.texts(css(".findings h2")) == ["230 of 600 points"] and notices(tab).is_empty()

@@ -1,18 +1,18 @@
-import test_tabs { BrowserTab, css, open_blank_tab, role, wait }
+import test_tabs { BrowserTab, css, role, wait }
+import ./careers { Career, Saves, launched, shaky_career, shaky_habits, wild_challenge, wild_flags }
 import ./challenge { Challenge }
 import ./ground { Vector }
-import ./player { land_with_flag, open_career, open_game, open_save, play_flight, screens, shown }
-import ./samples { Career, shaky_career, shaky_flags }
+import ./opening { open_game, open_saved }
+import ./player { no_habits_yet, play_flight, remove_round, shown }
+import ./samples { middle, places, shaky_flags }
+import ./screens { screens }
 
 with test_tabs
 
-const five_rounds: List<Text> = ["76% ± 19", "104% ± 15", "100% ± 19", "102% ± 13"]
-const none_yet = "There are none yet. Finish a round at this level to see them."
-
-fn expect_five_rounds(tab: BrowserTab, place: Str) {
+fn expect_shaky_habits(tab: BrowserTab, place: Str) {
   expect shown(tab, place, "h3") == ["Your Pilot habits"]
   expect shown(tab, place, ".basis") == ["These rest on 5 rounds."]
-  expect shown(tab, place, ".figure") == five_rounds
+  expect shown(tab, place, ".figure") == shaky_habits
   expect shown(tab, place, ".verdict")
     == ["too little", "about right", "about right", "about right"]
   expect shown(tab, place, ".advice")
@@ -25,14 +25,14 @@ test "the debrief and the logbook show the habits of five rounds, at their level
   var career = shaky_career(24)
   last = Challenge { level: :pilot, seed: 25 }
   career.progress.note(last, shaky_flags(last, puffs: 0.75))
-  tab = open_career(career)
+  tab = open_saved(career.saves())
   expect tab.texts(css(".findings .verdict")).last() == "maybe too little"
-  expect_five_rounds(tab, "main")
+  expect_shaky_habits(tab, "main")
   tab.click("Logbook")
-  expect_five_rounds(tab, "dialog")
+  expect_shaky_habits(tab, "dialog")
   for level in ["Student", "Ace"] {
     tab.click(role(:tab, level))
-    expect shown(tab, "dialog", "> *") == [none_yet, "Your {level} habits"]
+    expect shown(tab, "dialog", "> *") == [no_habits_yet, "Your {level} habits"]
   }
 }
 
@@ -72,30 +72,25 @@ const old_logbook = """
   """
 
 test "rounds that were finished before there were habits count, and can be removed" {
-  tab = open_blank_tab()
-  tab.store(:local, "balloon.round", old_save)
-  tab.store(:local, "balloon.logbook", old_logbook)
-  tab.visit("/")
+  tab = open_saved(Saves { flags: old_save, logbook: old_logbook })
   tab.click("Logbook")
-  for place in ["main", "dialog"] { expect_five_rounds(tab, place) }
-  tab.click("Remove Pilot, sky 21, 436 points")
-  tab.click(role(:button, "Remove"))
+  for place in ["main", "dialog"] { expect_shaky_habits(tab, place) }
+  remove_round(tab, "Pilot, sky 21, 436 points")
   expect shown(tab, "dialog", ".figure") == ["78% ± 21", "101% ± 17", "95% ± 20", "106% ± 14"]
 }
 
 test "neither an unfinished round nor one at another level moves her habits" {
   var career = shaky_career(25)
-  middle = Vector { x: 4000, y: 3000 }
   career.progress.note(Challenge { level: :pilot, seed: 40 }, List.filled(5, middle))
   career.progress.note(Challenge { level: :ace, seed: 67 }, List.filled(6, middle))
-  tab = open_career(career)
+  tab = open_saved(career.saves())
   expect tab.texts(css(".eyebrow")) == ["Debrief · Ace"] and tab.count(css(".habits")) == 0
   tab.click("Logbook")
   expect shown(tab, "dialog", ".basis") == ["These rest on 1 round."]
   expect shown(tab, "dialog", ".figure") == ["41% ± 92", "30% ± 87", "91% ± 111", "92% ± 99"]
   expect shown(tab, "dialog", "button") == ["Drill the rolls"]
   tab.click(role(:tab, "Pilot"))
-  expect_five_rounds(tab, "dialog")
+  expect_shaky_habits(tab, "dialog")
 }
 
 test "a round counts once its last balloon has landed, in every tab" {
@@ -105,40 +100,40 @@ test "a round counts once its last balloon has landed, in every tab" {
     y: 900,
   }))
 
-  tab = open_career(career)
+  tab = open_saved(career.saves())
   other = open_game("/?level=pilot&sky=1")
   other.click("Logbook")
   tab.click("See the pilot's plan")
   tab.press("up")
   tab.click("Launch")
-  expect_five_rounds(other, "dialog")
+  expect_shaky_habits(other, "dialog")
   tab.click("Skip to the landing")
   tab.click("See the debrief")
-  expect shown(other, "dialog", ".figure") != five_rounds
+  expect shown(other, "dialog", ".figure") != shaky_habits
   expect shown(other, "dialog", ".figure") == shown(tab, "main", ".figure")
 }
 
 test "the oldest round drops out, and the five before show once there are ten" {
-  sixth = open_career(shaky_career(26))
+  sixth = open_saved(shaky_career(26).saves())
   expect shown(sixth, "main", ".figure")[0] == "83% ± 17"
   expect shown(sixth, "main", ".verdict")[0] == "maybe too little"
-  ninth = open_career(shaky_career(29))
+  ninth = open_saved(shaky_career(29).saves())
   expect shown(ninth, "main", ".figure").size == 4 and ninth.count(css(".earlier")) == 0
-  tab = open_career(shaky_career(30))
+  tab = open_saved(shaky_career(30).saves())
   tab.click("Logbook")
   for place in ["main", "dialog"] {
     expect shown(tab, place, ".basis") == ["These rest on 5 rounds."]
     expect shown(tab, place, ".figure") == ["99% ± 14", "107% ± 15", "94% ± 17", "96% ± 12"]
     expect shown(tab, place, ".verdict") == List.filled(4, "about right")
-    expect shown(tab, place, ".earlier") == five_rounds.map(it => "The five rounds before: {it}")
+    expect shown(tab, place, ".earlier") == shaky_habits.map(it => "The five rounds before: {it}")
     expect shown(tab, place, "button").is_empty()
   }
 }
 
 test "the logbook's button drills the layer that the advice names first, at the habits' level" {
-  flags = [(2617, 4599), (1219, 3857), (2735, 2028), (6087, 2664), (6154, 1205), (4477, 914)]
-  tab = open_save(Challenge { level: :student, seed: 77 }, flags.map(((x, y)) => Vector { x, y }))
-  tab.set_frame_rate(4)
+  flags =
+    places([(2617, 4599), (1219, 3857), (2735, 2028), (6087, 2664), (6154, 1205), (4477, 914)])
+  tab = open_saved(launched(Challenge { level: :student, seed: 77 }, flags))
   tab.click("Logbook")
   expect shown(tab, "dialog", ".advice") == tab.texts(css(".findings .advice"))
   expect not tab.has_text(css(".habits"), "leaves the round")
@@ -154,10 +149,10 @@ test "the logbook's button drills the layer that the advice names first, at the 
 
 test "the debrief has habits from the second round, a drill counts, and the button starts another" {
   var career = shaky_career(21)
-  expect open_career(career).count(css(".habits")) == 0
+  expect open_saved(career.saves()).count(css(".habits")) == 0
   drill = Challenge { level: :pilot, seed: 21, drill: :puffs }
   career.finish(drill, shaky_flags(drill, puffs: 0.5))
-  tab = open_career(career)
+  tab = open_saved(career.saves())
   expect shown(tab, "main", ".basis") == ["These rest on 2 rounds."]
   tab.click("Drill the puffs")
   expect tab.texts(css(".eyebrow")) == ["Flight 1 of 6 · Pilot drill of the puffs"]
@@ -165,13 +160,13 @@ test "the debrief has habits from the second round, a drill counts, and the butt
 
 test "rounds whose flags have been lost stay in the table, and are passed over" {
   var career = Career { logbook: shaky_career(25).logbook }
-  tab = open_career(career)
+  tab = open_saved(career.saves())
   tab.click("Logbook")
   tab.click(role(:tab, "Pilot"))
-  expect tab.count(css("tbody tr")) == 5 and shown(tab, "dialog", ".basis") == [none_yet]
+  expect tab.count(css("tbody tr")) == 5 and shown(tab, "dialog", ".basis") == [no_habits_yet]
   next = Challenge { level: :pilot, seed: 26 }
   career.progress.note(next, shaky_flags(next))
-  again = open_career(career)
+  again = open_saved(career.saves())
   again.click("Logbook")
   expect again.count(css("tbody tr")) == 6
   expect shown(again, "dialog", ".basis") == ["These rest on 1 round."]
@@ -179,13 +174,11 @@ test "rounds whose flags have been lost stay in the table, and are passed over" 
 
 test "on any phone, the habits are below the findings, and nothing scrolls sideways" {
   set_time_limit(3m)
-
-  // The edge leaves these flags one coordinate to spare, so their figures are the widest.
-  flags = [(0, 6000), (8000, 1000), (0, 6000), (1000, 6000), (0, 4000), (7000, 3000)]
   var wild = Career {}
-  wild.finish(Challenge { level: :ace, seed: 67 }, flags.map(((x, y)) => Vector { x, y }))
+  wild.finish(wild_challenge, wild_flags)
   wild.finish(Challenge { level: :ace, seed: 68 }, List.filled(6, Vector {}))
-  tab = open_career(if each(true, false) { shaky_career(30) } else { wild })
+  career = if each(true, false) { shaky_career(30) } else { wild }
+  tab = open_saved(career.saves())
   tab.click("Logbook")
   wait(1s)
   expect tab.count(css(".habits .gauges")) == 2
@@ -199,8 +192,8 @@ test "on any phone, the habits are below the findings, and nothing scrolls sidew
 }
 
 test "the habits' note says that a flag at the edge only counts along it" {
-  flags = [(915, 4465), (429, 3040), (2284, 1324), (8000, 2894), (6620, 2309), (7856, 777)]
-  tab = open_save(Challenge { level: :student, seed: 77 }, flags.map(((x, y)) => Vector { x, y }))
+  flags = places([(915, 4465), (429, 3040), (2284, 1324), (8000, 2894), (6620, 2309), (7856, 777)])
+  tab = open_saved(launched(Challenge { level: :student, seed: 77 }, flags))
   tab.click("Logbook")
   expect shown(tab, "dialog", ".figure") == ["220% ± 0", "100% ± 0", "100% ± 0"]
   expect shown(tab, "dialog", ".key")[0].ends_with(
@@ -209,7 +202,7 @@ test "the habits' note says that a flag at the edge only counts along it" {
 }
 
 test "the habits' note calls them a hunch if every flag is in a corner" {
-  tab = open_save(Challenge { level: :student, seed: 77 }, List.filled(6, Vector {}))
+  tab = open_saved(launched(Challenge { level: :student, seed: 77 }, List.filled(6, Vector {})))
   tab.click("Logbook")
   expect shown(tab, "dialog", ".figure") == ["-95%", "29%", "-14%"]
   expect shown(tab, "dialog", ".key")[0].ends_with("so these weights are only a hunch.")

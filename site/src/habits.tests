@@ -1,7 +1,8 @@
-import ./challenge { Challenge }
+import ./careers { Career }
+import ./challenge
 import ./ground { Vector }
 import ./layers { Layer }
-import ./samples { Career, aim_of, shaky_flags }
+import ./samples { aim_of, shaky_flags }
 
 fn figures(readings: [Reading]) -> List<(Int, Int?)> {
   readings.map(reading => (reading.percent(), reading.margin_percent()))

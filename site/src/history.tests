@@ -1,14 +1,13 @@
 import json
-import test_tabs { css, open_blank_tab, wait }
-import ./challenge { Challenge }
+import test_tabs { css, wait }
+import ./careers { Career, Saves, missed_by, wild_challenge, wild_flags }
 import ./ground { Vector }
 import ./logbook { Logbook }
+import ./opening { open_game, open_saved }
+import ./player { play_flight, read_gauges, reckon, walk_flag }
 import ./progress { Progress }
-import ./round { Level }
-import ./player {
-  open_career, open_debrief, open_game, play_flight, read_gauges, reckon, screens, walk_flag,
-}
-import ./samples { Career, shaky_flags }
+import ./samples { shaky_flags }
+import ./screens { screens }
 
 with test_tabs
 
@@ -28,20 +27,20 @@ test "a round is logged when its last balloon lands, and not before" {
 test "the logbook has the debrief's figures, once, and a second try doesn't replace them" {
   // Each flag is 500 m off, which scores 84.
   challenge = Challenge { level: :pilot, seed: 3 }
-  tab = open_debrief(challenge, List.filled(6, Vector { x: 400, y: 300 }))
+  tab = open_saved(missed_by(challenge, List.filled(6, Vector { x: 400, y: 300 })))
   percents = read_gauges(tab).values().reversed().map(percent => percent.to_fixed(0))
   expect Set.of(percents).size == 4
   tab.reload()
-  again = open_debrief(challenge, List.filled(6, Vector {}))
+  again = open_saved(missed_by(challenge, List.filled(6, Vector {})))
   again.click("Logbook")
   expect again.texts(css("tbody td"))[1..3] == ["Pilot", "504"]
   expect again.texts(css("tbody td"))[3..] == percents + ["Remove"]
 }
 
 test "the latest round comes first" {
-  _ = open_debrief(Challenge { level: :ace, seed: 3 }, List.filled(6, Vector {}))
+  _ = open_saved(missed_by(Challenge { level: :ace, seed: 3 }, List.filled(6, Vector {})))
   wait(1m)
-  tab = open_debrief(Challenge { level: :student, seed: 3 }, List.filled(6, Vector {}))
+  tab = open_saved(missed_by(Challenge { level: :student, seed: 3 }, List.filled(6, Vector {})))
   tab.click("Logbook")
   expect tab.texts(css("tbody td:nth-child(2)")) == ["Student", "Ace"]
 }
@@ -81,9 +80,7 @@ test "such a round is logged even if it's picked up from another round's debrief
     progress.note(Challenge { level: :student, seed }, List.filled(6, Vector { x: 900, y: 900 }))
   }
 
-  tab = open_blank_tab()
-  tab.store(:local, "balloon.round", json.encode(progress))
-  tab.visit("/")
+  tab = open_saved(Saves { flags: json.encode(progress) })
   for step in ["Logbook", "Student, sky 1: 6 of 6 flown", "Logbook"] { tab.click(step) }
   expect tab.texts(css("tbody td:nth-child(2)")) == ["Student", "Student"]
 }
@@ -97,7 +94,7 @@ test "a removed round is neither finished nor unfinished, even if its entry has 
 
   career.removed.add(Challenge { level: :student, seed: 1 })
   if each(true, false) { career.logbook = Logbook() }
-  tab = open_career(career)
+  tab = open_saved(career.saves())
   for address in ["/", "/?level=student&sky=1"] {
     tab.visit(address)
     tab.click("Logbook")
@@ -119,9 +116,7 @@ test "the logbook leads back to every round that was left with a flag in it" (
     if i < 3 and count > 0 { left.push("{level.title}, sky {i + 1}: {count} of 6 flown") }
   }
 
-  tab = open_blank_tab()
-  tab.store(:local, "balloon.round", json.encode(progress))
-  tab.visit("/")
+  tab = open_saved(Saves { flags: json.encode(progress) })
   tab.click("Logbook")
   expect tab.texts(css(".unfinished button")).sorted() == left.sorted()
 }
@@ -129,8 +124,7 @@ test "the logbook leads back to every round that was left with a flag in it" (
 test "on any screen, a long logbook shows every percent and its buttons with no sideways scrolling" {
   set_time_limit(3m)
   var career = Career {}
-  flags = [(0, 6000), (8000, 1000), (0, 6000), (1000, 6000), (0, 4000), (7000, 3000)]
-  career.finish(Challenge { level: :ace, seed: 67 }, flags.map(((x, y)) => Vector { x, y }))
+  career.finish(wild_challenge, wild_flags)
   for seed in 999_900..=999_999 {
     drill = Challenge { level: :student, seed, drill: :scales }
     if seed == 999_900 {
@@ -140,7 +134,7 @@ test "on any screen, a long logbook shows every percent and its buttons with no 
     }
   }
 
-  tab = open_career(career)
+  tab = open_saved(career.saves())
   tab.click("Logbook")
   wait(1s)
   expect tab.texts(css("tbody tr:first-child td")).has("-1100")

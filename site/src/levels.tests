@@ -1,13 +1,15 @@
 import json
 import random
 import test_tabs { css, role, wait }
+import ./careers { Career, shaky_career }
 import ./challenge { Challenge }
 import ./drawing { Point }
+import ./opening { open_game, open_saved }
 import ./player {
-  fly_with_flag, is_near, number_at, open_career, open_game, place_of, play_flight, read_plan,
-  reckon, screens, walk_flag,
+  fly_with_flag, is_near, number_at, place_of, play_flight, read_plan, reckon, walk_flag,
 }
-import ./samples { Career, shaky_career, shaky_flags }
+import ./samples { shaky_flags }
+import ./screens { screens }
 
 with test_tabs
 
@@ -170,8 +172,7 @@ test "a round that's flown again is promised only its link, and a new one the lo
   var career = Career {}
   if is_logged { career.logbook = shaky_career(21).logbook }
   if is_removed { career.removed.add(Challenge { level: :pilot, seed: 21 }) }
-  tab = open_career(career)
-  tab.set_frame_rate(4)
+  tab = open_saved(career.saves())
   tab.visit(link)
   for _ in 0..2 { fly_with_flag(tab, Point { x: 400.0, y: 300.0 }) }
   tab.click("New round")
@@ -193,8 +194,7 @@ test "however she leaves a round, she's promised the logbook just when it then h
   if fate == "logged" { career.log(playing, shaky_flags(playing)) }
   if fate == "removed" { career.removed.add(playing) }
   career.progress.note(playing, shaky_flags(playing, puffs: 0.5)[..each(1, 5)])
-  tab = open_career(career)
-  tab.set_frame_rate(4)
+  tab = open_saved(career.saves())
   tab.click("See the pilot's plan")
   tab.press("up")
   for step in ["Launch", "Skip to the landing"][..each(0..=2)] { tab.click(step) }

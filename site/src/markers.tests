@@ -1,6 +1,7 @@
 import test_tabs { css }
-import ./drawing { Point }
-import ./player { land_with_flag, open_game, screens }
+import ./opening { open_game }
+import ./player { land_with_flag }
+import ./screens { screens }
 
 with test_tabs
 

@@ -1,9 +1,10 @@
 import test_tabs { BrowserTab, css }
 import ./drawing { Point }
+import ./opening { open_game }
 import ./player {
-  expect_in_sight, is_near, land_with_flag, number_at, numbers_in, open_game, place_of, read_gauges,
-  reckon, walk_flag,
+  is_near, land_with_flag, number_at, numbers_in, place_of, read_gauges, reckon, walk_flag,
 }
+import ./screens { expect_in_sight }
 
 with test_tabs
 

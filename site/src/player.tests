@@ -1,19 +1,6 @@
-// Helpers that read the page as a player would, with no help from the game's own sums.
-import json
-import test_tabs { BrowserTab, css, open_blank_tab, open_tab, wait }
-import ./challenge { Challenge }
+// Helpers that read and play the page as a player would, with no help from the game's own sums.
+import test_tabs { BrowserTab, css, role, wait }
 import ./drawing { Point }
-import ./ground { Vector }
-import ./progress { Progress }
-import ./samples { Career }
-
-// Frames are slow to simulate, and these tests need few.
-pub fn open_game(address: Str = "/?level=student&sky=1", browser: Str = "tab") -> BrowserTab {
-  tab = open_tab(address, browser: browser)
-  tab.set_frame_rate(4)
-  wait(1s)
-  tab
-}
 
 pub fn numbers_in(text: Str) -> List<F64> {
   text
@@ -97,6 +84,8 @@ pub fn read_gauges(tab: BrowserTab) -> Map<Text, F64> {
   gauges
 }
 
+pub const no_habits_yet = "There are none yet. Finish a round at this level to see them."
+
 // The texts of one part of the habits in the debrief or in the dialog, from the lowest layer up.
 pub fn shown(tab: BrowserTab, place: Str, part: Str) -> List<Text> {
   tab.texts(css("{place} .habits {part}")).reversed()
@@ -129,49 +118,13 @@ fn finish_flight(tab: BrowserTab) {
   tab.click(css("#advance"))
 }
 
-// Opens the debrief of a round whose flags were planted this far from each landing.
-pub fn open_debrief(challenge: Challenge, errors: [Vector]) -> BrowserTab {
-  flights = challenge.round().flights
-  open_save(challenge, List.filled_by(flights.size, i => flights[i].landing().plus(errors[i])))
+// `name` is such as "Pilot, sky 40", or in full, "Pilot, sky 40, 145 points".
+pub fn remove_button(name: Str) -> Text {
+  css("button:is([aria-label='Remove {name}'], [aria-label^='Remove {name},'])")
 }
 
-// Opens a round in which these flags have been launched.
-pub fn open_save(challenge: Challenge, flags: [Vector]) -> BrowserTab {
-  var progress = Progress()
-  progress.note(challenge, flags)
-  tab = open_blank_tab()
-  tab.store(:local, "balloon.round", json.encode(progress))
-  tab.visit("/")
-  tab
-}
-
-pub fn save_career(tab: BrowserTab, career: Career) {
-  tab.store(:local, "balloon.round", json.encode(career.progress))
-  tab.store(:local, "balloon.logbook", json.encode(career.logbook))
-  tab.store(:local, "balloon.removed", json.encode(career.removed))
-}
-
-// Opens the latest round of a browser that has saved all this.
-pub fn open_career(career: Career) -> BrowserTab {
-  tab = open_blank_tab()
-  save_career(tab, career)
-  tab.visit("/")
-  tab
-}
-
-// The room that a browser leaves for the page, on phones held upright and sideways, and a tablet.
-pub const screens = [
-  (320, 568), (360, 640), (360, 740), (375, 553), (375, 600), (375, 700), (390, 664), (390, 844),
-  (412, 720), (430, 739), (568, 320), (667, 340), (844, 390), (932, 430), (768, 954),
-]
-
-// The parts are whole on the screen at once, and none lies over another.
-pub fn expect_in_sight(tab: BrowserTab, parts: [Str], screen: (Int, Int)) {
-  expect not tab.overflows_horizontally(css("html"))
-  boxes = parts.map(part => tab.bounding_box(css(part)))
-  for i, box in boxes {
-    expect box.x >= 0.0 and box.x + box.width <= F64(screen.0)
-    expect box.y >= 0.0 and box.y + box.height <= F64(screen.1)
-    expect boxes[..i].all(other => not other.overlaps(box))
-  }
+// The logbook has to be open.
+pub fn remove_round(tab: BrowserTab, name: Str) {
+  tab.click(remove_button(name))
+  tab.click(role(:button, "Remove"))
 }

@@ -1,9 +1,12 @@
 import json
 import random
-import test_tabs { css, open_blank_tab }
+import test_tabs { css }
+import ./careers { Saves, launched, missed_by }
 import ./dealer { Seed, deal }
 import ./drawing { Point, point }
-import ./player { fly_with_flag, number_at, open_game, place_of, play_flight, reckon, walk_flag }
+import ./ground { Vector }
+import ./opening { open_game, open_saved, store_saves }
+import ./player { fly_with_flag, number_at, place_of, play_flight, reckon, walk_flag }
 
 with test_tabs
 
@@ -66,10 +69,8 @@ test "a tab that slept through another's launch can't launch that flight again" 
 test "a tab that slept through the rest of the round goes to the debrief when it launches" {
   tab = open_game()
   walk_flag(tab, reckon(tab))
-  var progress = Progress()
-  challenge = Challenge { level: :student, seed: 1 }
-  progress.note(challenge, challenge.round().flights.map(flight => flight.landing()))
-  tab.store(:local, "balloon.round", json.encode(progress), is_heard: false)
+  finished = missed_by(Challenge { level: :student, seed: 1 }, List.filled(6, Vector {}))
+  store_saves(tab, finished, is_heard: false)
   tab.click("Launch")
   expect tab.texts(css(".findings h2")) == ["600 of 600 points"]
 }
@@ -133,10 +134,8 @@ test "playing another round doesn't give back the flags of this one" {
 }
 
 test "a save from before earlier rounds were kept is still read" {
-  tab = open_blank_tab()
   saved = `{"challenge":{"level":"pilot","seed":77},"flags":[{"x":6600,"y":3000}]}`
-  tab.store(:local, "balloon.round", saved)
-  tab.visit("/")
+  tab = open_saved(Saves { flags: saved })
   expect tab.is_visible("Flight 2 of 6") and tab.texts(css(".total")) == ["Total 98"]
 }
 
@@ -150,11 +149,8 @@ test "just opening a friend's link doesn't lose your own round" {
 }
 
 test "a save that's damaged starts a round from its first flight, which can be saved" {
-  tab = open_blank_tab()
   off_the_map = `{"challenge":{"level":"student","seed":1},"flags":[{"x":-9,"y":0},{"x":1,"y":1}]}`
-  tab.store(:local, "balloon.round", each("[", off_the_map))
-  tab.visit("/")
-  tab.set_frame_rate(4)
+  tab = open_saved(Saves { flags: each("[", off_the_map) })
   expect tab.is_visible("Flight 1 of 6")
   play_flight(tab)
   tab.reload()
@@ -236,9 +232,7 @@ test "a tab that slept through the launch of the very same flag is told, and sti
   tab.click("See the pilot's plan")
   tab.press("up")
   flag = drawing.meters(place_of(tab, ".flag"))
-  var progress = Progress()
-  progress.note(Challenge { level: :student, seed: 1 }, [flag])
-  tab.store(:local, "balloon.round", json.encode(progress), is_heard: false)
+  store_saves(tab, launched(Challenge { level: :student, seed: 1 }, [flag]), is_heard: false)
   tab.click("Launch")
   expect tab.is_visible(overtaken) and tab.is_visible("Skip to the landing")
 }

@@ -1,18 +1,19 @@
 // Removing a round from the logbook, which logbook_dialog.stet does.
 import json
 import test_tabs { BrowserTab, css, role, wait }
+import ./careers { Career, Saves, shaky_career, shaky_habits }
 import ./challenge { Challenge }
 import ./drawing { Point }
+import ./opening { open_game, open_saved, store_saves }
 import ./player {
-  expect_in_sight, screens, open_career, open_game, place_of, play_flight, shown, walk_flag,
+  no_habits_yet, place_of, play_flight, remove_button, remove_round, shown, walk_flag,
 }
-import ./samples { Career, middle, shaky_career, shaky_flags }
+import ./samples { middle, shaky_flags }
+import ./screens { expect_in_sight, screens }
 
 with test_tabs
 
-const five_rounds: List<Text> = ["76% ± 19", "104% ± 15", "100% ± 19", "102% ± 13"]
 const with_friend: List<Text> = ["74% ± 30", "92% ± 25", "81% ± 28", "93% ± 22"]
-const none_yet = "There are none yet. Finish a round at this level to see them."
 const friends_round = Challenge { level: :pilot, seed: 40 }
 
 // Her five rounds, and then a friend's.
@@ -24,18 +25,9 @@ fn shared_career() -> Career {
 
 // Starts a new Pilot round, and opens the logbook.
 fn open_logbook(career: Career) -> BrowserTab {
-  tab = open_career(career)
-  tab.set_frame_rate(4)
+  tab = open_saved(career.saves())
   for step in ["New round", "Pilot", "Logbook"] { tab.click(step) }
   tab
-}
-
-// `round` is such as "Pilot, sky 40".
-fn button_for(round: Str) -> Text { css("button[aria-label^='Remove {round},']") }
-
-fn remove(tab: BrowserTab, round: Str) {
-  tab.click(button_for(round))
-  tab.click(role(:button, "Remove"))
 }
 
 fn question(tab: BrowserTab) -> List<Text> { tab.texts(css("dialog:not(.logbook) :is(h2, p)")) }
@@ -65,10 +57,10 @@ test "a friend's round leaves her logbook and her habits, in every tab" {
   other.click("Logbook")
   before = rows(tab)
   expect figures(other) == with_friend
-  remove(tab, "Pilot, sky 40")
+  remove_round(tab, "Pilot, sky 40")
   for either in [tab, other] {
     expect rows(either) == before[..5] and either.count(css(".unfinished button")) == 0
-    expect figures(either) == five_rounds
+    expect figures(either) == shaky_habits
     expect shown(either, "dialog", ".verdict")
       == ["too little", "about right", "about right", "about right"]
     expect shown(either, "dialog", ".advice")
@@ -80,10 +72,10 @@ test "a friend's round leaves her logbook and her habits, in every tab" {
 test "older rounds move up to fill the five, and the five before" {
   tab = open_logbook(shaky_career(31))
   latest: List<Text> = ["98% ± 14", "106% ± 13", "94% ± 16", "94% ± 12"]
-  remove(tab, "Pilot, sky 28")
+  remove_round(tab, "Pilot, sky 28")
   expect figures(tab) == latest
-  expect shown(tab, "dialog", ".earlier") == five_rounds.map(it => "The five rounds before: {it}")
-  remove(tab, "Pilot, sky 23")
+  expect shown(tab, "dialog", ".earlier") == shaky_habits.map(it => "The five rounds before: {it}")
+  remove_round(tab, "Pilot, sky 23")
   expect figures(tab) == latest and shown(tab, "dialog", ".earlier").is_empty()
 }
 
@@ -92,16 +84,16 @@ test "another level's habits stay as they were, until the logbook is empty" {
   ace = Challenge { level: :ace, seed: 67 }
   career.finish(ace, shaky_flags(ace))
   tab = open_logbook(career)
-  remove(tab, "Ace, sky 67")
-  expect figures(tab) == five_rounds
+  remove_round(tab, "Ace, sky 67")
+  expect figures(tab) == shaky_habits
   tab.click(role(:tab, "Ace"))
-  expect shown(tab, "dialog", ".basis") == [none_yet]
-  for seed in 21..=25 { remove(tab, "Pilot, sky {seed}") }
+  expect shown(tab, "dialog", ".basis") == [no_habits_yet]
+  for seed in 21..=25 { remove_round(tab, "Pilot, sky {seed}") }
   expect rows(tab).is_empty() and tab.is_visible("Finish six flights, and they'll be logged here.")
   expect tab.count(css(".unfinished button")) == 0
   for level in ["Student", "Pilot", "Ace"] {
     tab.click(role(:tab, level))
-    expect shown(tab, "dialog", ".basis") == [none_yet]
+    expect shown(tab, "dialog", ".basis") == [no_habits_yet]
   }
 }
 
@@ -114,7 +106,7 @@ test "a drill is named as one, and its sky's plain round stays" {
 
   tab = open_logbook(career)
   before = rows(tab)
-  tab.click(button_for("Pilot drill of the puffs, sky 77"))
+  tab.click(remove_button("Pilot drill of the puffs, sky 77"))
   expect question(tab)[1].starts_with("Pilot drill of the puffs, sky 77, ")
   tab.click(role(:button, "Remove"))
   expect rows(tab) == before[..1] and tab.texts(css("tbody td:nth-child(2)")) == ["Pilot"]
@@ -129,7 +121,7 @@ test "the round that she's playing goes on from where it was" {
   walk_flag(tab, Point { x: 400.0, y: 300.0 })
   flag = place_of(tab, ".flag")
   tab.click("Logbook")
-  remove(tab, "Pilot, sky 21")
+  remove_round(tab, "Pilot, sky 21")
   expect figures(tab) == ["78% ± 21", "101% ± 17", "95% ± 20", "106% ± 14"]
   tab.click("Close")
   expect tab.texts(css(".eyebrow, .total")) == ["Total 200", "Flight 3 of 6 · Pilot"]
@@ -141,7 +133,7 @@ test "a round whose flags have been lost can be removed, and an unfinished one c
   career.progress.note(friends_round, [middle])
   tab = open_logbook(career)
   expect tab.count(css("button", showing: "Remove")) == 2
-  remove(tab, "Pilot, sky 21")
+  remove_round(tab, "Pilot, sky 21")
   expect tab.texts(css("tbody td:nth-child(3)")) == ["445"]
   expect tab.texts(css(".unfinished button")) == ["Pilot, sky 40: 1 of 6 flown"]
 }
@@ -178,7 +170,7 @@ test "she sorts the table and removes a round by the keys alone, and keeps her p
   expect shown(tab, "dialog", ".basis") == ["These rest on 4 rounds."]
   expect figures(tab) == ["75% ± 22", "102% ± 16", "102% ± 21", "95% ± 16"]
   for seed in [24, 22, 25, 21] {
-    expect tab.is_focused(button_for("Pilot, sky {seed}"))
+    expect tab.is_focused(remove_button("Pilot, sky {seed}"))
     expect_in_sight(tab, ["button:focus"], (1280, 600))
     for key in ["enter", "tab", "enter"] { tab.press(key) }
   }
@@ -193,37 +185,36 @@ test "removing the only round on the last page goes back a page" {
   first_page = rows(tab)
   tab.click("Next page")
   expect rows(tab).size == 1
-  remove(tab, "Pilot, sky 46")
-  expect rows(tab) == first_page and tab.is_focused(button_for("Pilot, sky 45"))
+  remove_round(tab, "Pilot, sky 46")
+  expect rows(tab) == first_page and tab.is_focused(remove_button("Pilot, sky 45"))
 }
 
 test "a round that's removed from its own debrief stays gone, and can't be flown again" {
   // The page logs the friend's round itself.
   var career = shaky_career(25)
   career.progress.note(friends_round, List.filled(6, middle))
-  tab = open_career(career)
+  tab = open_saved(career.saves())
   other = open_game("/")
   expect shown(other, "main", ".figure") == with_friend
   tab.click("Logbook")
-  remove(tab, "Pilot, sky 40")
-  for either in [tab, other] { expect shown(either, "main", ".figure") == five_rounds }
+  remove_round(tab, "Pilot, sky 40")
+  for either in [tab, other] { expect shown(either, "main", ".figure") == shaky_habits }
   for address in ["/", "/{friends_round.query()}"] {
     tab.visit(address)
     expect tab.texts(css(".findings h2")) == ["145 of 600 points"]
     tab.click("Logbook")
-    expect rows(tab).size == 5 and figures(tab) == five_rounds
+    expect rows(tab).size == 5 and figures(tab) == shaky_habits
   }
 }
 
 test "a tab that's still running the older page can't bring a round back by saving" {
   career = shared_career()
   tab = open_logbook(career)
-  remove(tab, "Pilot, sky 40")
-  tab.store(:local, "balloon.round", json.encode(career.progress))
-  tab.store(:local, "balloon.logbook", json.encode(career.logbook))
+  remove_round(tab, "Pilot, sky 40")
+  store_saves(tab, Saves { ..career.saves(), removed: none })
   tab.reload()
   tab.click("Logbook")
-  expect rows(tab).size == 5 and figures(tab) == five_rounds
+  expect rows(tab).size == 5 and figures(tab) == shaky_habits
 }
 
 test "two tabs that ask at once each remove just the round that they named" {
@@ -231,8 +222,8 @@ test "two tabs that ask at once each remove just the round that they named" {
   other = open_game("/")
   other.click("Logbook")
   seed = each(21, 22)
-  tab.click(button_for("Pilot, sky 21"))
-  other.click(button_for("Pilot, sky {seed}"))
+  tab.click(remove_button("Pilot, sky 21"))
+  other.click(remove_button("Pilot, sky {seed}"))
   for either in [tab, other] { either.click(role(:button, "Remove")) }
   left: List<Text> = if seed == 21 { ["445", "451"] } else { ["451"] }
   for either in [tab, other] { expect either.texts(css("tbody td:nth-child(3)")) == left }
@@ -243,14 +234,14 @@ test "a tab that slept through one removal doesn't undo it with another" {
   tab = open_logbook(career)
   career.removed.add(Challenge { level: :pilot, seed: 21 })
   tab.store(:local, "balloon.removed", json.encode(career.removed), is_heard: false)
-  remove(tab, "Pilot, sky 22")
+  remove_round(tab, "Pilot, sky 22")
   expect tab.texts(css("tbody td:nth-child(3)")) == ["451"]
 }
 
 test "she's told if a removal can't be saved" {
   tab = open_logbook(shaky_career(22))
   tab.set_storage_full(true)
-  remove(tab, "Pilot, sky 22")
+  remove_round(tab, "Pilot, sky 22")
   expect tab.is_visible("Your changes couldn't be saved on this device.")
 }
 
@@ -277,7 +268,7 @@ test "a double click doesn't answer a question that opens under it" {
   set_time_limit(2m)
   tab = open_logbook(shaky_career(31))
   tab.resize(320, 568)
-  button = button_for("Pilot, sky 24")
+  button = remove_button("Pilot, sky 24")
   tab.click(button)
   wait(1s)
   answer = tab.bounding_box(role(:button, "Remove"))

@@ -1,14 +1,11 @@
 import math
 import test_tabs { BrowserTab, css }
+import ./careers { Career, launched, missed_by, shaky_career, wild_challenge, wild_flags }
 import ./challenge { Challenge }
-import ./dealer { Seed }
 import ./ground { Vector }
-import ./player {
-  number_at, numbers_in, open_career, open_debrief, open_game, open_save, place_of, play_flight,
-  read_gauges, shown,
-}
-import ./round { Level }
-import ./samples { Career, aim_of, shaky_career, shaky_flags }
+import ./opening { open_game, open_saved }
+import ./player { number_at, numbers_in, place_of, play_flight, read_gauges, shown }
+import ./samples { aim_of, middle, places, planted, shaky_flags }
 
 with test_tabs
 
@@ -45,7 +42,7 @@ test "each gauge's needle, bar and whisker stand at its figures" {
   // Missing the opposite way makes every gauge lean to its other side.
   sign = each(1, -1)
   errors = List.filled_by(6, i => Vector { x: 100 * i - 300, y: 400 - 150 * i }.times(sign))
-  tab = open_debrief(Challenge { level: :pilot, seed: 2 }, errors)
+  tab = open_saved(missed_by(Challenge { level: :pilot, seed: 2 }, errors))
   for row in 1..=4 {
     gauge = ".gauges li:nth-child({row})"
     figures = numbers_in(tab.texts(css("{gauge} .figure"))[0].replace("%", " "))
@@ -65,26 +62,22 @@ test "each gauge's needle, bar and whisker stand at its figures" {
 test "the debrief says what it made of flags at the map's edge" {
   challenge = Challenge { level: :student, seed: 1 }
   to_corner = challenge.round().flights.map(flight => flight.landing().times(-1))
-  expect not open_debrief(challenge, List.filled(6, Vector {})).has_text(css(".key"), "edge")
+  expect not open_saved(missed_by(challenge, List.filled(6, Vector {})))
+    .has_text(css(".key"), "edge")
 
-  one = open_debrief(challenge, to_corner[..1] + List.filled(5, Vector {}))
+  one = open_saved(missed_by(challenge, to_corner[..1] + List.filled(5, Vector {})))
   expect one.has_text(css(".key"), "only counts along that edge")
   expect read_gauges(one).values() == [100.0, 100.0, 100.0] and one.count(css(".figure small")) == 3
 
-  all = open_debrief(challenge, to_corner)
+  all = open_saved(missed_by(challenge, to_corner))
   expect all.has_text(css(".key"), "only a hunch") and all.count(css(".figure small")) == 0
   expect all.texts(css(".advice"))[0].starts_with("You may have given")
 }
 
-fn open_flags(level: Level, seed: Seed, flags: [(Int, Int)]) -> BrowserTab {
-  open_save(Challenge { level, seed }, flags.map(((x, y)) => Vector { x, y }))
-}
-
 test "a player whose flags only scatter isn't told flatly of a habit" {
-  tab = open_flags(:pilot, 77, [
-    (6500, 3600), (3100, 5000), (2500, 2700), (3400, 3700), (4000, 3600), (5500, 3200),
-  ])
-
+  flags =
+    places([(6500, 3600), (3100, 5000), (2500, 2700), (3400, 3700), (4000, 3600), (5500, 3200)])
+  tab = open_saved(launched(Challenge { level: :pilot, seed: 77 }, flags))
   expect number_at(tab, ".points") == 521.0
   expect tab.texts(css(".figure")) == ["101% ± 16", "97% ± 23", "94% ± 16", "78% ± 25"]
   expect tab.texts(css(".verdict"))
@@ -95,10 +88,9 @@ test "a player whose flags only scatter isn't told flatly of a habit" {
 
 test "a flat verdict from one round comes with a warning, and the odds with their condition" {
   // She has no habit, and only misjudged the winds' speeds.
-  tab = open_flags(:pilot, 13, [
-    (5972, 5368), (2365, 2931), (5887, 5566), (6780, 3176), (3983, 1469), (6176, 1913),
-  ])
-
+  flags =
+    places([(5972, 5368), (2365, 2931), (5887, 5566), (6780, 3176), (3983, 1469), (6176, 1913)])
+  tab = open_saved(launched(Challenge { level: :pilot, seed: 13 }, flags))
   expect number_at(tab, ".points") == 477.0
   expect tab.texts(css(".figure")).reversed() == ["119% ± 38", "93% ± 25", "125% ± 23", "100% ± 27"]
   expect tab.texts(css(".verdict"))[1] == "too much"
@@ -109,7 +101,7 @@ test "a flat verdict from one round comes with a warning, and the odds with thei
 }
 
 test "flat habits add no warning to a round of maybes, and both notes give the condition" {
-  tab = open_career(shaky_career(25))
+  tab = open_saved(shaky_career(25).saves())
   expect tab.texts(css(".findings .figure")).reversed()
     == ["73% ± 46", "95% ± 39", "91% ± 44", "91% ± 39"]
   expect tab.texts(css(".findings .verdict")).all(verdict => verdict.starts_with("maybe"))
@@ -122,20 +114,18 @@ test "flat habits add no warning to a round of maybes, and both notes give the c
 }
 
 test "a steady habit is still told flatly" {
-  tab = open_flags(:student, 77, [
-    (2009, 4798), (1221, 3445), (2872, 2338), (5920, 2189), (6373, 1504), (4748, 837),
-  ])
-
+  flags =
+    places([(2009, 4798), (1221, 3445), (2872, 2338), (5920, 2189), (6373, 1504), (4748, 837)])
+  tab = open_saved(launched(Challenge { level: :student, seed: 77 }, flags))
   expect number_at(tab, ".points") == 543.0
   expect tab.texts(css(".figure")) == ["100% ± 0", "100% ± 0", "70% ± 0"]
   expect tab.texts(css(".verdict")) == ["about right", "about right", "too little"]
 }
 
 test "the advice names every layer that's flatly off, the furthest first and then the lowest" {
-  tab = open_flags(:student, 77, [
-    (2617, 4599), (1219, 3857), (2735, 2028), (6087, 2664), (6154, 1205), (4477, 914),
-  ])
-
+  flags =
+    places([(2617, 4599), (1219, 3857), (2735, 2028), (6087, 2664), (6154, 1205), (4477, 914)])
+  tab = open_saved(launched(Challenge { level: :student, seed: 77 }, flags))
   expect tab.texts(css(".figure")) == ["130% ± 0", "80% ± 0", "70% ± 0"]
   expect tab.texts(css(".advice")) == [
     "You gave the puffs too little weight, as if ten minutes in them were 7. You also gave the scales too much weight and the rolls too little weight.",
@@ -143,7 +133,7 @@ test "the advice names every layer that's flatly off, the furthest first and the
 }
 
 test "six flags in the middle of the map earn no flat praise" {
-  tab = open_flags(:ace, 67, List.filled(6, (4000, 3000)))
+  tab = open_saved(launched(Challenge { level: :ace, seed: 67 }, List.filled(6, middle)))
   expect number_at(tab, ".points") == 117.0
   expect tab.texts(css(".figure")) == ["92% ± 99", "91% ± 111", "30% ± 87", "41% ± 92"]
   expect tab.texts(css(".verdict"))
@@ -151,10 +141,9 @@ test "six flags in the middle of the map earn no flat praise" {
 }
 
 test "weights that are near the truth, but loosely, can't rule out a habit" {
-  tab = open_flags(:student, 77, [
-    (2200, 4800), (1200, 3900), (2300, 1900), (6000, 1900), (5700, 2500), (5800, 700),
-  ])
-
+  flags =
+    places([(2200, 4800), (1200, 3900), (2300, 1900), (6000, 1900), (5700, 2500), (5800, 700)])
+  tab = open_saved(launched(Challenge { level: :student, seed: 77 }, flags))
   expect number_at(tab, ".points") == 476.0
   expect tab.texts(css(".figure")) == ["100% ± 57", "96% ± 40", "103% ± 49"]
   expect tab.texts(css(".verdict")) == List.filled(3, "maybe about right")
@@ -162,11 +151,7 @@ test "weights that are near the truth, but loosely, can't rule out a habit" {
 }
 
 test "the widest margins fit the narrowest phone" {
-  // The edge leaves these flags one coordinate to spare.
-  tab = open_flags(:ace, 67, [
-    (0, 6000), (8000, 1000), (0, 6000), (1000, 6000), (0, 4000), (7000, 3000),
-  ])
-
+  tab = open_saved(launched(wild_challenge, wild_flags))
   tab.resize(320, 568)
   expect tab.has_text(css(".gauges"), "-1100% ± 10097")
   expect not tab.overflows_horizontally(css("html, .gauges"))
@@ -176,10 +161,10 @@ test "a picture reads one point in the singular" {
   // These are 2,575 m, 2,550 m and 2,576 m off, each toward the middle of the map.
   challenge = Challenge { level: :student, seed: 1 }
   flights = challenge.round().flights
-  tab = open_debrief(challenge, List.filled_by(6, i => {
+  tab = open_saved(missed_by(challenge, List.filled_by(6, i => {
     meters = [2575, 2550, 2576, 0, 0, 0][i]
     Vector { x: if flights[i].landing().x < 4000 { meters } else { -meters } }
-  }))
+  })))
 
   expect tab.texts(css(".postcard strong"))[..4]
     == ["1 point", "2 points", "0 points", "100 points"]
@@ -207,10 +192,10 @@ test "whatever her flags, no odds lack their condition, and just a flat habit ha
   career.finish(earlier, shaky_flags(earlier, puffs: 0.5))
   career.finish(challenge, List.filled_by(6, i => {
     aim = aim_of(flights[i], F64(puffs_tenths) / 10.0)
-    Vector { x: (aim.x + slips[i].0).clamp(0, 8000), y: (aim.y - slips[i].1).clamp(0, 6000) }
+    planted(aim.plus(Vector { x: slips[i].0, y: -slips[i].1 }))
   }))
 
-  tab = open_career(career)
+  tab = open_saved(career.saves())
   verdicts = tab.texts(css(".findings .verdict"))
   expect tab.has_text(css("main"), "One round can mislead")
     == (verdicts.has("too much") or verdicts.has("too little"))
@@ -222,10 +207,9 @@ test "whatever her flags, no odds lack their condition, and just a flat habit ha
 }
 
 test "a layer that she leaves out is said to have stood still" {
-  tab = open_flags(:student, 77, [
-    (2519, 4953), (1591, 3634), (3146, 2811), (4775, 1860), (6257, 1128), (3298, 865),
-  ])
-
+  flags =
+    places([(2519, 4953), (1591, 3634), (3146, 2811), (4775, 1860), (6257, 1128), (3298, 865)])
+  tab = open_saved(launched(Challenge { level: :student, seed: 77 }, flags))
   expect number_at(tab, ".points") == 362.0
   expect tab.texts(css(".figure")).reversed() == ["0% ± 0", "100% ± 0", "100% ± 0"]
   expect tab.texts(css(".advice"))
@@ -233,10 +217,8 @@ test "a layer that she leaves out is said to have stood still" {
 }
 
 test "a needle stops at the end of its gauge" {
-  tab = open_flags(:student, 77, [
-    (3212, 5261), (1204, 5306), (1899, 2699), (5178, 3167), (6497, 431), (2691, 631),
-  ])
-
+  flags = places([(3212, 5261), (1204, 5306), (1899, 2699), (5178, 3167), (6497, 431), (2691, 631)])
+  tab = open_saved(launched(Challenge { level: :student, seed: 77 }, flags))
   expect number_at(tab, ".points") == 230.0
   expect tab.texts(css(".figure")).reversed() == ["0% ± 0", "100% ± 0", "210% ± 0"]
   (gauges, needles) = (tab.bounding_boxes(css(".gauge")), tab.bounding_boxes(css(".needle")))

@@ -1,12 +1,10 @@
 import test_tabs { BoundingBox, BrowserTab, css }
+import ./careers { launched, missed_by }
 import ./challenge { Challenge }
-import ./drawing { Point, point }
-import ./flight { Flight }
-import ./ground { Vector }
-import ./player {
-  expect_in_sight, is_near, land_with_flag, numbers_in, open_debrief, open_game, open_save,
-  place_of, screens,
-}
+import ./opening { open_game, open_saved }
+import ./player { is_near, land_with_flag, numbers_in, place_of }
+import ./samples { middle }
+import ./screens { expect_in_sight, screens }
 import ./timeline
 
 with test_tabs
@@ -46,16 +44,16 @@ test "legs that cross at their middles both show their layer's shape" {
 
 test "no sign hides another, on any flight" (challenge: Challenge) {
   set_time_limit(5m)
-  tab = open_debrief(challenge, List.filled(6, Vector {}))
+  tab = open_saved(missed_by(challenge, List.filled(6, Vector {})))
   for number in 1..=6 { expect_clear_signs(tab, ".postcard:nth-child({number})") }
 }
 
 // Whether any of a round sign is inside this box.
 fn touches(sign: BoundingBox, box: BoundingBox) -> Bool {
-  middle = Point { x: sign.x + sign.width / 2.0, y: sign.y + sign.height / 2.0 }
+  center = Point { x: sign.x + sign.width / 2.0, y: sign.y + sign.height / 2.0 }
   corner = Point { x: box.x, y: box.y }
-  nearest = middle.max(corner).min(corner + Point { x: box.width, y: box.height })
-  is_near(middle, nearest, within: sign.width / 2.0)
+  nearest = center.max(corner).min(corner + Point { x: box.width, y: box.height })
+  is_near(center, nearest, within: sign.width / 2.0)
 }
 
 fn is_inside(part: BoundingBox, frame: BoundingBox) -> Bool {
@@ -91,7 +89,7 @@ test "neither the balloon nor the flag hides a sign on the map" {
 }
 
 test "nor does the balloon hide one in a small picture" {
-  tab = open_save(Challenge { level: :ace, seed: 67 }, List.filled(6, Vector { x: 4000, y: 3000 }))
+  tab = open_saved(launched(Challenge { level: :ace, seed: 67 }, List.filled(6, middle)))
   expect_signs_in_sight(tab, ".postcard:nth-child(4) .picture")
 }
 
@@ -129,7 +127,7 @@ test "every sign is in sight on any flight, wherever its flag is" (
   set_time_limit(5m)
   flights = challenge.round().flights
   flags = List.filled_by(6, i => flag_at(spots[i], flights[i]))
-  tab = open_save(challenge, flags[..5])
+  tab = open_saved(launched(challenge, flags[..5]))
 
   // The pointer can't press the map's very edge, or its round corners.
   land_with_flag(tab, point(flags[5])
@@ -186,10 +184,10 @@ fn fly_by_edge(challenge: Challenge, edge: Edge, inset: Inset, screen: (Int, Int
   flight = challenge.round().flights[0]
   foot = List
       .filled_by(flight.legs.size, leg => {
-        middle = point(flight.waypoint(leg)).mix(point(flight.waypoint(leg + 1)), 0.5)
-        (middle, flag_by(edge, inset, middle))
+        midway = point(flight.waypoint(leg)).mix(point(flight.waypoint(leg + 1)), 0.5)
+        (midway, flag_by(edge, inset, midway))
       })
-      .min_by(((middle, flag)) => (flag - middle).length().to_int_clamped())?.1
+      .min_by(((midway, flag)) => (flag - midway).length().to_int_clamped())?.1
     else panic("a flight has legs")
   tab = open_game("/{challenge.query()}")
   tab.click("See the pilot's plan")

@@ -3,13 +3,16 @@ import ./challenge { Challenge }
 import ./flight { Flight, Leg, Minutes, Winds }
 import ./ground { Vector }
 import ./layers
-import ./logbook { Entry, Logbook, Removed }
-import ./progress { Progress }
 import ./round { Round }
-import ./score { Outcome }
-import ./weights
 
 pub const middle = Vector { x: 4000, y: 3000 }
+
+pub fn places(pairs: [(Int, Int)]) -> List<Vector> { pairs.map(((x, y)) => Vector { x, y }) }
+
+// Where her flag goes if she aims here, since it stops at the map's edge.
+pub fn planted(aim: Vector) -> Vector {
+  Vector { x: aim.x.clamp(0, 8000), y: aim.y.clamp(0, 6000) }
+}
 
 // The puffs blow east and the rolls south. The scales and wisps blow the same two ways if `sign`
 // is 1, and the opposite ways if it's -1. Every wind is 100 meters a minute.
@@ -50,49 +53,9 @@ pub fn aim_of(flight: Flight, puffs: F64) -> Vector {
   }
 }
 
-const shakes = [(600, 0), (0, 600), (-600, 0), (0, -600), (600, 600), (-600, -600)]
+const shakes = places([(600, 0), (0, 600), (-600, 0), (0, -600), (600, 600), (-600, -600)])
 
 pub fn shaky_flags(challenge: Challenge, puffs: F64 = 1.0) -> List<Vector> {
   flights = challenge.round().flights
-  List.filled_by(6, i => {
-    aim = aim_of(flights[i], puffs)
-    Vector { x: (aim.x + shakes[i].0).clamp(0, 8000), y: (aim.y + shakes[i].1).clamp(0, 6000) }
-  })
-}
-
-// All that a browser has saved.
-pub data Career {
-  progress: Progress = Progress(),
-  logbook: Logbook = Logbook(),
-  removed: Removed = Removed(),
-}
-
-pub fn Career.finish(edit self, challenge: Challenge, flags: [Vector]) {
-  @progress.note(challenge, flags)
-  @log(challenge, flags)
-}
-
-// The clock runs backward, since nothing but the table's order should go by it.
-pub fn Career.log(edit self, challenge: Challenge, flags: [Vector]) {
-  round = challenge.round()
-  outcomes =
-    List.filled_by(6, i => Outcome { number: i + 1, flight: round.flights[i], flag: flags[i] })
-  start = Moment.checked_from_ms(1_800_000_000_000) else panic("it's in 2027")
-  @logbook.add(Entry {
-    challenge,
-    finished: start - 1h * @logbook.entries.size,
-    points: outcomes.sum(outcome => outcome.points()),
-    percents: weights.from_round(round, flags).map(reading => reading.percent()),
-  })
-}
-
-// A shaky Pilot who has finished skies 21 to `last`, and gave the puffs 75% in the first five.
-pub fn shaky_career(last: Int) -> Career {
-  var career = Career {}
-  for seed in 21..=last {
-    challenge = Challenge { level: :pilot, seed }
-    career.finish(challenge, shaky_flags(challenge, puffs: if seed <= 25 { 0.75 } else { 1.0 }))
-  }
-
-  career
+  List.filled_by(6, i => planted(aim_of(flights[i], puffs).plus(shakes[i])))
 }

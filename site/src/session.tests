@@ -1,6 +1,7 @@
 import test_tabs { becomes_true, css, wait }
 import ./drawing { Point }
-import ./player { is_near, numbers_in, open_game, place_of, read_plan, reckon, walk_flag }
+import ./opening { open_game }
+import ./player { is_near, numbers_in, place_of, read_plan, reckon, walk_flag }
 
 with test_tabs
 

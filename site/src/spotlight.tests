@@ -1,6 +1,7 @@
 import test_tabs { BrowserTab, css }
 import ./drawing { Point }
-import ./player { fly_with_flag, open_game, plant }
+import ./opening { open_game }
+import ./player { fly_with_flag, plant }
 
 with test_tabs
 

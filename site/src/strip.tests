@@ -1,6 +1,7 @@
 import test_tabs { becomes_true, css }
 import ./dealer
-import ./player { open_game, read_plan }
+import ./opening { open_game }
+import ./player { read_plan }
 
 with test_tabs
 

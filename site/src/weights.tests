@@ -2,7 +2,7 @@ import random
 import ./challenge { Challenge }
 import ./dealer { Seed, deal }
 import ./drawing { point, polar }
-import ./samples { middle, square_flight, square_round }
+import ./samples { middle, planted, square_flight, square_round }
 
 type Percent = Int where 0 <= it <= 250
 data Habit { puffs: Percent, rolls: Percent, scales: Percent, wisps: Percent }
@@ -27,9 +27,6 @@ test "any steady habit is read back from any round" (challenge: Challenge, habit
   expect readings.map(reading => reading.percent()) == habit.percents()[..level.height_count]
   expect readings.all(reading => reading.margin_percent() == 0)
 }
-
-// A flag stops at the map's edge.
-fn planted(aim: Vector) -> Vector { Vector { x: aim.x.clamp(0, 8000), y: aim.y.clamp(0, 6000) } }
 
 test "a flag that stops at the map's edge doesn't get one layer's habit blamed on another" {
   // When these flags were taken at face value, the scales read as a flat "too little", at 73%.
@@ -274,7 +271,7 @@ fn some_rounds(level: Level, drills: [Layer?]) -> List<Round> {
 }
 
 // Five different rounds, flown by a player who gives the puffs this percent.
-fn five_rounds(edit rng: random.Rng, rounds: [Round], puffs: Percent, meters: F64) -> List<Flown> {
+fn fly_five(edit rng: random.Rng, rounds: [Round], puffs: Percent, meters: F64) -> List<Flown> {
   habit = Habit { puffs, rolls: 100, scales: 100, wisps: 100 }
   first = rng.below(rounds.size - 4)
   rounds[first..first + 5].map(round => Flown {
@@ -294,7 +291,7 @@ test "a player with no habit is told flatly of one in at most one in ten, over o
   for drills in level.drills().map(drill => List.filled(1, drill)) + [level.drills()] {
     rounds = some_rounds(level, drills)
     for meters in [300.0, 600.0] {
-      players = List.filled_by(3000, _ => five_rounds(edit rng, rounds, 100, meters))
+      players = List.filled_by(3000, _ => fly_five(edit rng, rounds, 100, meters))
       for count in 1..=5 {
         accused = players.count(flown => {
           from_rounds(level, flown[..count])
@@ -344,7 +341,7 @@ test "seven in ten who give the puffs 75% are told so flatly, after five rounds"
   level = each(Level.all)
   rounds = some_rounds(level, [none])
   var rng = random.new(5)
-  players = List.filled_by(3000, _ => five_rounds(edit rng, rounds, 75, 600.0))
+  players = List.filled_by(3000, _ => fly_five(edit rng, rounds, 75, 600.0))
   expect players.count(flown => from_rounds(level, flown)[0].verdict() == :too_little) >= 2100
 }
 

@@ -1,4 +1,4 @@
-// A Pilot's skies 21 to 25, in which she gave the puffs 75%. It's samples.tests' shaky_career(25).
+// A Pilot's skies 21 to 25, in which she gave the puffs 75%. It's careers.tests' shaky_career(25).
 const rounds = [
   [436, [[3399, 1708], [2479, 4420], [5315, 3448], [3455, 470], [3224, 4081], [3231, 4459]]],
   [445, [[6546, 1583], [5617, 3356], [4949, 1276], [6895, 2135], [6887, 1845], [3273, 2382]]],
