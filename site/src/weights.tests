@@ -1,16 +1,15 @@
-import random
+// Worked sums, and steady habits that are read back. simulations.tests has the shaky players.
 import ./challenge { Challenge }
 import ./dealer { Seed, deal }
-import ./drawing { point, polar }
 import ./samples { middle, planted, square_flight, square_round }
 
-type Percent = Int where 0 <= it <= 250
-data Habit { puffs: Percent, rolls: Percent, scales: Percent, wisps: Percent }
+pub type Percent = Int where 0 <= it <= 250
+pub data Habit { puffs: Percent, rolls: Percent, scales: Percent, wisps: Percent }
 
-fn Habit.percents(self) -> List<Int> { [@puffs, @rolls, @scales, @wisps] }
+pub fn Habit.percents(self) -> List<Int> { [@puffs, @rolls, @scales, @wisps] }
 
 // Where a player with this habit plants her flag, worked out a leg at a time.
-fn flag_for(habit: Habit, flight: Flight) -> Vector {
+pub fn flag_for(habit: Habit, flight: Flight) -> Vector {
   var hundredths = Vector {}
   for leg in flight.legs {
     weight = habit.percents()[Int(leg.layer)]
@@ -18,6 +17,11 @@ fn flag_for(habit: Habit, flight: Flight) -> Vector {
   }
 
   flight.launch.plus(Vector { x: hundredths.x / 100, y: hundredths.y / 100 })
+}
+
+// The fit of just a round's first few coordinates, for simulations.tests.
+pub fn fit_first(count: Int, round: Round, flags: [Vector]) -> List<Reading>? {
+  fit(round.level.layers(), clues_from(round, flags)[..count])
 }
 
 test "any steady habit is read back from any round" (challenge: Challenge, habit: Habit) {
@@ -37,32 +41,12 @@ test "a flag that stops at the map's edge doesn't get one layer's habit blamed o
   expect from_round(round, flags).map(reading => reading.percent()) == [194, 100, 100, 183]
 }
 
-test "nor does a flag that's clicked a pixel short of the edge" {
+test "a flag that's a pixel short of the edge doesn't get one layer's habit blamed on another" {
   round = deal(:pilot, 270)
   habit = Habit { puffs: 194, rolls: 100, scales: 100, wisps: 183 }
   aims = round.flights.map(flight => flag_for(habit, flight))
   flags = aims.map(aim => Vector { x: aim.x.clamp(10, 7990), y: aim.y.clamp(10, 5990) })
   expect from_round(round, flags).map(reading => reading.percent()) == [194, 100, 100, 183]
-}
-
-test "a steady habit is read back from flags that can really be planted" {
-  level = each(Level.all)
-  var rng = random.new(2), stopped = 0, unsure = 0
-  for seed in 1..=400 {
-    round = deal(level, seed)
-    [puffs, rolls, scales, wisps] = List.filled_by(4, _ => rng.between(0, 250)) else panic("four")
-    habit = Habit { puffs, rolls, scales, wisps }
-    flags = round.flights.map(flight => planted(flag_for(habit, flight)))
-    if flags.any(is_at_edge) { stopped += 1 }
-    readings = from_round(round, flags)
-    if readings.all(reading => reading.margin is none) {
-      unsure += 1
-    } else {
-      expect readings.map(reading => reading.percent()) == habit.percents()[..level.height_count]
-    }
-  }
-
-  expect stopped >= 200 and unsure <= 4
 }
 
 // On the smallest map, 250 m is under eight pixels.
@@ -154,43 +138,40 @@ test "the rounds that the arrow keys blur the most" {
   expect worst_blur(deal(:ace, 95_665)).is_near(0.0926, 0.0001)
 }
 
-test "a slip that no habit explains widens the margins" {
-  // Both flags are 520 m too far east, on flights whose scales blow opposite ways. The puffs' own
-  // signal is 2 * (200² + 800² + 600²), so their weight rises by 2 * 200 * 520 / 2,080,000. That
-  // leaves 520,000 m² unexplained, and 2.75 * sqrt(520,000 / 8 / 2,080,000) is 0.49.
+// The first two flags are 520 m too far east, on flights whose scales blow opposite ways.
+fn slipped_round() -> Flown {
   round = square_round()
   var flags = round.flights.map(flight => flight.landing())
   flags[0].x += 520
   flags[1].x += 520
-  readings = from_round(round, flags)
+  Flown { round, flags }
+}
+
+test "a slip that no habit explains widens the margins" {
+  // The puffs' own signal is 2 * (200² + 800² + 600²), so their weight rises by 2 * 200 * 520 /
+  // 2,080,000. That leaves 520,000 m² unexplained, and 2.75 * sqrt(520,000 / 8 / 2,080,000) is
+  // 0.49.
+  slipped = slipped_round()
+  readings = from_round(slipped.round, slipped.flags)
   expect readings.map(reading => reading.percent()) == [110, 100, 100, 100]
   expect readings.map(reading => reading.margin_percent()) == [49, 54, 66, 46]
 }
 
-test "the margin holds a shaky player's true weight about 39 times in 40" {
-  var rng = random.new(1), held = 0
+test "a coordinate at the edge leaves one fewer to spare, and the margins are wider for it" {
+  // With the last flight's southing lost, the puffs' margin is
+  // 2.84 * sqrt(520,000 / 7 / 2,080,000), which is 0.54.
+  var slipped = slipped_round()
+  slipped.flags[5].y = each(0, 6000)
+  readings = from_round(slipped.round, slipped.flags)
+  expect readings.map(reading => reading.percent()) == [110, 100, 100, 100]
+  expect readings[0].margin_percent() == 54
+}
 
-  // The second habit carries a flag to the map's edge in most rounds.
-  habit = each(
-    Habit { puffs: 130, rolls: 100, scales: 70, wisps: 100 },
-    Habit { puffs: 220, rolls: 100, scales: 30, wisps: 200 },
-  )
-
-  for seed in 1..=250 {
-    round = deal(:pilot, seed)
-    flags = round.flights.map(flight => flag_for(habit, flight).plus(Vector {
-      x: (400.0 * rng.normal()).to_int_clamped(),
-      y: (400.0 * rng.normal()).to_int_clamped(),
-    }))
-
-    for i, reading in from_round(round, flags.map(planted)) {
-      if (reading.weight - F64(habit.percents()[i]) / 100.0).abs() <= (reading.margin else 0.0) {
-        held += 1
-      }
-    }
-  }
-
-  expect 960 <= held <= 990
+test "a margin is 2.75 standard errors, however many flags there are" {
+  // Over five such rounds, the puffs' signal and what's unexplained both grow fivefold, so their
+  // margin is 2.75 * sqrt(520,000 / 56 / 2,080,000), which is 0.1837.
+  puffs = from_rounds(:pilot, List.filled(5, slipped_round()))[0]
+  expect puffs.percent() == 110 and (puffs.margin else 0.0).is_near(0.1837, 0.0001)
 }
 
 test "one flag shares the blame between the layers that point along the miss" {
@@ -210,148 +191,4 @@ test "the weights from one flag lead back to that flag" (level: Level, seed: See
   }
 
   expect east.is_near(F64(flag.x), 1.0) and south.is_near(F64(flag.y), 1.0)
-}
-
-test "a coordinate at the edge leaves one fewer to spare, and the margins are wider for it" {
-  // This is the slip above, with the last flight's southing lost. The puffs' margin is now
-  // 2.84 * sqrt(520,000 / 7 / 2,080,000), which is 0.54.
-  round = square_round()
-  var flags = round.flights.map(flight => flight.landing())
-  flags[0].x += 520
-  flags[1].x += 520
-  flags[5].y = each(0, 6000)
-  readings = from_round(round, flags)
-  expect readings.map(reading => reading.percent()) == [110, 100, 100, 100]
-  expect readings[0].margin_percent() == 54
-}
-
-fn scatter(edit rng: random.Rng, meters: F64) -> Vector {
-  Vector {
-    x: (meters * rng.normal()).round().to_int_clamped(),
-    y: (meters * rng.normal()).round().to_int_clamped(),
-  }
-}
-
-test "a player with no habit is told flatly of one in at most one round in ten" {
-  set_time_limit(5m)
-  level = each(Level.all)
-  rounds = List.filled_by(3000, i => deal(level, i + 1))
-  var rng = random.new(3)
-  for meters in [100.0, 300.0, 600.0, 1200.0] {
-    var accused = 0
-    for round in rounds {
-      flags = round.flights.map(flight => planted(flight.landing().plus(scatter(edit rng, meters))))
-      if from_round(round, flags).any(reading => reading.verdict() is :too_much | :too_little) {
-        accused += 1
-      }
-    }
-
-    expect accused <= rounds.size / 10
-  }
-}
-
-test "a margin holds 39 times in 40, however few coordinates count" {
-  set_time_limit(2m)
-  round = square_round()
-  counted = each(5..=12)
-  var rng = random.new(counted), missed = 0
-  for _ in 0..10_000 {
-    flags = round.flights.map(flight => flight.landing().plus(scatter(edit rng, 300.0)))
-    readings = fit(Layer.all, clues_from(round, flags)[..counted]) else panic("one is to spare")
-    missed += readings.count(reading => (reading.weight - 1.0).abs() > (reading.margin else 0.0))
-  }
-
-  // One in 40 would be 1,000 of these 40,000 readings.
-  expect 850 <= missed <= 1150
-}
-
-// A few thousand players draw their rounds from a few hundred, which are slow to deal.
-fn some_rounds(level: Level, drills: [Layer?]) -> List<Round> {
-  List.filled_by(300, i => deal(level, i + 1, drills[i % drills.size]))
-}
-
-// Five different rounds, flown by a player who gives the puffs this percent.
-fn fly_five(edit rng: random.Rng, rounds: [Round], puffs: Percent, meters: F64) -> List<Flown> {
-  habit = Habit { puffs, rolls: 100, scales: 100, wisps: 100 }
-  first = rng.below(rounds.size - 4)
-  rounds[first..first + 5].map(round => Flown {
-    round,
-    flags: round.flights.map(
-      flight => planted(flag_for(habit, flight).plus(scatter(edit rng, meters)))
-    ),
-  })
-}
-
-test "a player with no habit is told flatly of one in at most one in ten, over one to five rounds" {
-  set_time_limit(5m)
-  level = each(Level.all)
-  var rng = random.new(4)
-
-  // She plays only plain rounds, only one layer's drills, or a mix of them all.
-  for drills in level.drills().map(drill => List.filled(1, drill)) + [level.drills()] {
-    rounds = some_rounds(level, drills)
-    for meters in [300.0, 600.0] {
-      players = List.filled_by(3000, _ => fly_five(edit rng, rounds, 100, meters))
-      for count in 1..=5 {
-        accused = players.count(flown => {
-          from_rounds(level, flown[..count])
-            .any(reading => reading.verdict() is :too_much | :too_little)
-        })
-
-        expect accused <= 300
-      }
-    }
-  }
-}
-
-// She weighs every layer truly on average, but misjudges each one's speed afresh by 20% and its
-// heading by 5°, and her flag then slips 100 m on each axis.
-fn misjudged(edit rng: random.Rng, round: Round) -> Flown {
-  flags = round.flights.map(flight => {
-    var aim = point(flight.launch.plus(scatter(edit rng, 100.0)))
-    for layer in round.level.layers() {
-      drift = point(flight.drift(layer))
-      heading = drift.y.atan2(drift.x) + 5.0.to_radians() * rng.normal()
-      aim += polar(drift.length() * (1.0 + 0.2 * rng.normal()), heading)
-    }
-
-    planted(drawing.meters(aim))
-  })
-
-  Flown { round, flags }
-}
-
-test "errors of speed mislead one round as often as README.md says, but not five rounds" {
-  set_time_limit(5m)
-  (level, percent) = each((Level.student, 11), (Level.pilot, 15), (Level.ace, 14))
-  rounds = List.filled_by(3004, i => deal(level, i + 1))
-  var rng = random.new(6), by_one = 0, by_five = 0
-  for first in 0..3000 {
-    flown = rounds[first..first + 5].map(round => misjudged(edit rng, round))
-    by_one += flown.count(it => from_round(it.round, it.flags).any(Reading.is_flatly_off))
-    if from_rounds(level, flown).any(Reading.is_flatly_off) { by_five += 1 }
-  }
-
-  expect (F64(by_one) / 150.0).is_near(F64(percent), 1.0)
-  expect by_five <= 300
-}
-
-test "seven in ten who give the puffs 75% are told so flatly, after five rounds" {
-  set_time_limit(2m)
-  level = each(Level.all)
-  rounds = some_rounds(level, [none])
-  var rng = random.new(5)
-  players = List.filled_by(3000, _ => fly_five(edit rng, rounds, 75, 600.0))
-  expect players.count(flown => from_rounds(level, flown)[0].verdict() == :too_little) >= 2100
-}
-
-test "a margin is 2.75 standard errors, however many flags there are" {
-  // This is the slip above, five times over. The puffs' signal and what's unexplained both grow
-  // fivefold, so their margin is 2.75 * sqrt(520,000 / 56 / 2,080,000), which is 0.1837.
-  round = square_round()
-  var flags = round.flights.map(flight => flight.landing())
-  flags[0].x += 520
-  flags[1].x += 520
-  puffs = from_rounds(:pilot, List.filled(5, Flown { round, flags }))[0]
-  expect puffs.percent() == 110 and (puffs.margin else 0.0).is_near(0.1837, 0.0001)
 }
