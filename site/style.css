@@ -10,7 +10,7 @@
   --balloon: #ef4b30;
   --flag: #b9ff66;
 
-  /* The map's signs are drawn larger when the map itself is small. */
+  /* The map's markers are drawn larger when the map itself is small. */
   --map-zoom: 1;
 }
 

@@ -18,13 +18,13 @@ test "in one second, each layer's clouds move one minute of its wind" {
   }
 }
 
-test "each layer's clouds have the shape and the color of its sign on the strip" {
+test "each layer's clouds have the shape and the color of its glyph on the strip" {
   tab = open_game("/?level=pilot&sky=1")
   for layer in Layer.all {
-    sign = css(".lane[aria-label={layer.title}] path")
+    glyph = css(".lane[aria-label={layer.title}] path")
     cloud = css(".clouds.{layer.name} .cloud:first-child .vapor")
-    expect tab.attribute(cloud, "d") == layer.outline and tab.attribute(sign, "d") == layer.outline
-    expect tab.attribute(sign, "fill") == "{layer.color}"
+    expect tab.attribute(cloud, "d") == layer.outline and tab.attribute(glyph, "d") == layer.outline
+    expect tab.attribute(glyph, "fill") == "{layer.color}"
 
     // The browser spells a style's color its own way.
     rgb = codec.from_hex("{layer.color}".replace("#", "")) else panic("it isn't in hex")

@@ -62,7 +62,7 @@ view Trail(wind: Vector) {
   }
 }
 
-// A layer's cloud as a small sign, to stand beside its name or its color.
+// A layer's cloud in miniature, to stand beside its name or its color.
 pub view Glyph(layer: Layer) {
   <svg class="glyph" viewBox="-42 -28 84 56" aria-hidden="true">
     <path d={layer.outline} fill={layer.color}/>

@@ -3,21 +3,21 @@ import ./careers { Career, Saves, launched, shaky_career, shaky_habits, wild_cha
 import ./challenge { Challenge }
 import ./ground { Vector }
 import ./opening { open_game, open_saved }
-import ./player { no_habits_yet, play_flight, remove_round, shown }
+import ./player { no_habits_yet, play_flight, read_habits, remove_round }
 import ./samples { middle, places, shaky_flags }
 import ./screens { screens }
 
 with test_tabs
 
 fn expect_shaky_habits(tab: BrowserTab, place: Str) {
-  expect shown(tab, place, "h3") == ["Your Pilot habits"]
-  expect shown(tab, place, ".basis") == ["These rest on 5 rounds."]
-  expect shown(tab, place, ".figure") == shaky_habits
-  expect shown(tab, place, ".verdict")
+  expect read_habits(tab, place, "h3") == ["Your Pilot habits"]
+  expect read_habits(tab, place, ".basis") == ["These rest on 5 rounds."]
+  expect read_habits(tab, place, ".figure") == shaky_habits
+  expect read_habits(tab, place, ".verdict")
     == ["too little", "about right", "about right", "about right"]
-  expect shown(tab, place, ".advice")
+  expect read_habits(tab, place, ".advice")
     == ["You gave the puffs too little weight, as if ten minutes in them were 8."]
-  expect shown(tab, place, "button") == ["Drill the puffs"]
+  expect read_habits(tab, place, "button") == ["Drill the puffs"]
 }
 
 test "the debrief and the logbook show the habits of five rounds, at their level alone" {
@@ -32,7 +32,7 @@ test "the debrief and the logbook show the habits of five rounds, at their level
   expect_shaky_habits(tab, "dialog")
   for level in ["Student", "Ace"] {
     tab.click(role(:tab, level))
-    expect shown(tab, "dialog", "> *") == [no_habits_yet, "Your {level} habits"]
+    expect read_habits(tab, "dialog", "> *") == [no_habits_yet, "Your {level} habits"]
   }
 }
 
@@ -76,7 +76,7 @@ test "rounds that were finished before there were habits count, and can be remov
   tab.click("Logbook")
   for place in ["main", "dialog"] { expect_shaky_habits(tab, place) }
   remove_round(tab, "Pilot, sky 21, 436 points")
-  expect shown(tab, "dialog", ".figure") == ["78% ± 21", "101% ± 17", "95% ± 20", "106% ± 14"]
+  expect read_habits(tab, "dialog", ".figure") == ["78% ± 21", "101% ± 17", "95% ± 20", "106% ± 14"]
 }
 
 test "neither an unfinished round nor one at another level moves her habits" {
@@ -86,9 +86,9 @@ test "neither an unfinished round nor one at another level moves her habits" {
   tab = open_saved(career.saves())
   expect tab.texts(css(".eyebrow")) == ["Debrief · Ace"] and tab.count(css(".habits")) == 0
   tab.click("Logbook")
-  expect shown(tab, "dialog", ".basis") == ["These rest on 1 round."]
-  expect shown(tab, "dialog", ".figure") == ["41% ± 92", "30% ± 87", "91% ± 111", "92% ± 99"]
-  expect shown(tab, "dialog", "button") == ["Drill the rolls"]
+  expect read_habits(tab, "dialog", ".basis") == ["These rest on 1 round."]
+  expect read_habits(tab, "dialog", ".figure") == ["41% ± 92", "30% ± 87", "91% ± 111", "92% ± 99"]
+  expect read_habits(tab, "dialog", "button") == ["Drill the rolls"]
   tab.click(role(:tab, "Pilot"))
   expect_shaky_habits(tab, "dialog")
 }
@@ -109,24 +109,25 @@ test "a round counts once its last balloon has landed, in every tab" {
   expect_shaky_habits(other, "dialog")
   tab.click("Skip to the landing")
   tab.click("See the debrief")
-  expect shown(other, "dialog", ".figure") != shaky_habits
-  expect shown(other, "dialog", ".figure") == shown(tab, "main", ".figure")
+  expect read_habits(other, "dialog", ".figure") != shaky_habits
+  expect read_habits(other, "dialog", ".figure") == read_habits(tab, "main", ".figure")
 }
 
 test "the oldest round drops out, and the five before show once there are ten" {
   sixth = open_saved(shaky_career(26).saves())
-  expect shown(sixth, "main", ".figure")[0] == "83% ± 17"
-  expect shown(sixth, "main", ".verdict")[0] == "maybe too little"
+  expect read_habits(sixth, "main", ".figure")[0] == "83% ± 17"
+  expect read_habits(sixth, "main", ".verdict")[0] == "maybe too little"
   ninth = open_saved(shaky_career(29).saves())
-  expect shown(ninth, "main", ".figure").size == 4 and ninth.count(css(".earlier")) == 0
+  expect read_habits(ninth, "main", ".figure").size == 4 and ninth.count(css(".earlier")) == 0
   tab = open_saved(shaky_career(30).saves())
   tab.click("Logbook")
   for place in ["main", "dialog"] {
-    expect shown(tab, place, ".basis") == ["These rest on 5 rounds."]
-    expect shown(tab, place, ".figure") == ["99% ± 14", "107% ± 15", "94% ± 17", "96% ± 12"]
-    expect shown(tab, place, ".verdict") == List.filled(4, "about right")
-    expect shown(tab, place, ".earlier") == shaky_habits.map(it => "The five rounds before: {it}")
-    expect shown(tab, place, "button").is_empty()
+    expect read_habits(tab, place, ".basis") == ["These rest on 5 rounds."]
+    expect read_habits(tab, place, ".figure") == ["99% ± 14", "107% ± 15", "94% ± 17", "96% ± 12"]
+    expect read_habits(tab, place, ".verdict") == List.filled(4, "about right")
+    expect read_habits(tab, place, ".earlier")
+      == shaky_habits.map(it => "The five rounds before: {it}")
+    expect read_habits(tab, place, "button").is_empty()
   }
 }
 
@@ -135,7 +136,7 @@ test "the logbook's button drills the layer that the advice names first, at the 
     places([(2617, 4599), (1219, 3857), (2735, 2028), (6087, 2664), (6154, 1205), (4477, 914)])
   tab = open_saved(launched(Challenge { level: :student, seed: 77 }, flags))
   tab.click("Logbook")
-  expect shown(tab, "dialog", ".advice") == tab.texts(css(".findings .advice"))
+  expect read_habits(tab, "dialog", ".advice") == tab.texts(css(".findings .advice"))
   expect not tab.has_text(css(".habits"), "leaves the round")
   tab.visit("/?level=ace&sky=5")
   play_flight(tab)
@@ -153,7 +154,7 @@ test "the debrief has habits from the second round, a drill counts, and the butt
   drill = Challenge { level: :pilot, seed: 21, drill: :puffs }
   career.finish(drill, shaky_flags(drill, puffs: 0.5))
   tab = open_saved(career.saves())
-  expect shown(tab, "main", ".basis") == ["These rest on 2 rounds."]
+  expect read_habits(tab, "main", ".basis") == ["These rest on 2 rounds."]
   tab.click("Drill the puffs")
   expect tab.texts(css(".eyebrow")) == ["Flight 1 of 6 · Pilot drill of the puffs"]
 }
@@ -163,13 +164,13 @@ test "rounds whose flags have been lost stay in the table, and are passed over" 
   tab = open_saved(career.saves())
   tab.click("Logbook")
   tab.click(role(:tab, "Pilot"))
-  expect tab.count(css("tbody tr")) == 5 and shown(tab, "dialog", ".basis") == [no_habits_yet]
+  expect tab.count(css("tbody tr")) == 5 and read_habits(tab, "dialog", ".basis") == [no_habits_yet]
   next = Challenge { level: :pilot, seed: 26 }
   career.progress.note(next, shaky_flags(next))
   again = open_saved(career.saves())
   again.click("Logbook")
   expect again.count(css("tbody tr")) == 6
-  expect shown(again, "dialog", ".basis") == ["These rest on 1 round."]
+  expect read_habits(again, "dialog", ".basis") == ["These rest on 1 round."]
 }
 
 test "on any phone, the habits are below the findings, and nothing scrolls sideways" {
@@ -195,8 +196,8 @@ test "the habits' note says that a flag at the edge only counts along it" {
   flags = places([(915, 4465), (429, 3040), (2284, 1324), (8000, 2894), (6620, 2309), (7856, 777)])
   tab = open_saved(launched(Challenge { level: :student, seed: 77 }, flags))
   tab.click("Logbook")
-  expect shown(tab, "dialog", ".figure") == ["220% ± 0", "100% ± 0", "100% ± 0"]
-  expect shown(tab, "dialog", ".key")[0].ends_with(
+  expect read_habits(tab, "dialog", ".figure") == ["220% ± 0", "100% ± 0", "100% ± 0"]
+  expect read_habits(tab, "dialog", ".key")[0].ends_with(
     "These odds are for misses that scatter evenly. A flag at the map's edge may have been meant to go further, so it only counts along that edge."
   )
 }
@@ -204,6 +205,6 @@ test "the habits' note says that a flag at the edge only counts along it" {
 test "the habits' note calls them a hunch if every flag is in a corner" {
   tab = open_saved(launched(Challenge { level: :student, seed: 77 }, List.filled(6, Vector {})))
   tab.click("Logbook")
-  expect shown(tab, "dialog", ".figure") == ["-95%", "29%", "-14%"]
-  expect shown(tab, "dialog", ".key")[0].ends_with("so these weights are only a hunch.")
+  expect read_habits(tab, "dialog", ".figure") == ["-95%", "29%", "-14%"]
+  expect read_habits(tab, "dialog", ".key")[0].ends_with("so these weights are only a hunch.")
 }

@@ -139,7 +139,10 @@ pub proof fn removing_leaves_other_levels(
   now: Removed,
   progress: Progress,
 ) {
-  require every round: Challenge { round.level != level or now.has(round) == was.has(round) }
+  require every challenge: Challenge {
+    challenge.level != level or now.has(challenge) == was.has(challenge)
+  }
+
   claim if Habits.at(level, logbook.without(was), progress) returns before {
     if Habits.at(level, logbook.without(now), progress) returns after { identical(after, before) }
   }
@@ -154,7 +157,10 @@ proof fn the_same_rounds_count(
   now: Removed,
   progress: Progress,
 ) {
-  require every round: Challenge { round.level != level or now.has(round) == was.has(round) }
+  require every challenge: Challenge {
+    challenge.level != level or now.has(challenge) == was.has(challenge)
+  }
+
   claim entries
       .filter(entry => not now.has(entry.challenge))
       .reversed()

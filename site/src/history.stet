@@ -11,11 +11,11 @@ pub live kept = saves.logbook.without(saves.removed)
 
 pub fn habits_at(level: Level) -> Habits? { Habits.at(level, @kept, saves.progress) }
 
-pub fn flights_flown(round: Challenge) -> Int { saves.progress.flags_for(round).size }
+pub fn flights_flown(challenge: Challenge) -> Int { saves.progress.flags_for(challenge).size }
 
 // Those of these rounds that the logbook has a button for, when she isn't playing them.
-pub fn offered(rounds: [Challenge]) -> List<Challenge> {
-  @kept.unfinished(rounds.filter(round => flights_flown(round) > 0), saves.removed)
+pub fn offered(challenges: [Challenge]) -> List<Challenge> {
+  @kept.unfinished(challenges.filter(challenge => flights_flown(challenge) > 0), saves.removed)
 }
 
 task log_round {

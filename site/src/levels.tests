@@ -125,10 +125,10 @@ test "however an ace uses two tabs, the clouds are gone just from a plan until i
       tab.click(css("#advance"))
     }
 
-    for shown in tabs {
-      if shown.count(css("#advance")) == 0 { continue }
-      is_from_memory = launched < number_at(shown, ".eyebrow") <= plans_seen
-      expect shown.count(css(".clouds")) == if is_from_memory { 0 } else { 4 }
+    for either in tabs {
+      if either.count(css("#advance")) == 0 { continue }
+      is_from_memory = launched < number_at(either, ".eyebrow") <= plans_seen
+      expect either.count(css(".clouds")) == if is_from_memory { 0 } else { 4 }
     }
   }
 

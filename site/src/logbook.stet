@@ -21,16 +21,17 @@ pub fn Logbook.without(self, removed: Removed) -> Logbook {
 }
 
 // Those of these rounds that have no entry, and haven't been removed.
-pub fn Logbook.unfinished(self, rounds: [Challenge], removed: Removed) -> List<Challenge> {
-  claim every round: Challenge {
-    result.has(round)
-      == (rounds.has(round)
-        and not removed.has(round)
-        and every entry in @entries { entry.challenge != round })
+pub fn Logbook.unfinished(self, challenges: [Challenge], removed: Removed) -> List<Challenge> {
+  claim every challenge: Challenge {
+    result.has(challenge)
+      == (challenges.has(challenge)
+        and not removed.has(challenge)
+        and every entry in @entries { entry.challenge != challenge })
   }
 
-  rounds.filter(
-    round => not removed.has(round) and not @entries.any(entry => entry.challenge == round)
+  challenges.filter(
+    challenge => not removed.has(challenge)
+      and not @entries.any(entry => entry.challenge == challenge)
   )
 }
 
@@ -48,19 +49,20 @@ pub fn Logbook.add(edit self, entry: Entry) {
 
 // A removed round keeps its flags, so that it can't be replayed. So just deleting its entry would
 // make it look unfinished, and have it logged again when it's next opened. It's named here instead.
+// The field's name is part of what's saved.
 pub type Removed { rounds: Set<Challenge> = Set() }
   claim every method {
-    every round in old @rounds { @rounds.has(round) }
+    every challenge in old @rounds { @rounds.has(challenge) }
   }
 
 pub Removed is Json
 
 pub fn Removed.new() -> Removed { Removed {} }
 
-pub fn Removed.has(self, round: Challenge) -> Bool { @rounds.has(round) }
+pub fn Removed.has(self, challenge: Challenge) -> Bool { @rounds.has(challenge) }
 
-pub fn Removed.add(edit self, round: Challenge) {
-  claim every other: Challenge { @has(other) == (other == round or old @has(other)) }
+pub fn Removed.add(edit self, challenge: Challenge) {
+  claim every other: Challenge { @has(other) == (other == challenge or old @has(other)) }
 
-  @rounds.add(round)
+  @rounds.add(challenge)
 }

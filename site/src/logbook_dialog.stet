@@ -131,20 +131,20 @@ view HabitTabs(on.drill) {
 }
 
 view Unfinished(on.pick) {
-  live others = saves.progress.begun().filter(round => round != session.challenge)
-  live rounds = history.offered(@others).reversed()
+  live others = saves.progress.begun().filter(other => other != session.challenge)
+  live challenges = history.offered(@others).reversed()
 
-  if @rounds.is_empty() { return }
+  if @challenges.is_empty() { return }
   <h3>"Go on with a round that you left"</h3>
   <div class="unfinished">
-    for round in @rounds key round.query() {
+    for challenge in @challenges key challenge.query() {
       <button
         on.click={
-          session.take_up(round)
+          session.take_up(challenge)
           on.pick()
         }
       >
-        "{round.title()}, sky {round.seed}: {history.flights_flown(round)} of {flight_count} flown"
+        "{challenge.title()}, sky {challenge.seed}: {history.flights_flown(challenge)} of {flight_count} flown"
       </button>
     }
   </div>

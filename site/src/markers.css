@@ -1,4 +1,4 @@
-.sign { scale: calc(0.5 + var(--map-zoom) / 2); }
+.marker { scale: calc(0.5 + var(--map-zoom) / 2); }
 .shadow { fill: #08150f; fill-opacity: 0.5; }
 
 .ropes { stroke: #fff3dc; stroke-width: 1.2; }

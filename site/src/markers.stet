@@ -1,13 +1,12 @@
 // The things that stand on the map. Each is drawn with its foot at the place that it marks.
-// emblems.stet has the room that the balloon and the flag take up.
+// signs.stet has the room that the balloon and the flag take up.
 import ./drawing { Point, pair, translate }
-import ./emblems { flag_mirror }
 import ./score
 
 // A balloon that's higher is drawn larger, and further above its shadow.
 pub view Balloon(at: Point, height: F64) {
   <g class="balloon" transform={translate(at)}>
-    <g class="sign">
+    <g class="marker">
       <ellipse class="shadow" rx="11" ry="4.5"/>
       <g transform="translate(0 {-2.5 * height}) scale({0.8 + 0.06 * height})"><BalloonShape/></g>
     </g>
@@ -31,7 +30,7 @@ pub view BalloonShape() {
 
 pub view LaunchField(at: Point) {
   <g class="launch" transform={translate(at)}>
-    <g class="sign">
+    <g class="marker">
       <circle r="13"/>
       <circle class="peg" r="3"/>
     </g>
@@ -69,9 +68,22 @@ fn toward_labels(at: Point, ahead: Point) -> Point {
   }
 }
 
+// From a flag's foot to the far corner of its cloth, at its largest, which is on a phone.
+pub const flag_reach = Point { x: 37.0, y: -49.0 }
+
+// A flag stands up and flies east, unless that would take it off the map. This is -1 along each
+// axis on which it's mirrored, and otherwise 1.
+pub fn flag_mirror(foot: Point) -> Point {
+  tip = foot + flag_reach
+  Point {
+    x: if tip.x > drawing.width { -1.0 } else { 1.0 },
+    y: if tip.y < 0.0 { -1.0 } else { 1.0 },
+  }
+}
+
 pub view Flag(at: Point) {
   <g class="flag" transform="{translate(at)} scale({pair(flag_mirror(at))})">
-    <g class="sign">
+    <g class="marker">
       <circle class="foot" r="4"/>
       <path class="pole-edge" d="M 0 0 V -36"/>
       <path class="pole" d="M 0 0 V -36"/>

@@ -87,7 +87,7 @@ pub fn read_gauges(tab: BrowserTab) -> Map<Text, F64> {
 pub const no_habits_yet = "There are none yet. Finish a round at this level to see them."
 
 // The texts of one part of the habits in the debrief or in the dialog, from the lowest layer up.
-pub fn shown(tab: BrowserTab, place: Str, part: Str) -> List<Text> {
+pub fn read_habits(tab: BrowserTab, place: Str, part: Str) -> List<Text> {
   tab.texts(css("{place} .habits {part}")).reversed()
 }
 

@@ -1,12 +1,12 @@
 // A small picture of a flight that's over, cropped to its route and its flag.
 import ./countryside { Countryside }
 import ./drawing { Point, line_through, pair, point }
-import ./emblems { emblems_for }
 import ./markers { Balloon, Flag, LaunchField }
 import ./route { Route }
 import ./scenery { Scenery }
 import ./score { Outcome }
 import ./session
+import ./signs { signs_for }
 import ./words
 
 // This is the height of the balloon at its largest.
@@ -46,7 +46,7 @@ fn frame_round(outcome: Outcome) -> Text {
   flight = outcome.flight
   waypoints = List.filled_by(flight.legs.size + 1, done => point(flight.waypoint(done)))
   var least = point(outcome.flag), most = point(outcome.flag)
-  for place in waypoints + emblems_for(flight, outcome.flag).map(emblem => emblem.place) {
+  for place in waypoints + signs_for(flight, outcome.flag).map(sign => sign.place) {
     least = least.min(place)
     most = most.max(place)
   }

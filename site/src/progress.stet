@@ -17,7 +17,7 @@ pub type Progress {
 }
   claim every method { keeps_flags(old self, self) }
   claim every method {
-    every round: Challenge { @plans_seen_for(round) >= old @plans_seen_for(round) }
+    every challenge: Challenge { @plans_seen_for(challenge) >= old @plans_seen_for(challenge) }
   }
 
 pub Progress is Json
@@ -26,7 +26,9 @@ pub fn Progress.new() -> Progress { Progress {} }
 
 // No flag that was saved, in any round, has been changed or lost.
 spec fn keeps_flags(was: Progress, now: Progress) -> Bool {
-  every round: Challenge { now.flags_for(round).starts_with(was.flags_for(round)) }
+  every challenge: Challenge {
+    now.flags_for(challenge).starts_with(was.flags_for(challenge))
+  }
 }
 
 pub fn Progress.flags_for(self, challenge: Challenge) -> Flags {
@@ -35,11 +37,11 @@ pub fn Progress.flags_for(self, challenge: Challenge) -> Flags {
 
 // The rounds that have a flag.
 pub fn Progress.begun(self) -> List<Challenge> {
-  claim every round: Challenge { result.has(round) == (@flags_for(round).size > 0) }
+  claim every challenge: Challenge { result.has(challenge) == (@flags_for(challenge).size > 0) }
 
-  var rounds = @earlier.keys().filter(round => round != @challenge)
-  if @challenge is some(latest) { rounds.push(latest) }
-  rounds.filter(round => @flags_for(round).size > 0)
+  var challenges = @earlier.keys().filter(other => other != @challenge)
+  if @challenge is some(latest) { challenges.push(latest) }
+  challenges.filter(challenge => @flags_for(challenge).size > 0)
 }
 
 // Makes this the latest round, and saves the flags of the flights that don't have one yet.

@@ -6,7 +6,7 @@ import ./challenge { Challenge }
 import ./drawing { Point }
 import ./opening { open_game, open_saved, store_saves }
 import ./player {
-  no_habits_yet, place_of, play_flight, remove_button, remove_round, shown, walk_flag,
+  no_habits_yet, place_of, play_flight, read_habits, remove_button, remove_round, walk_flag,
 }
 import ./samples { middle, shaky_flags }
 import ./screens { expect_in_sight, screens }
@@ -14,12 +14,12 @@ import ./screens { expect_in_sight, screens }
 with test_tabs
 
 const with_friend: List<Text> = ["74% ± 30", "92% ± 25", "81% ± 28", "93% ± 22"]
-const friends_round = Challenge { level: :pilot, seed: 40 }
+const friends_challenge = Challenge { level: :pilot, seed: 40 }
 
 // Her five rounds, and then a friend's.
 fn shared_career() -> Career {
   var career = shaky_career(25)
-  career.finish(friends_round, List.filled(6, middle))
+  career.finish(friends_challenge, List.filled(6, middle))
   career
 }
 
@@ -32,7 +32,7 @@ fn open_logbook(career: Career) -> BrowserTab {
 
 fn question(tab: BrowserTab) -> List<Text> { tab.texts(css("dialog:not(.logbook) :is(h2, p)")) }
 fn rows(tab: BrowserTab) -> List<Text> { tab.texts(css("tbody tr")) }
-fn figures(tab: BrowserTab) -> List<Text> { shown(tab, "dialog", ".figure") }
+fn figures(tab: BrowserTab) -> List<Text> { read_habits(tab, "dialog", ".figure") }
 
 test "the button asks first, and neither \"Keep it\" nor Escape changes anything" {
   tab = open_logbook(shared_career())
@@ -47,7 +47,8 @@ test "the button asks first, and neither \"Keep it\" nor Escape changes anything
     if is_escape { tab.press("escape") } else { tab.click("Keep it") }
     expect question(tab).is_empty() and rows(tab) == before and before.size == 6
     expect figures(tab) == with_friend
-    expect shown(tab, "dialog", ".verdict").count(verdict => verdict.starts_with("maybe")) == 4
+    expect read_habits(tab, "dialog", ".verdict").count(verdict => verdict.starts_with("maybe"))
+      == 4
   }
 }
 
@@ -61,11 +62,11 @@ test "a friend's round leaves her logbook and her habits, in every tab" {
   for either in [tab, other] {
     expect rows(either) == before[..5] and either.count(css(".unfinished button")) == 0
     expect figures(either) == shaky_habits
-    expect shown(either, "dialog", ".verdict")
+    expect read_habits(either, "dialog", ".verdict")
       == ["too little", "about right", "about right", "about right"]
-    expect shown(either, "dialog", ".advice")
+    expect read_habits(either, "dialog", ".advice")
       == ["You gave the puffs too little weight, as if ten minutes in them were 8."]
-    expect shown(either, "dialog", "button") == ["Drill the puffs"]
+    expect read_habits(either, "dialog", "button") == ["Drill the puffs"]
   }
 }
 
@@ -74,9 +75,10 @@ test "older rounds move up to fill the five, and the five before" {
   latest: List<Text> = ["98% ± 14", "106% ± 13", "94% ± 16", "94% ± 12"]
   remove_round(tab, "Pilot, sky 28")
   expect figures(tab) == latest
-  expect shown(tab, "dialog", ".earlier") == shaky_habits.map(it => "The five rounds before: {it}")
+  expect read_habits(tab, "dialog", ".earlier")
+    == shaky_habits.map(it => "The five rounds before: {it}")
   remove_round(tab, "Pilot, sky 23")
-  expect figures(tab) == latest and shown(tab, "dialog", ".earlier").is_empty()
+  expect figures(tab) == latest and read_habits(tab, "dialog", ".earlier").is_empty()
 }
 
 test "another level's habits stay as they were, until the logbook is empty" {
@@ -87,21 +89,21 @@ test "another level's habits stay as they were, until the logbook is empty" {
   remove_round(tab, "Ace, sky 67")
   expect figures(tab) == shaky_habits
   tab.click(role(:tab, "Ace"))
-  expect shown(tab, "dialog", ".basis") == [no_habits_yet]
+  expect read_habits(tab, "dialog", ".basis") == [no_habits_yet]
   for seed in 21..=25 { remove_round(tab, "Pilot, sky {seed}") }
   expect rows(tab).is_empty() and tab.is_visible("Finish six flights, and they'll be logged here.")
   expect tab.count(css(".unfinished button")) == 0
   for level in ["Student", "Pilot", "Ace"] {
     tab.click(role(:tab, level))
-    expect shown(tab, "dialog", ".basis") == [no_habits_yet]
+    expect read_habits(tab, "dialog", ".basis") == [no_habits_yet]
   }
 }
 
 test "a drill is named as one, and its sky's plain round stays" {
   var career = Career {}
   plain = Challenge { level: :pilot, seed: 77 }
-  for round in [plain, Challenge { ..plain, drill: :puffs }] {
-    career.finish(round, shaky_flags(round))
+  for challenge in [plain, Challenge { ..plain, drill: :puffs }] {
+    career.finish(challenge, shaky_flags(challenge))
   }
 
   tab = open_logbook(career)
@@ -110,7 +112,7 @@ test "a drill is named as one, and its sky's plain round stays" {
   expect question(tab)[1].starts_with("Pilot drill of the puffs, sky 77, ")
   tab.click(role(:button, "Remove"))
   expect rows(tab) == before[..1] and tab.texts(css("tbody td:nth-child(2)")) == ["Pilot"]
-  expect shown(tab, "dialog", ".basis") == ["These rest on 1 round."]
+  expect read_habits(tab, "dialog", ".basis") == ["These rest on 1 round."]
 }
 
 test "the round that she's playing goes on from where it was" {
@@ -130,7 +132,7 @@ test "the round that she's playing goes on from where it was" {
 
 test "a round whose flags have been lost can be removed, and an unfinished one can't" {
   var career = Career { logbook: shaky_career(22).logbook }
-  career.progress.note(friends_round, [middle])
+  career.progress.note(friends_challenge, [middle])
   tab = open_logbook(career)
   expect tab.count(css("button", showing: "Remove")) == 2
   remove_round(tab, "Pilot, sky 21")
@@ -167,7 +169,7 @@ test "she sorts the table and removes a round by the keys alone, and keeps her p
 
   for key in ["enter", "tab", "enter"] { tab.press(key) }
   expect tab.texts(css("tbody td:nth-child(3)")) == ["436", "438", "445", "454"]
-  expect shown(tab, "dialog", ".basis") == ["These rest on 4 rounds."]
+  expect read_habits(tab, "dialog", ".basis") == ["These rest on 4 rounds."]
   expect figures(tab) == ["75% ± 22", "102% ± 16", "102% ± 21", "95% ± 16"]
   for seed in [24, 22, 25, 21] {
     expect tab.is_focused(remove_button("Pilot, sky {seed}"))
@@ -192,14 +194,17 @@ test "removing the only round on the last page goes back a page" {
 test "a round that's removed from its own debrief stays gone, and can't be flown again" {
   // The page logs the friend's round itself.
   var career = shaky_career(25)
-  career.progress.note(friends_round, List.filled(6, middle))
+  career.progress.note(friends_challenge, List.filled(6, middle))
   tab = open_saved(career.saves())
   other = open_game("/")
-  expect shown(other, "main", ".figure") == with_friend
+  expect read_habits(other, "main", ".figure") == with_friend
   tab.click("Logbook")
   remove_round(tab, "Pilot, sky 40")
-  for either in [tab, other] { expect shown(either, "main", ".figure") == shaky_habits }
-  for address in ["/", "/{friends_round.query()}"] {
+  for either in [tab, other] {
+    expect read_habits(either, "main", ".figure") == shaky_habits
+  }
+
+  for address in ["/", "/{friends_challenge.query()}"] {
     tab.visit(address)
     expect tab.texts(css(".findings h2")) == ["145 of 600 points"]
     tab.click("Logbook")

@@ -4,7 +4,7 @@ import ./careers { Career, launched, missed_by, shaky_career, wild_challenge, wi
 import ./challenge { Challenge }
 import ./ground { Vector }
 import ./opening { open_game, open_saved }
-import ./player { number_at, numbers_in, place_of, play_flight, read_gauges, shown }
+import ./player { number_at, numbers_in, place_of, play_flight, read_gauges, read_habits }
 import ./samples { aim_of, middle, places, planted, shaky_flags }
 
 with test_tabs
@@ -105,8 +105,8 @@ test "flat habits add no warning to a round of maybes, and both notes give the c
   expect tab.texts(css(".findings .figure")).reversed()
     == ["73% ± 46", "95% ± 39", "91% ± 44", "91% ± 39"]
   expect tab.texts(css(".findings .verdict")).all(verdict => verdict.starts_with("maybe"))
-  expect shown(tab, "main", ".figure")[0] == "76% ± 19"
-  expect shown(tab, "main", ".verdict")[0] == "too little"
+  expect read_habits(tab, "main", ".figure")[0] == "76% ± 19"
+  expect read_habits(tab, "main", ".verdict")[0] == "too little"
   expect not tab.has_text(css("main"), "can mislead")
   for note in [".findings .key", ".habits .key"] {
     expect tab.has_text(css(note), "These odds are for misses that scatter evenly.")

@@ -4,8 +4,8 @@
 .minute { fill: currentColor; stroke: var(--night); stroke-width: 1.2; }
 .tether .casing { stroke-width: 4; }
 .tether .line { stroke-width: 1.5; }
-.emblem circle { fill: var(--night); stroke: currentColor; stroke-width: 1.5; }
-.emblem path { fill: currentColor; }
+.sign circle { fill: var(--night); stroke: currentColor; stroke-width: 1.5; }
+.sign path { fill: currentColor; }
 
 .imagined { fill: none; stroke-linejoin: round; animation: appear 600ms; }
 .imagined .casing { stroke-width: 5; stroke-opacity: 0.45; }

@@ -1,14 +1,14 @@
 // The track that a balloon leaves on the map, with a dot for each minute.
 import ./drawing { Point, line_through, point, translate }
-import ./emblems { emblem_radius, emblems_for }
 import ./flight { Flight, Leg, total_minutes }
 import ./ground { Vector }
+import ./signs { sign_radius, signs_for }
 import ./verdicts { Reading }
 
 // Draws as much of the route as has been flown by this minute. Its signs leave room for the flag,
 // and for the balloon's landing.
 pub view Route(flight: Flight, minute: F64, flag: Vector?) {
-  live emblems = emblems_for(flight, flag)
+  live signs = signs_for(flight, flag)
 
   fn is_flown(leg: Int) -> Bool { minute >= F64(total_minutes(flight.legs[..leg + 1])) }
 
@@ -26,9 +26,9 @@ pub view Route(flight: Flight, minute: F64, flag: Vector?) {
 
     <g>
       for i, leg in flight.legs key i {
-        emblem = @emblems[i]
-        if not is_flown(i) or emblem.place == emblem.anchor { continue }
-        line = line_through([emblem.anchor, emblem.place])
+        sign = @signs[i]
+        if not is_flown(i) or sign.place == sign.anchor { continue }
+        line = line_through([sign.anchor, sign.place])
         <g class="tether" style.color={leg.layer.color}>
           <path class="casing" d={line}/>
           <path class="line" d={line}/>
@@ -40,8 +40,8 @@ pub view Route(flight: Flight, minute: F64, flag: Vector?) {
     <g>
       for i, leg in flight.legs key i {
         if not is_flown(i) { continue }
-        <g class="emblem" style.color={leg.layer.color} transform={translate(@emblems[i].place)}>
-          <circle r={emblem_radius}/>
+        <g class="sign" style.color={leg.layer.color} transform={translate(@signs[i].place)}>
+          <circle r={sign_radius}/>
           <path d={leg.layer.outline} transform="scale(0.25)"/>
         </g>
       }

@@ -18,7 +18,7 @@ fn ends_of(tab: BrowserTab, line: Str) -> (Point, Point) {
 // 24 wide.
 fn expect_clear_signs(tab: BrowserTab, picture: Str) {
   signs = List.filled_by(tab.count(css("{picture} .track")), i => {
-    place_of(tab, "{picture} .emblem:nth-child({i + 1})")
+    place_of(tab, "{picture} .sign:nth-child({i + 1})")
   })
 
   tethers = List.filled_by(tab.count(css("{picture} .tether")), i => {
@@ -67,7 +67,7 @@ const both_sizes = [(1280, 800), (375, 600)]
 // Every leg's sign is whole in the picture, and neither covers a marker nor is covered by one.
 fn expect_signs_in_sight(tab: BrowserTab, picture: Str) {
   frame = tab.bounding_box(css(picture))
-  signs = tab.bounding_boxes(css("{picture} .emblem circle"))
+  signs = tab.bounding_boxes(css("{picture} .sign circle"))
   markers = tab.bounding_boxes(css("{picture} :is(.balloon, .flag, .scale)"))
   expect signs.size == tab.count(css("{picture} .track")) and markers.size >= 2
   for sign in signs {

@@ -56,8 +56,8 @@ fn game_after(move: Move) -> Game {
 pub fn start(level: Level, drill: Layer? = none) { take_up(fresh_challenge(level, drill)) }
 
 // Goes to this round, from where it was left.
-pub fn take_up(round: Challenge) {
-  @challenge = round
+pub fn take_up(challenge: Challenge) {
+  @challenge = challenge
   cut_to(saves.progress.game_for(@challenge))
 
   // This adds no flag, but makes it her latest round, which is the one that a reload opens.

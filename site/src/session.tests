@@ -22,7 +22,7 @@ test "the flight unfolds a leg at a time, and the balloon keeps pace with its cl
   tab.press("enter")
   for i, (name, _) in read_plan(tab) {
     expect becomes_true(10s, () => tab.is_visible("Riding the {name}"))
-    expect tab.count(css(".route .emblem")) == i and tab.count(css(".{name}.faint")) == 0
+    expect tab.count(css(".route .sign")) == i and tab.count(css(".{name}.faint")) == 0
     cloud = ".{name} .cloud:nth-child(8)"
     (was_at, cloud_was_at) = (place_of(tab, ".balloon"), place_of(tab, cloud))
     wait(1.25s)
@@ -42,7 +42,7 @@ test "the track runs from the launch to the balloon, with a dot for each minute"
     ends = numbers_in(tab.attribute(css("{track} .line"), "d") else "")
     expect is_near(Point { x: ends[0], y: ends[1] }, place)
     expect F64(tab.count(css("{track} .minute"))) == minutes
-    expect tab.attribute(css(".route .emblem:nth-child({i + 1}) path"), "d")
+    expect tab.attribute(css(".route .sign:nth-child({i + 1}) path"), "d")
       == tab.attribute(css(".{name} .cloud:first-child .vapor"), "d")
     place = Point { x: ends[2], y: ends[3] }
   }

@@ -86,7 +86,7 @@ ol { margin: 0; padding: 0; list-style: none; }
   text-align: center;
 }
 
-.progress { position: absolute; width: 1.5rem; translate: -50% -0.55rem; }
+.little-balloon { position: absolute; width: 1.5rem; translate: -50% -0.55rem; }
 
 @media (max-width: 40rem) {
   .strip { --lane: 2.2rem; }

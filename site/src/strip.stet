@@ -19,7 +19,7 @@ pub view Strip() {
     <div class="track">
       if @plan is some(legs) {
         <Plan legs={legs}/>
-        if session.game.stage == :flying { <Progress/> }
+        if session.game.stage == :flying { <LittleBalloon/> }
       } else {
         <p class="sealed">"The plan will appear here."</p>
       }
@@ -85,9 +85,10 @@ fn profile(legs: [Leg]) -> Text {
   path + " V 100"
 }
 
-view Progress() {
+// This rides along the plan as the real one flies it.
+view LittleBalloon() {
   <svg
-    class="progress"
+    class="little-balloon"
     viewBox="-22 -60 44 62"
     aria-hidden="true"
     style.left="{percent_along(sky.pose.minute)}%"

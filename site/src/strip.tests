@@ -34,7 +34,7 @@ test "the little balloon on the strip reaches the end of a leg as the real one d
   tab.click("See the pilot's plan")
   tab.press("up")
   tab.click("Launch")
-  expect becomes_true(10s, () => tab.count(css(".route .emblem")) == 1)
-  (leg, balloon) = (tab.bounding_boxes(css(".leg"))[0], tab.bounding_box(css(".progress")))
+  expect becomes_true(10s, () => tab.count(css(".route .sign")) == 1)
+  (leg, balloon) = (tab.bounding_boxes(css(".leg"))[0], tab.bounding_box(css(".little-balloon")))
   expect (balloon.x + balloon.width / 2.0).is_near(leg.x + leg.width, 1.0)
 }

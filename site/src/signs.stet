@@ -3,11 +3,12 @@
 import ./drawing { Point, point, polar }
 import ./flight { Flight }
 import ./ground { Vector }
+import ./markers { flag_mirror, flag_reach }
 
-pub const emblem_radius = 12.0
+pub const sign_radius = 12.0
 
 // `anchor` is on the sign's leg. The sign stands there, or else a tether joins the two.
-pub data Emblem { place: Point, anchor: Point }
+pub data Sign { place: Point, anchor: Point }
 
 // How far along its leg a sign may go, with the best first.
 const fractions = [0.5, 0.4, 0.6, 0.3, 0.7, 0.2, 0.8, 0.1, 0.9, 0.0, 1.0]
@@ -17,27 +18,27 @@ const margin_meters = 600
 
 // Each sign goes near the middle of its leg, clear of the other signs, the flag and the landed
 // balloon. If its leg has no room for it, it goes beside the leg.
-pub fn emblems_for(flight: Flight, flag: Vector?) -> List<Emblem> {
+pub fn signs_for(flight: Flight, flag: Vector?) -> List<Sign> {
   var taken: List<Patch> = [balloon_patch(point(flight.landing()))]
   if flag is some(foot) { taken.push(flag_patch(point(foot))) }
 
   // The legs with the least room choose first.
   legs = List.filled_by(flight.legs.size, leg => leg)
   turns = legs.sorted_by(leg => spots_on(flight, leg).count(spot => has_room(spot, taken)))
-  var placed = List<(Int, Emblem)>()
+  var placed = List<(Int, Sign)>()
   for leg in turns {
-    emblem = emblem_for(flight, leg, taken)
-    taken.push(Patch { least: emblem.place, most: emblem.place, border: emblem_radius })
-    placed.push((leg, emblem))
+    sign = sign_for(flight, leg, taken)
+    taken.push(Patch { least: sign.place, most: sign.place, border: sign_radius })
+    placed.push((leg, sign))
   }
 
   placed.sorted_by(it => it.0).map(it => it.1)
 }
 
-fn emblem_for(flight: Flight, leg: Int, taken: [Patch]) -> Emblem {
+fn sign_for(flight: Flight, leg: Int, taken: [Patch]) -> Sign {
   spots = spots_on(flight, leg)
   if spots.first_where(spot => has_room(spot, taken)) is some(place) {
-    return Emblem { place, anchor: place }
+    return Sign { place, anchor: place }
   }
 
   // The tether starts where the leg shows best, but not at an end, which another leg may share.
@@ -48,7 +49,7 @@ fn emblem_for(flight: Flight, leg: Int, taken: [Patch]) -> Emblem {
       if has_room(place, taken)
           and is_off_track(place, flight)
           and drawing.meters(place).is_on_map(margin: margin_meters) {
-        return Emblem { place, anchor }
+        return Sign { place, anchor }
       }
     }
   }
@@ -67,7 +68,7 @@ fn is_off_track(place: Point, flight: Flight) -> Bool {
     (start, end) = (point(flight.waypoint(leg)), point(flight.waypoint(leg + 1)))
     along = (place - start).dot(end - start) / (end - start).length_squared()
     nearest = start.mix(end, along.clamp(0.0, 1.0))
-    if (place - nearest).length() < emblem_radius + 6.0 { return false }
+    if (place - nearest).length() < sign_radius + 6.0 { return false }
   }
 
   true
@@ -81,22 +82,10 @@ fn balloon_patch(foot: Point) -> Patch {
   Patch { least: foot - Point { x: 22.0, y: 60.0 }, most: foot + Point { x: 22.0, y: 7.0 } }
 }
 
-const flag_reach = Point { x: 37.0, y: -49.0 }
-
 fn flag_patch(foot: Point) -> Patch {
   mirror = flag_mirror(foot)
   (heel, tip) = (foot + Point { x: -8.0, y: 8.0 } * mirror, foot + flag_reach * mirror)
   Patch { least: heel.min(tip), most: heel.max(tip) }
-}
-
-// A flag stands up and flies east, unless that would take it off the map. This is -1 along each
-// axis on which it's mirrored, and otherwise 1.
-pub fn flag_mirror(foot: Point) -> Point {
-  tip = foot + flag_reach
-  Point {
-    x: if tip.x > drawing.width { -1.0 } else { 1.0 },
-    y: if tip.y < 0.0 { -1.0 } else { 1.0 },
-  }
 }
 
 // How far a place is outside the patch, which is negative for one that's inside.
@@ -109,4 +98,4 @@ fn room_at(place: Point, taken: [Patch]) -> F64 {
   taken.map(patch => patch.distance_to(place)).min() else panic("the balloon is always there")
 }
 
-fn has_room(place: Point, taken: [Patch]) -> Bool { room_at(place, taken) >= emblem_radius }
+fn has_room(place: Point, taken: [Patch]) -> Bool { room_at(place, taken) >= sign_radius }

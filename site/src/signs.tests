@@ -14,13 +14,13 @@ test "every sign finds room, on its leg or a short way off" (
       List.filled_by(flight.legs.size + 1, done => flight.waypoint(done).plus(Vector { x, y }))
     mirrored = turns.flat_map(turn => [Vector { ..turn, y: 489 }, Vector { ..turn, x: 7631 }])
     for flag in turns + mirrored {
-      markers = [balloon_patch(point(flight.landing())), flag_patch(point(flag))]
-      emblems = emblems_for(flight, flag)
-      expect emblems.size == flight.legs.size
-      for leg, emblem in emblems {
-        expect spots_on(flight, leg).has(emblem.anchor) and has_room(emblem.place, markers)
-        expect (emblem.place - emblem.anchor).length() <= 120.0
-        expect emblems[..leg].all(other => (other.place - emblem.place).length() >= 24.0)
+      patches = [balloon_patch(point(flight.landing())), flag_patch(point(flag))]
+      signs = signs_for(flight, flag)
+      expect signs.size == flight.legs.size
+      for leg, sign in signs {
+        expect spots_on(flight, leg).has(sign.anchor) and has_room(sign.place, patches)
+        expect (sign.place - sign.anchor).length() <= 120.0
+        expect signs[..leg].all(other => (other.place - sign.place).length() >= 24.0)
       }
     }
   }
