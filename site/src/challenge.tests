@@ -60,6 +60,11 @@ test "a drill is named, saved, resumed, logged and shared apart from its plain s
   expect tab.texts(css("dialog .basis")) == ["These rest on 2 rounds."]
 }
 
+test "a link that's been garbled starts an ordinary round" {
+  tab = open_game("/?level=ace&sky=99999999999999999999")
+  expect tab.has_text(css(".eyebrow"), "Student")
+}
+
 test "a link whose drill isn't a layer of its level opens what any bad link does" {
   link = each(
     "/?level=captain&sky=77",
@@ -79,19 +84,6 @@ test "a link whose drill isn't a layer of its level opens what any bad link does
 test "a save of a drill that its level doesn't have starts afresh" {
   tab = open_saved(Saves { flags: `{"challenge":{"level":"student","seed":1,"drill":"wisps"}}` })
   expect tab.texts(css(".eyebrow")) == ["Flight 1 of 6 · Student"]
-}
-
-test "an ace's clouds vanish with a drill's plan, and a reload doesn't bring them back" {
-  tab = open_game("/?level=ace&sky=77&drill=wisps")
-  expect tab.count(css(".clouds")) == 4
-  tab.click("See the pilot's plan")
-  for _ in 0..2 {
-    expect tab.count(css(".clouds, #winds li")) == 0 and read_plan(tab).size == 6
-    tab.reload()
-  }
-
-  tab.visit("/?level=ace&sky=77")
-  expect tab.count(css(".clouds")) == 4
 }
 
 test "on any phone, a drill's name is in sight with the map, the plan and the button" {

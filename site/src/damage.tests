@@ -69,7 +69,7 @@ test "she's told that removed rounds are back" {
   expect notices(tab) == [of_removed] and rows_in_logbook(tab) == 5
 }
 
-test "she's told of both, if both are damaged" {
+test "she's told of each save, if two are damaged" {
   tab = blank_tab(career_with_removal().saves())
   for key in ["balloon.logbook", "balloon.removed"] { cut_short(tab, key) }
   tab.visit("/")

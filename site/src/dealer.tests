@@ -43,7 +43,7 @@ test "a seed deals the flights that it always has" {
   expect deal(:ace, 1).flights[5].landing() == Vector { x: 5854, y: 3352 }
 }
 
-// The same, for every part of every flight, over many seeds.
+// The digest covers every part of every flight.
 test "many seeds deal the flights that they always have" {
   var rounds = List<Round>()
   for level in Level.all {
@@ -53,7 +53,7 @@ test "many seeds deal the flights that they always have" {
   expect digest_of(rounds) == 899_469_507
 }
 
-test "and so do their drills" {
+test "many seeds deal the drills that they always have" {
   var rounds = List<Round>()
   for level in Level.all {
     for layer in level.layers() {

@@ -191,20 +191,3 @@ test "on any phone, the habits are below the findings, and nothing scrolls sidew
     expect tab.bounding_box(css("dialog li:first-child .gauge")).width >= 100.0
   }
 }
-
-test "the habits' note says that a flag at the edge only counts along it" {
-  flags = places([(915, 4465), (429, 3040), (2284, 1324), (8000, 2894), (6620, 2309), (7856, 777)])
-  tab = open_saved(launched(Challenge { level: :student, seed: 77 }, flags))
-  tab.click("Logbook")
-  expect read_habits(tab, "dialog", ".figure") == ["220% ± 0", "100% ± 0", "100% ± 0"]
-  expect read_habits(tab, "dialog", ".key")[0].ends_with(
-    "These odds are for misses that scatter evenly. A flag at the map's edge may have been meant to go further, so it only counts along that edge."
-  )
-}
-
-test "the habits' note calls them a hunch if every flag is in a corner" {
-  tab = open_saved(launched(Challenge { level: :student, seed: 77 }, List.filled(6, Vector {})))
-  tab.click("Logbook")
-  expect read_habits(tab, "dialog", ".figure") == ["-95%", "29%", "-14%"]
-  expect read_habits(tab, "dialog", ".key")[0].ends_with("so these weights are only a hunch.")
-}

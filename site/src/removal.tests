@@ -34,7 +34,7 @@ fn question(tab: BrowserTab) -> List<Text> { tab.texts(css("dialog:not(.logbook)
 fn rows(tab: BrowserTab) -> List<Text> { tab.texts(css("tbody tr")) }
 fn figures(tab: BrowserTab) -> List<Text> { read_habits(tab, "dialog", ".figure") }
 
-test "the button asks first, and neither \"Keep it\" nor Escape changes anything" {
+test "removing asks first, and neither \"Keep it\" nor Escape changes anything" {
   tab = open_logbook(shared_career())
   tab.click("Points")
   before = rows(tab)
@@ -52,7 +52,7 @@ test "the button asks first, and neither \"Keep it\" nor Escape changes anything
   }
 }
 
-test "a friend's round leaves her logbook and her habits, in every tab" {
+test "a friend's round that she removes leaves her logbook and her habits, in every tab" {
   tab = open_logbook(shared_career())
   other = open_game("/")
   other.click("Logbook")
@@ -70,7 +70,7 @@ test "a friend's round leaves her logbook and her habits, in every tab" {
   }
 }
 
-test "older rounds move up to fill the five, and the five before" {
+test "after a removal, older rounds move up to fill the five, and the five before" {
   tab = open_logbook(shaky_career(31))
   latest: List<Text> = ["98% ± 14", "106% ± 13", "94% ± 16", "94% ± 12"]
   remove_round(tab, "Pilot, sky 28")
@@ -81,7 +81,7 @@ test "older rounds move up to fill the five, and the five before" {
   expect figures(tab) == latest and read_habits(tab, "dialog", ".earlier").is_empty()
 }
 
-test "another level's habits stay as they were, until the logbook is empty" {
+test "a removal leaves another level's habits, and removing every round leaves none" {
   var career = shaky_career(25)
   ace = Challenge { level: :ace, seed: 67 }
   career.finish(ace, shaky_flags(ace))
@@ -99,7 +99,7 @@ test "another level's habits stay as they were, until the logbook is empty" {
   }
 }
 
-test "a drill is named as one, and its sky's plain round stays" {
+test "a drill that's removed is named as one, and its sky's plain round stays" {
   var career = Career {}
   plain = Challenge { level: :pilot, seed: 77 }
   for challenge in [plain, Challenge { ..plain, drill: :puffs }] {
@@ -115,7 +115,7 @@ test "a drill is named as one, and its sky's plain round stays" {
   expect read_habits(tab, "dialog", ".basis") == ["These rest on 1 round."]
 }
 
-test "the round that she's playing goes on from where it was" {
+test "after a removal, the round that she's playing goes on from where it was" {
   tab = open_logbook(shaky_career(25))
   tab.click("Close")
   for _ in 0..2 { play_flight(tab) }

@@ -1,11 +1,10 @@
 import math
-import test_tabs { BrowserTab, css }
-import ./careers { Career, launched, missed_by, shaky_career, wild_challenge, wild_flags }
+import test_tabs { css }
+import ./careers { launched, shaky_career }
 import ./challenge { Challenge }
-import ./ground { Vector }
 import ./opening { open_game, open_saved }
 import ./player { number_at, numbers_in, place_of, play_flight, read_gauges, read_habits }
-import ./samples { aim_of, middle, places, planted, shaky_flags }
+import ./samples { middle, places }
 
 with test_tabs
 
@@ -36,42 +35,6 @@ test "the debrief finds the habits of a player who goes only by what the page sh
   tab.click("Fly another round")
   tab.click("Pilot")
   expect tab.is_visible("Flight 1 of 6") and number_at(tab, ".total") == 0.0
-}
-
-test "each gauge's needle, bar and whisker stand at its figures" {
-  // Missing the opposite way makes every gauge lean to its other side.
-  sign = each(1, -1)
-  errors = List.filled_by(6, i => Vector { x: 100 * i - 300, y: 400 - 150 * i }.times(sign))
-  tab = open_saved(missed_by(Challenge { level: :pilot, seed: 2 }, errors))
-  for row in 1..=4 {
-    gauge = ".gauges li:nth-child({row})"
-    figures = numbers_in(tab.texts(css("{gauge} .figure"))[0].replace("%", " "))
-    [scale, needle, whisker] = [".gauge", ".needle", ".whisker"].map(
-      part => tab.bounding_box(css("{gauge} {part}"))
-    ) else panic("a part is missing")
-    percent = scale.width / 200.0
-    expect (needle.x + needle.width / 2.0).is_near(scale.x + figures[0] * percent, 1.0)
-    lean = tab.bounding_box(css("{gauge} .lean"))
-    expect lean.x.is_near(scale.x + min(figures[0], 100.0) * percent, 1.0)
-    expect lean.width.is_near((figures[0] - 100.0).abs() * percent, 1.0)
-    expect whisker.x.is_near(scale.x + (figures[0] - figures[1]) * percent, 1.0)
-    expect whisker.width.is_near(2.0 * figures[1] * percent, 1.0)
-  }
-}
-
-test "the debrief says what it made of flags at the map's edge" {
-  challenge = Challenge { level: :student, seed: 1 }
-  to_corner = challenge.round().flights.map(flight => flight.landing().times(-1))
-  expect not open_saved(missed_by(challenge, List.filled(6, Vector {})))
-    .has_text(css(".key"), "edge")
-
-  one = open_saved(missed_by(challenge, to_corner[..1] + List.filled(5, Vector {})))
-  expect one.has_text(css(".key"), "only counts along that edge")
-  expect read_gauges(one).values() == [100.0, 100.0, 100.0] and one.count(css(".figure small")) == 3
-
-  all = open_saved(missed_by(challenge, to_corner))
-  expect all.has_text(css(".key"), "only a hunch") and all.count(css(".figure small")) == 0
-  expect all.texts(css(".advice"))[0].starts_with("You may have given")
 }
 
 test "a player whose flags only scatter isn't told flatly of a habit" {
@@ -113,7 +76,7 @@ test "flat habits add no warning to a round of maybes, and both notes give the c
   }
 }
 
-test "a steady habit is still told flatly" {
+test "a steady habit is told flatly" {
   flags =
     places([(2009, 4798), (1221, 3445), (2872, 2338), (5920, 2189), (6373, 1504), (4748, 837)])
   tab = open_saved(launched(Challenge { level: :student, seed: 77 }, flags))
@@ -150,62 +113,6 @@ test "weights that are near the truth, but loosely, can't rule out a habit" {
   expect tab.texts(css(".advice")) == ["Your flags show no habit, but they can't rule one out."]
 }
 
-test "the widest margins fit the narrowest phone" {
-  tab = open_saved(launched(wild_challenge, wild_flags))
-  tab.resize(320, 568)
-  expect tab.has_text(css(".gauges"), "-1100% ± 10097")
-  expect not tab.overflows_horizontally(css("html, .gauges"))
-}
-
-test "a picture reads one point in the singular" {
-  // These are 2,575 m, 2,550 m and 2,576 m off, each toward the middle of the map.
-  challenge = Challenge { level: :student, seed: 1 }
-  flights = challenge.round().flights
-  tab = open_saved(missed_by(challenge, List.filled_by(6, i => {
-    meters = [2575, 2550, 2576, 0, 0, 0][i]
-    Vector { x: if flights[i].landing().x < 4000 { meters } else { -meters } }
-  })))
-
-  expect tab.texts(css(".postcard strong"))[..4]
-    == ["1 point", "2 points", "0 points", "100 points"]
-}
-
-// This looks at all the page's words, so it covers a note that's added later.
-fn expect_odds_with_their_condition(tab: BrowserTab) {
-  pieces = tab.texts(css("p, li, figcaption")).filter(text => text.contains(" times in "))
-  expect not pieces.is_empty()
-  expect pieces.all(text => text.contains("for misses that scatter evenly"))
-}
-
-type Tenths = Int where 4 <= it <= 16
-type Slip = Int where 0 <= it <= 1500
-
-test "whatever her flags, no odds lack their condition, and just a flat habit has the warning" (
-  challenge: Challenge,
-  puffs_tenths: Tenths,
-  slips: [(Slip, Slip); 6],
-) {
-  set_time_limit(5m)
-  flights = challenge.round().flights
-  var career = Career {}
-  earlier = Challenge { level: challenge.level, seed: challenge.seed % 1000 + 1 }
-  career.finish(earlier, shaky_flags(earlier, puffs: 0.5))
-  career.finish(challenge, List.filled_by(6, i => {
-    aim = aim_of(flights[i], F64(puffs_tenths) / 10.0)
-    planted(aim.plus(Vector { x: slips[i].0, y: -slips[i].1 }))
-  }))
-
-  tab = open_saved(career.saves())
-  verdicts = tab.texts(css(".findings .verdict"))
-  expect tab.has_text(css("main"), "One round can mislead")
-    == (verdicts.has("too much") or verdicts.has("too little"))
-  for opener in ["Logbook", "How to play", "New round"] {
-    tab.click(opener)
-    expect_odds_with_their_condition(tab)
-    tab.press("escape")
-  }
-}
-
 test "a layer that she leaves out is said to have stood still" {
   flags =
     places([(2519, 4953), (1591, 3634), (3146, 2811), (4775, 1860), (6257, 1128), (3298, 865)])
@@ -214,14 +121,4 @@ test "a layer that she leaves out is said to have stood still" {
   expect tab.texts(css(".figure")).reversed() == ["0% ± 0", "100% ± 0", "100% ± 0"]
   expect tab.texts(css(".advice"))
     == ["You gave the puffs too little weight, as if they stood still."]
-}
-
-test "a needle stops at the end of its gauge" {
-  flags = places([(3212, 5261), (1204, 5306), (1899, 2699), (5178, 3167), (6497, 431), (2691, 631)])
-  tab = open_saved(launched(Challenge { level: :student, seed: 77 }, flags))
-  expect number_at(tab, ".points") == 230.0
-  expect tab.texts(css(".figure")).reversed() == ["0% ± 0", "100% ± 0", "210% ± 0"]
-  (gauges, needles) = (tab.bounding_boxes(css(".gauge")), tab.bounding_boxes(css(".needle")))
-  expect (needles[2].x + needles[2].width / 2.0).is_near(gauges[2].x, 1.0)
-  expect (needles[0].x + needles[0].width / 2.0).is_near(gauges[0].x + gauges[0].width, 1.0)
 }

@@ -1,5 +1,5 @@
 // Helpers for what fits on a screen.
-import test_tabs { BrowserTab, css }
+import test_tabs { BoundingBox, BrowserTab, css }
 
 // The room that a browser leaves for the page, on phones held upright and sideways, and a tablet.
 pub const screens = [
@@ -16,4 +16,9 @@ pub fn expect_in_sight(tab: BrowserTab, parts: [Str], screen: (Int, Int)) {
     expect box.y >= 0.0 and box.y + box.height <= F64(screen.1)
     expect boxes[..i].all(other => not other.overlaps(box))
   }
+}
+
+pub fn is_inside(part: BoundingBox, frame: BoundingBox) -> Bool {
+  frame.x <= part.x <= frame.x + frame.width - part.width
+    and frame.y <= part.y <= frame.y + frame.height - part.height
 }

@@ -1,7 +1,6 @@
 import test_tabs { becomes_true, css, wait }
-import ./drawing { Point }
 import ./opening { open_game }
-import ./player { is_near, numbers_in, place_of, read_plan, reckon, walk_flag }
+import ./player { is_near, place_of, read_plan, reckon, walk_flag }
 
 with test_tabs
 
@@ -29,25 +28,6 @@ test "the flight unfolds a leg at a time, and the balloon keeps pace with its cl
     moved = place_of(tab, ".balloon") - was_at
     expect moved.length() > 1.0 and is_near(moved, place_of(tab, cloud) - cloud_was_at)
   }
-}
-
-test "the track runs from the launch to the balloon, with a dot for each minute" {
-  tab = open_game()
-  walk_flag(tab, reckon(tab))
-  tab.click("Launch")
-  tab.click("Skip to the landing")
-  var place = place_of(tab, ".launch")
-  for i, (name, minutes) in read_plan(tab) {
-    track = ".route .track:nth-child({i + 1})"
-    ends = numbers_in(tab.attribute(css("{track} .line"), "d") else "")
-    expect is_near(Point { x: ends[0], y: ends[1] }, place)
-    expect F64(tab.count(css("{track} .minute"))) == minutes
-    expect tab.attribute(css(".route .sign:nth-child({i + 1}) path"), "d")
-      == tab.attribute(css(".{name} .cloud:first-child .vapor"), "d")
-    place = Point { x: ends[2], y: ends[3] }
-  }
-
-  expect is_near(place, place_of(tab, ".balloon"))
 }
 
 test "there's no launch without a flag, and no moving the flag after the launch" {

@@ -9,6 +9,14 @@ fn picked_lanes(tab: BrowserTab) -> List<Text> {
   tab.texts(css(".lane[aria-pressed=true]")).map(lane => Text(lane.cut(' ').0))
 }
 
+test "picking a layer fades the others, until it's picked again" {
+  tab = open_game()
+  tab.click("Rolls")
+  expect tab.count(css(".clouds.faint")) == 2 and tab.count(css(".rolls.faint")) == 0
+  tab.click("Rolls")
+  expect tab.count(css(".clouds.faint")) == 0
+}
+
 test "a layer stays picked through planting and landing, but not through any other step" {
   tab = open_game()
   tab.click("Rolls")

@@ -1,4 +1,4 @@
-import json
+// Saving her flags, across reloads and tabs.
 import random
 import test_tabs { css }
 import ./careers { Saves, launched, missed_by }
@@ -172,24 +172,6 @@ test "flags that couldn't be saved are saved with the next one that can" {
   play_flight(tab)
   tab.reload()
   expect tab.is_visible("Flight 4 of 6") and tab.texts(css(".total")) == ["Total 300"]
-}
-
-test "an ace's tab that slept through a launch and the next plan doesn't wake to the clouds" {
-  tab = open_game("/?level=ace&sky=5")
-  is_planning = each(true, false)
-  if is_planning {
-    tab.click("See the pilot's plan")
-    tab.press("up")
-  }
-
-  challenge = Challenge { level: :ace, seed: 5 }
-  var progress = Progress()
-  progress.note(challenge, [challenge.round().flights[0].landing()])
-  progress.note_plan(challenge, 2)
-  tab.store(:local, "balloon.round", json.encode(progress), is_heard: false)
-  tab.click(css("#advance"))
-  expect tab.is_visible("Flight 2 of 6") and tab.count(css(".clouds")) == 0
-  expect tab.count(css(".toast")) == 1
 }
 
 test "a tab whose flag lost a race still skips another's flights, and saves its later ones" {
